@@ -1,0 +1,108 @@
+// Decides where to shift between neighboring gears.
+//
+// The tires, the final drive and the losses scale every gear's force alike, so the engine speed at
+// which to shift depends only on the torque curve and the two ratios.
+import ./engine { Engine, Rpm }
+
+// A gear ratio in ten-thousandths, from 0.1 to 1,000.
+pub type Ratio = Int where ratio_scale / 10 <= it <= 1000 * ratio_scale
+pub const ratio_scale = 10_000
+
+pub type Advice = shift(Shift) | warning(Warning)
+pub data Shift { rpm: Rpm, cause: Cause }
+pub type Cause = next_pulls_harder | limit
+
+pub type Warning =
+  | not_taller  // The next gear doesn't lower the engine's speed.
+  | gap         // Even from the limit, it lowers it to less than was measured.
+
+// Item i of the result is about going from gears[i] to gears[i + 1].
+pub fn advise_all(engine: Engine, gears: [Ratio]) -> List<Advice> {
+  claim result.size == max(gears.size - 1, 0)
+  claim every i in 0..result.size { is_right(result[i], engine, gears[i], gears[i + 1]) }
+
+  var advice = List<Advice>()
+  for i in 0..max(gears.size - 1, 0) {
+    invariant advice.size == i
+    invariant every k in 0..i { is_right(advice[k], engine, gears[k], gears[k + 1]) }
+
+    advice.push(advise(engine, gears[i], gears[i + 1]))
+  }
+
+  advice
+}
+
+// At the same road speed, both gears are in the engine's range, and the next has the greater force.
+spec fn is_overtaken(engine: Engine, gear: Ratio, next: Ratio, rpm: Int) -> Bool {
+  (before, after) = (rpm * 1000, rpm * 1000 * next / gear)
+  engine.lowest_rpm() * 1000 <= min(before, after)
+    and max(before, after) <= engine.highest_rpm() * 1000
+    and gear * engine.torque_at(before) < next * engine.torque_at(after)
+}
+
+spec fn is_right(advice: Advice, engine: Engine, gear: Ratio, next: Ratio) -> Bool {
+  limit = engine.highest_rpm()
+  has_gap = limit * next < engine.lowest_rpm() * gear
+  match advice {
+    :warning(:not_taller) => next >= gear
+    :warning(:gap) => next < gear and has_gap
+    :shift(shift) => next < gear
+      and not has_gap
+      and (every rpm in 0..shift.rpm { not is_overtaken(engine, gear, next, rpm) })
+      and match shift.cause {
+        :next_pulls_harder => is_overtaken(engine, gear, next, shift.rpm)
+        :limit => shift.rpm == limit and not is_overtaken(engine, gear, next, limit)
+      }
+  }
+}
+
+fn advise(engine: Engine, gear: Ratio, next: Ratio) -> Advice {
+  claim is_right(result, engine, gear, next)
+
+  // Whatever the rule, a shift doesn't over-rev the engine, and lands on a measured speed.
+  claim if result is :shift(shift) {
+    shift.rpm <= engine.rev_limit
+      and shift.rpm <= engine.readings[engine.readings.size - 1].rpm
+      and engine.readings[0].rpm * gear <= shift.rpm * next <= shift.rpm * gear
+  }
+
+  if next >= gear { return :warning(:not_taller) }
+  limit = engine.highest_rpm()
+  if not engine.covers(milli_rpm_after_shift(gear, next, limit)) { return :warning(:gap) }
+
+  for rpm in 0..limit + 1 {
+    invariant every earlier in 0..rpm { not is_overtaken(engine, gear, next, earlier) }
+
+    if next_pulls_harder(engine, gear, next, rpm) {
+      return :shift(Shift { rpm, cause: :next_pulls_harder })
+    }
+  }
+
+  :shift(Shift { rpm: limit, cause: :limit })
+}
+
+// The engine's speed in the next gear, at the same road speed.
+pub fn milli_rpm_after_shift(gear: Ratio, next: Ratio, rpm: Rpm) -> Int {
+  claim result * gear <= rpm * 1000 * next < (result + 1) * gear
+
+  rpm * 1000 * next / gear
+}
+
+// Compares the gears at the road speed that `gear` has at `rpm`. It's false on a tie, and wherever
+// either gear is outside the engine's range.
+fn next_pulls_harder(engine: Engine, gear: Ratio, next: Ratio, rpm: Rpm) -> Bool {
+  claim result == is_overtaken(engine, gear, next, rpm)
+
+  after = milli_rpm_after_shift(gear, next, rpm)
+  engine.covers(rpm * 1000)
+    and engine.covers(after)
+    and engine.torque_at(after) * next > engine.torque_at(rpm * 1000) * gear
+}
+
+// Whether the next gear's lead at this shift is lost again before the limit, as happens at a dip
+// in the torque curve.
+pub fn is_lead_lost(engine: Engine, gear: Ratio, next: Ratio, shift: Shift) -> Bool {
+  any rpm in shift.rpm + 1..engine.highest_rpm() + 1 {
+    not next_pulls_harder(engine, gear, next, rpm)
+  }
+}
