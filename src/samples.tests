@@ -1,5 +1,7 @@
 // Short ways for tests to write their inputs.
 import ./engine { Engine, Reading, Rpm, torque_scale }
+import ./setup { Setup }
+import ./shifts { Ratio }
 
 pub fn reading(rpm: Int, newton_meters: Int) -> Reading {
   Reading { rpm, torque: newton_meters * torque_scale }
@@ -8,3 +10,21 @@ pub fn reading(rpm: Int, newton_meters: Int) -> Reading {
 pub fn engine_of(readings: [(Int, Int)], rev_limit: Rpm) -> Engine {
   Engine { readings: readings.map(((rpm, torque)) => reading(rpm, torque)), rev_limit }
 }
+
+// It has a flat torque curve, and does 30 km/h for each 1,000 rpm in a gear of 1.
+pub fn simple_car(gears: [Ratio]) -> Setup {
+  Setup {
+    name: "Simple",
+    engine: engine_of([(1000, 200), (7000, 200)], 6000),
+    gears,
+    final_drive: 40_000,
+    circumference: 2_000_000,
+    efficiency: 0.9,
+    kilograms: 1000.0,
+    drag_coefficient: 0.3,
+    frontal_area: 2.0,
+    rolling_resistance: 0.01,
+  }
+}
+
+pub fn is_close(a: F64, b: F64) -> Bool { (a - b).abs() < 0.001 }

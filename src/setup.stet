@@ -1,0 +1,64 @@
+// A car as it is or as it might be, and the forces on it at a steady speed.
+import math { tau }
+import ./engine { Engine, Rpm, Torque, torque_scale }
+import ./shifts { Ratio, ratio_scale }
+
+const gravity = 9.80665    // m/s²
+const air_density = 1.225  // kg/m³, at sea level and 15 °C
+
+// Road speed in hundredths of a km/h.
+pub type Speed = Int where it >= 0
+
+// The distance that the car goes in one turn of its wheels, in micrometers.
+pub type Circumference = Int where 100_000 <= it <= 20_000_000
+
+pub data Setup {
+  name: Text,
+  engine: Engine,
+  gears: List<Ratio>,
+  final_drive: Ratio,
+  circumference: Circumference,
+  efficiency: F64,  // the share of the engine's torque that reaches the wheels
+  kilograms: F64,
+  drag_coefficient: F64,
+  frontal_area: F64,  // m²
+  rolling_resistance: F64,
+} where not gears.is_empty()
+
+pub fn km_per_hour(speed: Speed) -> F64 { F64(speed) / 100.0 }
+
+fn Setup.overall_ratio(self, gear: Ratio) -> F64 {
+  F64(gear * @final_drive) / F64(ratio_scale * ratio_scale)
+}
+
+// The road speed in km/h.
+pub fn Setup.road_speed(self, gear: Ratio, rpm: Rpm) -> F64 {
+  F64(rpm) * 60.0 / @overall_ratio(gear) * F64(@circumference) / 1e9
+}
+
+// The engine's speed in thousandths of an rpm, rounded down.
+pub fn Setup.milli_rpm(self, gear: Ratio, speed: Speed) -> Int {
+  // A unit of speed is 10^7 / 60 micrometers a minute, and the two ratios are scaled by 10^8.
+  Int(i128(speed) * i128(gear * @final_drive) * 5 / i128(@circumference * 3))
+}
+
+// The force at the wheels in newtons.
+pub fn Setup.force(self, gear: Ratio, torque: Torque) -> F64 {
+  radius = F64(@circumference) / 1e6 / tau
+  F64(torque) / F64(torque_scale) * @overall_ratio(gear) * @efficiency / radius
+}
+
+// Is none if the engine would be outside its range.
+pub fn Setup.force_at(self, gear: Ratio, speed: Speed) -> F64? {
+  milli_rpm = @milli_rpm(gear, speed)
+  if not @engine.covers(milli_rpm) { return none }
+  @force(gear, @engine.torque_at(milli_rpm))
+}
+
+// The force in newtons from the slope, the tires and the air. A grade is the rise over the run.
+pub fn Setup.resistance(self, grade: F64, speed_in_km_per_hour: F64) -> F64 {
+  meters_per_second = speed_in_km_per_hour / 3.6
+  ground = @kilograms * gravity * (grade + @rolling_resistance) / (1.0 + grade * grade).sqrt()
+  air = 0.5 * air_density * @drag_coefficient * @frontal_area * meters_per_second.powi(2)
+  ground + air
+}
