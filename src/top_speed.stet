@@ -1,0 +1,125 @@
+// Finds the speed that a car can accelerate to, in whichever gear.
+import ./setup { Setup, Speed, km_per_hour }
+import ./shifts { Ratio }
+
+// `gear` is a position in the setup's gears, from 0.
+pub data TopSpeed { speed: Speed, gear: Size }
+
+// The gear is in the engine's range at this speed, and pulls at least as hard as the resistance.
+spec fn holds(setup: Setup, grade: F64, gear: Ratio, speed: Speed) -> Bool {
+  setup.force_at(gear, speed) is some(force)
+    and force >= setup.resistance(grade, km_per_hour(speed))
+}
+
+spec fn is_held(setup: Setup, grade: F64, speed: Speed) -> Bool {
+  any gear in setup.gears { holds(setup, grade, gear, speed) }
+}
+
+// The measurements show that the car would slow down here, whatever the gear.
+spec fn is_lost(setup: Setup, grade: F64, speed: Speed) -> Bool {
+  not is_held(setup, grade, speed)
+    and any gear in setup.gears { setup.force_at(gear, speed) is not none }
+}
+
+// Starts from the lowest speed that the car can hold, since the clutch can slip until then, and
+// goes up until the car would slow down. A gap between two gears' measurements doesn't stop it.
+// Returns none if no gear can hold any speed on this grade.
+pub fn find(setup: Setup, grade: F64) -> TopSpeed? {
+  claim if result is none {
+    every speed: Speed { not is_held(setup, grade, speed) }
+  }
+
+  claim if result is some(top) {
+    top.gear < setup.gears.size and holds(setup, grade, setup.gears[top.gear], top.speed)
+  }
+
+  // Nothing stops the car on its way there.
+  claim if result is some(top) {
+    every start: Speed, later: Speed {
+      if start < later <= top.speed and is_held(setup, grade, start) {
+        not is_lost(setup, grade, later)
+      }
+    }
+  }
+
+  // Something stops it before any higher speed that it could hold.
+  claim if result is some(top) {
+    every higher: Speed {
+      if higher > top.speed and is_held(setup, grade, higher) {
+        any between in top.speed + 1..higher { is_lost(setup, grade, between) }
+      }
+    }
+  }
+
+  var best: TopSpeed? = none, speed: Speed = 0
+  while not is_past_every_gear(setup, speed) {
+    invariant if best is none {
+      every lower in 0..speed { not is_held(setup, grade, lower) }
+    }
+
+    invariant if best is some(top) {
+      top.speed < speed
+        and top.gear < setup.gears.size
+        and holds(setup, grade, setup.gears[top.gear], top.speed)
+        and every higher in top.speed + 1..speed { not is_held(setup, grade, higher) }
+    }
+
+    invariant every start in 0..speed {
+      every later in start + 1..speed {
+        if is_held(setup, grade, start) { not is_lost(setup, grade, later) }
+      }
+    }
+
+    match outcome_at(setup, grade, speed) {
+      :held(gear) => best = TopSpeed { speed, gear }
+      :lost => if best is not none { return best }
+      :unmeasured => {}
+    }
+
+    speed += 1
+  }
+
+  best
+}
+
+type Outcome = held(Size) | lost | unmeasured
+
+fn outcome_at(setup: Setup, grade: F64, speed: Speed) -> Outcome {
+  claim (result is :held(_)) == is_held(setup, grade, speed)
+  claim (result is :lost) == is_lost(setup, grade, speed)
+  claim if result is :held(gear) {
+    gear < setup.gears.size and holds(setup, grade, setup.gears[gear], speed)
+  }
+
+  resistance = setup.resistance(grade, km_per_hour(speed))
+  var outcome = Outcome.unmeasured
+  for position, gear in setup.gears {
+    invariant outcome is not :held(_)
+    invariant every k in 0..position { not holds(setup, grade, setup.gears[k], speed) }
+    invariant (outcome is :lost)
+      == any k in 0..position { setup.force_at(setup.gears[k], speed) is not none }
+
+    force = setup.force_at(gear, speed) else continue
+    if force >= resistance { return :held(position) }
+    outcome = :lost
+  }
+
+  outcome
+}
+
+fn is_past_every_gear(setup: Setup, speed: Speed) -> Bool {
+  claim if result {
+    every higher: Speed {
+      if higher >= speed {
+        every gear in setup.gears { setup.force_at(gear, higher) is none }
+      }
+    }
+  }
+
+  setup.gears.all(gear => setup.milli_rpm(gear, speed) > setup.engine.highest_rpm() * 1000)
+}
+
+// Whether the engine runs out of revs at the top speed, and not out of force.
+pub fn TopSpeed.is_at_limit(self, setup: Setup) -> Bool {
+  setup.force_at(setup.gears[@gear], @speed + 1) is none
+}

@@ -1,0 +1,53 @@
+import ./samples { engine_of, simple_car }
+
+test "drag sets the top speed where the force meets the resistance" {
+  // The force is 1,130.97 N, so the speed is the root of (1130.97 - 98.07) / 0.3675, or 53.015 m/s.
+  car = simple_car([10_000, 5000])
+  expect find(car, 0.0) is some(top)
+    and top == TopSpeed { speed: 190_85, gear: 1 }
+    and not top.is_at_limit(car)
+}
+
+test "short gearing sets it at the rev limit" {
+  car = simple_car([20_000, 10_000])
+  expect find(car, 0.0) is some(top)
+    and top == TopSpeed { speed: 180_00, gear: 1 }
+    and top.is_at_limit(car)
+}
+
+test "an overdrive that's too tall leaves it in the gear below" {
+  expect find(simple_car([10_000, 4000]), 0.0) == TopSpeed { speed: 180_00, gear: 0 }
+}
+
+test "the order of the gears doesn't matter" {
+  expect find(simple_car([10_000, 20_000]), 0.0) == TopSpeed { speed: 180_00, gear: 0 }
+}
+
+test "a hill takes a lower gear, and a steep one can't be climbed" {
+  car = simple_car([20_000, 10_000])
+  expect find(car, 0.3) == TopSpeed { speed: 90_00, gear: 0 }
+  expect find(car, 0.6) is none
+}
+
+test "a speed that could be held, but can't be reached, doesn't count" {
+  // Second gear takes over at 3,000 rpm with too little torque, though it has plenty at 4,000.
+  engine = engine_of([(1000, 200), (3000, 20), (4000, 200), (6000, 200)], 6000)
+  car = Setup { ..simple_car([20_000, 10_000]), engine }
+  expect outcome_at(car, 0.0, 150_00) == :held(1)
+  expect find(car, 0.0) == TopSpeed { speed: 90_00, gear: 0 }
+}
+
+test "speeds that weren't measured don't stop the car" {
+  car = Setup {
+    ..simple_car([30_000, 10_000]),
+    engine: engine_of([(4000, 200), (6000, 200)], 6000),
+  }
+
+  expect outcome_at(car, 0.0, 100_00) == :unmeasured
+  expect find(car, 0.0) == TopSpeed { speed: 180_00, gear: 1 }
+}
+
+test "nor does a curve that starts from no torque" {
+  car = Setup { ..simple_car([10_000]), engine: engine_of([(0, 0), (6000, 200)], 6000) }
+  expect find(car, 0.0) == TopSpeed { speed: 180_00, gear: 0 }
+}
