@@ -1,0 +1,37 @@
+import ./samples { is_close }
+
+expect number("3.45") == 3.45
+expect number(each("", ".", "1,200", "-1", "1e3", "NaN", "1.2.3", "1 200")) fails Invalid { .. }
+expect number("9".repeat(400)) fails Invalid { .. }
+
+fn weight(text: Str) -> F64 { measure(text, weight_units, 10.0, 2000.0) }
+
+expect weight(each("1000 kg", "1000kg", "1000  KG")) == 1000.0
+expect is_close(weight("2000 lb"), 907.185)
+
+expect weight(each("1000", "1000 t", "1000 kg 5")) fails Invalid {
+  message: "the unit must be kg or lb",
+}
+
+expect weight(each("9 kg", "5000 lb")) fails Invalid { message: "must be from 10 to 2000 kg" }
+expect is_close(measure("100 lb-ft", torque_units, 0.0, 1000.0), 135.582)
+expect is_close(measure("20 ft2", area_units, 0.0, 10.0), 1.858)
+
+expect percentage(each("85%", "85 %"), 1.0, 100.0) == 0.85
+expect percentage(each("0.85", "85", "101%", "%"), 1.0, 100.0) fails Invalid { .. }
+
+test "a tire is given by its size or its diameter" {
+  size = each("205/55R16", "205/55 r16", "P205/55ZR16", "LT205/55R16", "631.9 mm")
+  expect is_close(tire_diameter(size), 631.9)
+  expect is_close(tire_diameter(each("33x12.50R15", "33 in")), 838.2)
+  expect is_close(tire_diameter("295/80R22.5"), 1043.5)
+}
+
+expect tire_diameter(
+  each("205/55", "205/R16", "205/55R16 91V", "33xR15", "16", "2 in", "205/5500R16")
+) fails Invalid { .. }
+
+test "a size with any text after it is read or refused" (ending: Text) {
+  diameter = tire_diameter("205/55R16{ending}") catch _ { return }
+  expect 100.0 <= diameter <= 5000.0
+}
