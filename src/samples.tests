@@ -14,10 +14,10 @@ pub fn engine_of(readings: [(Int, Int)], rev_limit: Rpm) -> Engine {
 // It has a flat torque curve, and does 30 km/h for each 1,000 rpm in a gear of 1.
 pub fn simple_car(gears: [Ratio]) -> Setup {
   Setup {
-    name: "Simple",
     engine: engine_of([(1000, 200), (7000, 200)], 6000),
     gears,
     final_drive: 40_000,
+    tire: "636.62 mm",
     circumference: 2_000_000,
     efficiency: 0.9,
     kilograms: 1000.0,

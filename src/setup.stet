@@ -13,10 +13,10 @@ pub type Speed = Int where it >= 0
 pub type Circumference = Int where 100_000 <= it <= 20_000_000
 
 pub data Setup {
-  name: Text,
   engine: Engine,
   gears: List<Ratio>,
   final_drive: Ratio,
+  tire: Text,  // as it was entered
   circumference: Circumference,
   efficiency: F64,  // the share of the engine's torque that reaches the wheels
   kilograms: F64,
