@@ -17,7 +17,7 @@ pub fn simple_car(gears: [Ratio]) -> Setup {
     engine: engine_of([(1000, 200), (7000, 200)], 6000),
     gears,
     final_drive: 40_000,
-    tire: "636.62 mm",
+    tire: "636.6198 mm",
     circumference: 2_000_000,
     efficiency: 0.9,
     kilograms: 1000.0,
@@ -28,3 +28,20 @@ pub fn simple_car(gears: [Ratio]) -> Setup {
 }
 
 pub fn is_close(a: F64, b: F64) -> Bool { (a - b).abs() < 0.001 }
+
+// The sheet for simple_car([30_000, 10_000]). A line that's added to it is line 14.
+pub const simple_sheet = """
+  [present]
+  torque: Nm
+    1000 200
+    7000 200
+  rev limit: 6000
+  gears: 3 1.0
+  final drive: 4
+  tire: 636.6198 mm
+  weight: 1000 kg
+  drag coefficient: 0.3
+  frontal area: 2 m2
+  efficiency: 90%
+  rolling resistance: 0.01
+  """

@@ -1,0 +1,145 @@
+// Reads a job sheet, which has a customer's car as it is and as it might be. README.md shows one.
+import math { pi }
+import ./engine { Engine, Reading, Rpm, max_newton_meters, max_rpm, torque_scale }
+import ./quantities { Invalid, Unit, in_range, measure, number, percentage }
+import ./sections { Field, Key, Mistake }
+import ./setup { Setup }
+import ./shifts { Ratio, ratio_scale }
+import ./units { Units }
+
+// `hills` has the grades to draw besides level ground, from the gentlest up.
+pub data Job { title: Text, units: Units, hills: List<F64>, present: Setup, proposed: Setup? }
+
+pub fn read(sheet: Str) -> Job {
+  parts = sections.split(sheet)
+  title = optional(parts.heading, :title, text => Text(text)) else "Pulling force in every gear"
+  chosen_units = optional(parts.heading, :units, read_units) else Units.metric
+  hills = optional(parts.heading, :hills, read_hills) else [0.05, 0.1, 0.2]
+  present = read_setup(parts.present)
+
+  // The first field with a key is the one that's read, so the changes hide what they replace.
+  var proposed: Setup? = none
+  if parts.proposed is some(changes) { proposed = read_setup(changes + parts.present) }
+
+  Job { title, units: chosen_units, hills, present, proposed }
+}
+
+fn read_setup(fields: [Field]) -> Setup {
+  readings = read_torque(field_for(fields, :torque))
+  rev_limit = required(fields, :rev_limit, text => read_rev_limit(text, readings[0].rpm))
+  Setup {
+    engine: Engine { readings, rev_limit },
+    gears: required(fields, :gears, read_gears),
+    final_drive: required(fields, :final_drive, read_ratio),
+    tire: field_for(fields, :tire).value,
+    circumference: whole(required(fields, :tire, quantities.tire_diameter) * pi * 1000.0),
+    kilograms: required(fields, :weight, text => measure(text, quantities.weight_units, 10.0, 1e6)),
+    drag_coefficient: required(
+      fields,
+      :drag_coefficient,
+      text => in_range(number(text), 0.01, 5.0),
+    ),
+    frontal_area: required(
+      fields,
+      :frontal_area,
+      text => measure(text, quantities.area_units, 0.1, 100.0),
+    ),
+    efficiency: optional(fields, :efficiency, text => percentage(text, 1.0, 100.0)) else 0.85,
+    rolling_resistance: optional(
+      fields,
+      :rolling_resistance,
+      text => in_range(number(text), 0.0, 0.5),
+    ) else 0.012,
+  }
+}
+
+fn field_for(fields: [Field], key: Key) -> Field {
+  fields.first_where(field => field.key == key)
+    else fail Mistake { line: none, message: "[present] has no {key.label}" }
+}
+
+fn required<T: Owned>(fields: [Field], key: Key, parse: fn(Str) -> T fails Invalid) -> T {
+  field = field_for(fields, key)
+  if field.value.is_empty() {
+    fail Mistake { line: field.line, message: "{key.label} is blank" }
+  }
+
+  parse(field.value) catch e {
+    fail Mistake { line: field.line, message: "{key.label}: {e.message}" }
+  }
+}
+
+fn optional<T: Owned>(fields: [Field], key: Key, parse: fn(Str) -> T fails Invalid) -> T? {
+  if not fields.any(field => field.key == key) { return none }
+  required(fields, key, parse)
+}
+
+fn read_torque(field: Field) -> List<Reading> {
+  unit = quantities.unit_named(field.value, quantities.torque_units) catch e {
+    fail Mistake { line: field.line, message: "torque: {e.message}, with the readings below it" }
+  }
+
+  var readings = List<Reading>()
+  for row in field.rows {
+    reading = read_reading(row.text, unit) catch e {
+      fail Mistake { line: row.line, message: "torque: {e.message}" }
+    }
+
+    // Sorting them instead would hide a slip such as 25000 for 2500.
+    if readings.last() is some(previous) and previous.rpm >= reading.rpm {
+      fail Mistake {
+        line: row.line,
+        message: "torque: engine speeds must rise, but {reading.rpm} follows {previous.rpm}",
+      }
+    }
+
+    readings.push(reading)
+  }
+
+  if readings.size < 2 {
+    fail Mistake { line: field.line, message: "torque: a curve needs at least two readings" }
+  }
+
+  readings
+}
+
+fn read_reading(text: Str, unit: Unit) -> Reading {
+  [rpm, torque] = text.words().list()
+    else fail Invalid { message: "expected an engine speed and a torque, as in \"3000 145\"" }
+  newton_meters = in_range(number(torque) * unit.size, 0.0, F64(max_newton_meters), " Nm")
+  Reading { rpm: read_rpm(rpm), torque: whole(newton_meters * F64(torque_scale)) }
+}
+
+fn read_rpm(text: Str) -> Rpm {
+  if text.parse_digits(10) is some(digits) and Rpm.of(digits) is some(rpm) { return rpm }
+  fail Invalid { message: "expected a whole number of rpm up to {max_rpm}, but found \"{text}\"" }
+}
+
+fn read_rev_limit(text: Str, lowest: Rpm) -> Rpm {
+  limit = read_rpm(text.lower_ascii().trim_suffix("rpm").trim())
+  if limit <= lowest {
+    fail Invalid { message: "must be above the first torque reading, which is at {lowest} rpm" }
+  }
+
+  limit
+}
+
+fn read_ratio(text: Str) -> Ratio {
+  whole(in_range(number(text), 0.1, 1000.0) * F64(ratio_scale))
+}
+
+fn read_gears(text: Str) -> List<Ratio> { text.words().list().map(read_ratio) }
+
+fn read_hills(text: Str) -> List<F64> {
+  if text.equals_no_case_ascii("none") { return [] }
+  var grades = text.words().list().map(word => percentage(word, 0.1, 100.0))
+  grades.sort_by(grade => grade)
+  grades.dedup()
+  grades
+}
+
+fn read_units(text: Str) -> Units {
+  Units.from_name(text.lower_ascii()) else fail Invalid { message: "must be metric or us" }
+}
+
+fn whole(value: F64) -> Int { value.round().to_int() else panic("its range was checked") }
