@@ -1,0 +1,23 @@
+import ./drawn { chart_of, curves, rounded, texts }
+import ./samples { simple_sheet }
+
+test "each gear's curve runs from the first reading to the rev limit" {
+  expect curves(chart_of(simple_sheet), "gear present").map(rounded)
+    == ["10:6790 60:6790", "30:2260 180:2260"]
+}
+
+test "the axes can be in mph and pounds" {
+  svg = chart_of("units: us\n{simple_sheet}")
+  expect curves(svg, "gear present").map(rounded) == ["6:1530 37:1530", "19:510 112:510"]
+  expect texts(svg, "caption") == ["Road speed (mph)", "Force at the wheels (lbf)"]
+}
+
+test "the proposal is drawn over the present setup, on the same scales" {
+  svg = chart_of("{simple_sheet}\n[proposed]\nfinal drive: 2")
+  expect curves(svg, "gear present").map(rounded) == ["10:6790 60:6790", "30:2260 180:2260"]
+  expect curves(svg, "gear proposed").map(rounded) == ["20:3390 120:3390", "60:1130 360:1130"]
+  expect svg.cut_text("\"gear proposed\"").1 is some(rest) and not rest.contains("\"gear present\"")
+}
+
+expect texts(chart_of("title: <Smith & Sons>\n{simple_sheet}"), "title")
+  == ["&lt;Smith &amp; Sons&gt;"]

@@ -1,0 +1,62 @@
+// Reads a finished chart back as its reader would: by the labels on its axes.
+import ./chart
+import ./layers
+import ./sheet
+
+pub fn chart_of(text: Str) -> Text {
+  job = sheet.read(text) catch e { panic("the test's sheet has a mistake: {e.message}") }
+  chart.draw(job, layers.of_job(job))
+}
+
+// The chart has an element on each line.
+pub fn elements(svg: Str, class: Str) -> List<Text> {
+  svg.lines().filter(line => line.contains(" class=\"{class}\"")).map(line => Text(line))
+}
+
+pub fn texts(svg: Str, class: Str) -> List<Text> { elements(svg, class).map(content) }
+
+fn content(element: Str) -> Text { (element.cut('>').1 else panic("no content")).cut('<').0 }
+
+fn attribute(element: Str, name: Str) -> Text {
+  (element.cut_text(" {name}=\"").1 else panic("no {name}")).cut('"').0
+}
+
+fn number(text: Str) -> F64 {
+  text.replace(",", "").to_float() else panic("not a number: {text}")
+}
+
+pub fn number_in(element: Str, name: Str) -> F64 { number(attribute(element, name)) }
+
+// `slack` is how much the rounding of a position can change its value.
+pub data Scale { zero: F64, per_pixel: F64, slack: F64 }
+
+fn scale(svg: Str, class: Str, coordinate: Str) -> Scale {
+  ticks = elements(svg, class)
+  (zero, last) = (number_in(ticks[0], coordinate), ticks[ticks.size - 1])
+  per_pixel = number(content(last)) / (number_in(last, coordinate) - zero)
+  Scale { zero, per_pixel, slack: per_pixel.abs() * 0.006 }
+}
+
+pub fn speed_scale(svg: Str) -> Scale { scale(svg, "speed-tick", "x") }
+pub fn force_scale(svg: Str) -> Scale { scale(svg, "force-tick", "y") }
+
+pub data Spot { speed: F64, force: F64 }
+
+fn spot(speeds: Scale, forces: Scale, x: F64, y: F64) -> Spot {
+  Spot { speed: (x - speeds.zero) * speeds.per_pixel, force: (y - forces.zero) * forces.per_pixel }
+}
+
+pub fn curves(svg: Str, class: Str) -> List<List<Spot>> {
+  (speeds, forces) = (speed_scale(svg), force_scale(svg))
+  elements(svg, class).map(element => attribute(element, "points").words().map(pair => {
+    (x, some(y)) = pair.cut(',') else panic("not a point")
+    spot(speeds, forces, number(x), number(y))
+  }))
+}
+
+// Rounds to whole units of speed and tens of force, for tests with figures worked out by hand.
+pub fn rounded(spots: [Spot]) -> Text {
+  spots
+    .map(each_spot => "{each_spot.speed.to_fixed(0)}:{(each_spot.force / 10.0).round() * 10.0}")
+    .join(" ")
+}
