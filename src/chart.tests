@@ -21,3 +21,18 @@ test "the proposal is drawn over the present setup, on the same scales" {
 
 expect texts(chart_of("title: <Smith & Sons>\n{simple_sheet}"), "title")
   == ["&lt;Smith &amp; Sons&gt;"]
+
+fn ends(curve: [drawn.Spot]) -> Text { rounded([curve[0], curve[curve.size - 1]]) }
+
+test "resistance is drawn for level ground and each hill, as far as the edge of the plot" {
+  svg = chart_of("hills: 10% 75%\n{simple_sheet}")
+  expect curves(svg, "resistance level").map(ends) == ["0:100 200:1230"]
+  expect curves(svg, "resistance hill").map(ends) == ["0:1070 200:2210", "0:5960 191:7000"]
+}
+
+test "the proposal has its own resistance only if that changes" {
+  expect curves(chart_of("{simple_sheet}\n[proposed]\ngears: 2 1"), "resistance level proposed")
+    .is_empty()
+  loaded = chart_of("{simple_sheet}\n[proposed]\nweight: 2000 kg")
+  expect curves(loaded, "resistance level proposed").map(ends) == ["0:200 200:1330"]
+}

@@ -33,6 +33,10 @@ pub fn Frame.point(self, km_per_hour: F64, newtons: F64) -> Point {
   }
 }
 
+// The speed in km/h at the right edge, and the force in newtons at the top.
+pub fn Frame.max_speed(self) -> F64 { @speeds.end() / @units.speed(1.0) }
+pub fn Frame.max_force(self) -> F64 { @forces.end() / @units.force(1.0) }
+
 pub fn pixels(length: F64) -> F64 { length.round_to(2) }
 
 // The value of a `points` attribute.

@@ -57,8 +57,16 @@ pub fn Setup.force_at(self, gear: Ratio, speed: Speed) -> F64? {
 
 // The force in newtons from the slope, the tires and the air. A grade is the rise over the run.
 pub fn Setup.resistance(self, grade: F64, speed_in_km_per_hour: F64) -> F64 {
-  meters_per_second = speed_in_km_per_hour / 3.6
   ground = @kilograms * gravity * (grade + @rolling_resistance) / (1.0 + grade * grade).sqrt()
-  air = 0.5 * air_density * @drag_coefficient * @frontal_area * meters_per_second.powi(2)
-  ground + air
+  ground + @drag_factor() * (speed_in_km_per_hour / 3.6).powi(2)
 }
+
+// The speed in km/h at which the resistance has grown to `newtons`.
+pub fn Setup.speed_against(self, grade: F64, newtons: F64) -> F64 {
+  require newtons >= @resistance(grade, 0.0)
+
+  ((newtons - @resistance(grade, 0.0)) / @drag_factor()).sqrt() * 3.6
+}
+
+// The air's drag at 1 m/s.
+fn Setup.drag_factor(self) -> F64 { 0.5 * air_density * @drag_coefficient * @frontal_area }

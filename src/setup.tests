@@ -25,3 +25,5 @@ test "resistance adds up the tires, the air and the slope" {
   // A grade of 75% is a 3-4-5 triangle.
   expect is_close(car.resistance(0.75, 108.0), 9806.65 * 0.6 + 98.0665 * 0.8 + 330.75)
 }
+
+expect is_close(car.speed_against(0.0, 98.0665 + 330.75), 108.0)

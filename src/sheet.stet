@@ -10,6 +10,9 @@ import ./units { Units }
 // `hills` has the grades to draw besides level ground, from the gentlest up.
 pub data Job { title: Text, units: Units, hills: List<F64>, present: Setup, proposed: Setup? }
 
+// Level ground, and then the hills.
+pub fn Job.grades(self) -> List<F64> { [0.0] + @hills }
+
 pub fn read(sheet: Str) -> Job {
   parts = sections.split(sheet)
   title = optional(parts.heading, :title, text => Text(text)) else "Pulling force in every gear"

@@ -9,4 +9,7 @@ line, polyline { fill: none; stroke: currentColor; stroke-linejoin: round }
 .grid { stroke: #e8eaed }
 .gear { stroke-width: 2.4 }
 .gear.proposed { stroke-dasharray: 9 3 }
+.resistance { color: #6e7781; stroke-width: 1 }
+.resistance.level { color: #424a53; stroke-width: 1.8 }
+.resistance.proposed { color: #c8500a; stroke-dasharray: 2 3 }
 </style>
