@@ -36,3 +36,10 @@ test "the proposal has its own resistance only if that changes" {
   loaded = chart_of("{simple_sheet}\n[proposed]\nweight: 2000 kg")
   expect curves(loaded, "resistance level proposed").map(ends) == ["0:200 200:1330"]
 }
+
+test "each curve is named" {
+  svg = chart_of("hills: 8%\n{simple_sheet}\n[proposed]\ngears: 3 2 1")
+  expect texts(svg, "label gear-name present") == ["1st", "2nd"]
+  expect texts(svg, "label gear-name proposed") == ["1st", "2nd", "3rd"]
+  expect texts(svg, "label grade") == ["level ground", "8% hill"]
+}

@@ -7,7 +7,7 @@ pub const page_width = 1200.0
 pub const left = 84.0
 pub const right = 1164.0
 pub const top = 0.0
-pub const bottom = 620.0
+pub const bottom = 700.0
 
 // The room that the plot takes, with the labels below it.
 pub const height = bottom + 60.0
@@ -75,5 +75,5 @@ pub fn Frame.draw(self) -> Html {
 test "the scales are in the units that are shown" {
   frame = Frame.covering(:us, 156.0, 4200.0)
   expect (frame.speeds.end(), frame.forces.end()) == (100.0, 1000.0)
-  expect points_text([frame.point(0.0, 0.0), frame.point(160.9344, 4448.2216)]) == "84,620 1164,0"
+  expect points_text([frame.point(0.0, 0.0), frame.point(160.9344, 4448.2216)]) == "84,700 1164,0"
 }

@@ -1,18 +1,24 @@
 // Draws the forces against road speed.
 import markup
-import ./frame { Frame, Point, points_text }
+import ./frame { Frame, Point, pixels, points_text }
+import ./labels { Layout, Side, Weight }
 import ./layers { Layer }
 import ./setup { Setup }
 import ./sheet { Job }
+import ./words { gear_name, grade_name }
 
-// What has been drawn so far, from the bottom up.
-type Plot { frame: Frame, parts: List<Html> }
+// `parts` is what has been drawn so far, from the bottom up. Labels wait until all of it is there
+// for them to avoid.
+type Plot { frame: Frame, parts: List<Html>, layout: Layout, labels: List<Label> = [] }
+
+data Label { class: Text, point: Point, side: Side, text: Text }
 
 pub fn draw(job: Job, layers: [Layer]) -> Html {
   scales = frame_for(job, layers)
-  var plot = Plot { frame: scales, parts: [scales.draw()] }
+  var plot = Plot { frame: scales, parts: [scales.draw()], layout: Layout() }
   for grade in job.grades() { plot.add_resistance(job, grade) }
   for layer in layers { plot.add_gears(layer) }
+  for label in replace(edit plot.labels, []) { plot.add_label(label) }
   "{plot.parts}"
 }
 
@@ -32,14 +38,31 @@ fn frame_for(job: Job, layers: [Layer]) -> Frame {
   Frame.covering(job.units, fastest, strongest)
 }
 
-fn Plot.add_line(edit self, class: Str, points: [Point]) {
+fn Plot.add_line(edit self, class: Str, points: [Point], weight: Weight) {
   @parts.push("<polyline class=\"{class}\" points=\"{points_text(points)}\"/>\n")
+  @layout.avoid_line(points, weight)
+}
+
+fn Plot.add_label(edit self, label: Label) {
+  // The font is the viewer's, so the width is an estimate.
+  spot = @layout.place(label.point, label.side, 6.8 * F64(label.text.char_count()) + 4.0, 14.0)
+  if spot.leader is some(end) { @add_line("leader {label.class}", [label.point, end], :bold) }
+  (x, y) = (pixels(spot.box.center.x), pixels(spot.box.center.y))
+  @parts.push(
+    "<text class=\"label {label.class}\" x=\"{x}\" y=\"{y}\" dy=\"4\">{label.text}</text>\n"
+  )
 }
 
 fn Plot.add_gears(edit self, layer: Layer) {
-  for curve in layer.curves {
+  for position, curve in layer.curves {
     points = curve.map(pull => @frame.point(pull.km_per_hour, pull.newtons))
-    @add_line("gear {layer.role.name}", points)
+    @add_line("gear {layer.role.name}", points, :bold)
+    @labels.push(Label {
+      class: "gear-name {layer.role.name}",
+      point: points[0],
+      side: :left,
+      text: gear_name(position),
+    })
   }
 }
 
@@ -47,11 +70,25 @@ fn Plot.add_gears(edit self, layer: Layer) {
 fn Plot.add_resistance(edit self, job: Job, grade: F64) {
   kind = if grade == 0.0 { "level" } else { "hill" }
   present = resistance_curve(@frame, job.present, grade)
-  @add_line("resistance {kind}", present)
+  @add_line("resistance {kind}", present, :faint)
+  @label_resistance("grade", present, grade)
   if job.proposed is some(proposed) {
     changed = resistance_curve(@frame, proposed, grade)
-    if changed != present { @add_line("resistance {kind} proposed", changed) }
+    if changed != present {
+      @add_line("resistance {kind} proposed", changed, :faint)
+      @label_resistance("grade proposed", changed, grade)
+    }
   }
+}
+
+// The label goes near the fast end, where there are fewest gears.
+fn Plot.label_resistance(edit self, class: Str, curve: [Point], grade: F64) {
+  @labels.push(Label {
+    class,
+    point: curve[curve.size * 19 / 20],
+    side: :centered,
+    text: grade_name(grade),
+  })
 }
 
 // It runs from a standstill to whichever edge of the plot it meets.

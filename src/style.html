@@ -2,6 +2,7 @@
 text { font-family: Helvetica, Arial, "Liberation Sans", sans-serif; font-size: 13px; fill: currentColor }
 line, polyline { fill: none; stroke: currentColor; stroke-linejoin: round }
 .page { color: #22272e }
+.grade { color: #57606a }
 .present { color: #1a5ba6 }
 .proposed { color: #c8500a }
 .title { font-size: 22px; font-weight: bold }
@@ -12,4 +13,7 @@ line, polyline { fill: none; stroke: currentColor; stroke-linejoin: round }
 .resistance { color: #6e7781; stroke-width: 1 }
 .resistance.level { color: #424a53; stroke-width: 1.8 }
 .resistance.proposed { color: #c8500a; stroke-dasharray: 2 3 }
+.label { font-size: 12px; text-anchor: middle; stroke: white; stroke-width: 4; stroke-linejoin: round; paint-order: stroke }
+.leader { stroke-width: 0.6 }
+.gear-name { font-weight: bold }
 </style>

@@ -1,0 +1,24 @@
+// The names that the plot and the table share.
+
+// `position` counts from 0.
+pub fn gear_name(position: Size) -> Text {
+  number = position + 1
+  suffix = match number % 10 {
+    _ if 11 <= number % 100 <= 13 => "th"
+    1 => "st"
+    2 => "nd"
+    3 => "rd"
+    else => "th"
+  }
+
+  "{number}{suffix}"
+}
+
+pub fn grade_name(grade: F64) -> Text {
+  if grade == 0.0 { "level ground" } else { "{(grade * 100.0).round_to(2)}% hill" }
+}
+
+expect [0, 1, 2, 3, 10, 11, 12, 20].map(position => gear_name(position)).join(" ")
+  == "1st 2nd 3rd 4th 11th 12th 13th 21st"
+
+expect [0.0, 0.07, 0.125].map(grade_name) == ["level ground", "7% hill", "12.5% hill"]
