@@ -1,4 +1,4 @@
-import ./drawn { chart_of, curves, rounded, texts }
+import ./drawn { chart_of, curves, marks, rounded, texts }
 import ./samples { simple_sheet }
 
 test "each gear's curve runs from the first reading to the rev limit" {
@@ -42,4 +42,36 @@ test "each curve is named" {
   expect texts(svg, "label gear-name present") == ["1st", "2nd"]
   expect texts(svg, "label gear-name proposed") == ["1st", "2nd", "3rd"]
   expect texts(svg, "label grade") == ["level ground", "8% hill"]
+}
+
+test "a shift at the limit drops to the next gear's curve" {
+  svg = chart_of(simple_sheet)
+  expect rounded(marks(svg, "shift present")) == "60:6790"
+  expect curves(svg, "drop present").map(rounded) == ["60:6790 60:2260"]
+  expect texts(svg, "label shift present") == ["1→2 at 60"]
+}
+
+// With gears of 2 and 1, the forces are equal at 6,000 rpm in first.
+const falling_sheet = simple_sheet
+  .replace("7000 200", "4000 200\n7000 50")
+  .replace("6000", "7000")
+  .replace("3 1.0", "2 1")
+
+test "a shift before the limit is where the curves cross" {
+  expect curves(chart_of(falling_sheet), "drop present").map(rounded) == ["90:2260 90:2260"]
+}
+
+test "a pair without a shift gets a warning at the end of its lower gear" {
+  svg = chart_of(simple_sheet.replace("3 1.0", "9 1 1 0.5"))
+  expect rounded(marks(svg, "warning present")) == "20:20360 180:2260"
+  expect texts(svg, "label warning present") == ["1→2 no shift", "2→3 no shift"]
+  expect texts(svg, "label shift present") == ["3→4 at 180"]
+}
+
+test "each setup's top speed on level ground is marked, if it has one" {
+  svg = chart_of("{simple_sheet}\n[proposed]\nfinal drive: 2")
+  expect rounded(marks(svg, "top-speed present")) == "180:2260"
+  expect rounded(marks(svg, "top-speed proposed")) == "191:1130"
+  expect texts(svg, "label top-speed present") == ["top speed 180.0 km/h"]
+  expect marks(chart_of(simple_sheet.replace(" 200", " 0")), "top-speed present").is_empty()
 }

@@ -54,6 +54,15 @@ pub fn curves(svg: Str, class: Str) -> List<List<Spot>> {
   }))
 }
 
+pub fn marks(svg: Str, class: Str) -> List<Spot> {
+  (speeds, forces) = (speed_scale(svg), force_scale(svg))
+  elements(svg, "mark {class}").map(element => {
+    ["M", x, y, ..] =
+      attribute(element, "d").words().list() else panic("a mark starts at its center")
+    spot(speeds, forces, number(x), number(y))
+  })
+}
+
 // Rounds to whole units of speed and tens of force, for tests with figures worked out by hand.
 pub fn rounded(spots: [Spot]) -> Text {
   spots

@@ -18,6 +18,7 @@ pub table Weight | cost: Int {
 pub table Side | dx: F64 | dy: F64 {
   centered     | 0.0     | 0.0
   left         | -1.0    | 0.0
+  upper_left   | -1.0    | -1.0
   upper_right  | 1.0     | -1.0
 }
 

@@ -1,11 +1,13 @@
 // Draws the forces against road speed.
 import markup
 import ./frame { Frame, Point, pixels, points_text }
-import ./labels { Layout, Side, Weight }
+import ./labels { Layout, Rectangle, Side, Weight }
 import ./layers { Layer }
-import ./setup { Setup }
+import ./marks { Mark }
+import ./setup { Setup, km_per_hour }
 import ./sheet { Job }
-import ./words { gear_name, grade_name }
+import ./shifts { Shift }
+import ./words { gear_name, grade_name, pair_name }
 
 // `parts` is what has been drawn so far, from the bottom up. Labels wait until all of it is there
 // for them to avoid.
@@ -18,6 +20,8 @@ pub fn draw(job: Job, layers: [Layer]) -> Html {
   var plot = Plot { frame: scales, parts: [scales.draw()], layout: Layout() }
   for grade in job.grades() { plot.add_resistance(job, grade) }
   for layer in layers { plot.add_gears(layer) }
+  for layer in layers { plot.add_top_speed(layer, layers) }
+  for layer in layers { plot.add_advice(layer) }
   for label in replace(edit plot.labels, []) { plot.add_label(label) }
   "{plot.parts}"
 }
@@ -92,11 +96,79 @@ fn Plot.label_resistance(edit self, class: Str, curve: [Point], grade: F64) {
 }
 
 // It runs from a standstill to whichever edge of the plot it meets.
-fn resistance_curve(scales: Frame, setup: Setup, grade: F64) -> List<Point> {
+fn resistance_curve(scales: Frame, car: Setup, grade: F64) -> List<Point> {
   pieces = 60
-  end = min(scales.max_speed(), setup.speed_against(grade, scales.max_force()))
+  end = min(scales.max_speed(), car.speed_against(grade, scales.max_force()))
   List.filled_by(pieces + 1, i => {
     speed = end * F64(i) / F64(pieces)
-    scales.point(speed, setup.resistance(grade, speed))
+    scales.point(speed, car.resistance(grade, speed))
   })
+}
+
+fn Plot.add_mark(edit self, mark: Mark, layer: Layer, point: Point) {
+  @parts.push(mark.draw("{mark.class} {layer.role.name}", point))
+  @layout.avoid_box(Rectangle { center: point, width: 4.0, height: 4.0 })
+}
+
+fn Plot.label_mark(
+  edit self,
+  mark: Mark,
+  layer: Layer,
+  point: Point,
+  text: Str,
+  side: Side = :upper_right,
+) {
+  @labels.push(Label { class: "{mark.class} {layer.role.name}", point, side, text })
+}
+
+fn Plot.add_advice(edit self, layer: Layer) {
+  for position, advice in layer.advice {
+    match advice {
+      :shift(shift) => @add_shift(layer, position, shift)
+      :warning(_) => {
+        end = layer.curves[position].last() else panic("a curve ends at the limit")
+        point = @frame.point(end.km_per_hour, end.newtons)
+        @add_mark(:warning, layer, point)
+        @label_mark(:warning, layer, point, "{pair_name(position)} no shift")
+      }
+    }
+  }
+}
+
+// The mark is on the gear that's left, with a line to where the next gear takes over.
+fn Plot.add_shift(edit self, layer: Layer, position: Size, shift: Shift) {
+  car = layer.setup
+  (gear, next) = (car.gears[position], car.gears[position + 1])
+  speed = car.road_speed(gear, shift.rpm)
+  (before, after) = (shift.rpm * 1000, shifts.milli_rpm_after_shift(gear, next, shift.rpm))
+  if not (car.engine.covers(before) and car.engine.covers(after)) {
+    panic("a shift starts and lands within the engine's range")
+  }
+
+  from = @frame.point(speed, car.force(gear, car.engine.torque_at(before)))
+  to = @frame.point(speed, car.force(next, car.engine.torque_at(after)))
+  @add_line("drop {layer.role.name}", [from, to], :bold)
+  @add_mark(:shift, layer, from)
+  @label_mark(
+    :shift,
+    layer,
+    from,
+    "{pair_name(position)} at {@frame.units.speed(speed).to_fixed(0)}",
+  )
+}
+
+fn Plot.add_top_speed(edit self, layer: Layer, layers: [Layer]) {
+  top = layer.top_speeds[0] else return
+  force = layer.setup.force_at(layer.setup.gears[top.gear], top.speed)
+    else panic("the gear holds the top speed")
+  speed = km_per_hour(top.speed)
+  point = @frame.point(speed, force)
+  @add_line("plumb {layer.role.name}", [point, @frame.point(speed, 0.0)], :bold)
+  @add_mark(:top_speed, layer, point)
+
+  // The labels go at the foot of the lines, and face away from each other.
+  is_slower = layers.any(other => other.top_speeds[0] is some(rival) and rival.speed > top.speed)
+  foot = Point { x: point.x, y: frame.bottom - 12.0 }
+  side = if is_slower { Side.upper_left } else { Side.upper_right }
+  @label_mark(:top_speed, layer, foot, "top speed {@frame.units.speed_text(speed)}", side)
 }

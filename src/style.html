@@ -13,7 +13,13 @@ line, polyline { fill: none; stroke: currentColor; stroke-linejoin: round }
 .resistance { color: #6e7781; stroke-width: 1 }
 .resistance.level { color: #424a53; stroke-width: 1.8 }
 .resistance.proposed { color: #c8500a; stroke-dasharray: 2 3 }
+.mark { fill: currentColor; stroke: white; stroke-width: 1.2 }
+.mark.proposed { fill: white; fill-opacity: 0.55; stroke: currentColor; stroke-width: 2 }
+.mark.warning { fill: #ffd33d; fill-opacity: 1; stroke: currentColor }
+.drop { stroke-width: 1 }
+.plumb { stroke-width: 1.2; stroke-dasharray: 4 3 }
 .label { font-size: 12px; text-anchor: middle; stroke: white; stroke-width: 4; stroke-linejoin: round; paint-order: stroke }
+.label.grade { stroke-width: 7 }
 .leader { stroke-width: 0.6 }
-.gear-name { font-weight: bold }
+.gear-name, .top-speed { font-weight: bold }
 </style>

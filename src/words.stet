@@ -14,6 +14,9 @@ pub fn gear_name(position: Size) -> Text {
   "{number}{suffix}"
 }
 
+// Names the pair that starts with the gear at `position`.
+pub fn pair_name(position: Size) -> Text { "{position + 1}→{position + 2}" }
+
 pub fn grade_name(grade: F64) -> Text {
   if grade == 0.0 { "level ground" } else { "{(grade * 100.0).round_to(2)}% hill" }
 }
