@@ -4,19 +4,31 @@ import ./frame { page_width }
 import ./layers { Layer }
 import ./plot
 import ./sheet { Job }
+import ./summary
+import ./summary_table
+import ./words { wrap }
 
 const style: Html = embed "style.html"
 
 pub fn draw(job: Job, layers: [Layer]) -> Text {
-  plot_top = 64.0
-  height = plot_top + frame.height
+  var title = List<Html>(), baseline = 12.0
+  for line in wrap(job.title, 80) {
+    baseline += 28.0
+    title.push("<text class=\"title\" x=\"{frame.left}\" y=\"{baseline}\">{line}</text>\n")
+  }
+
+  results = summary_table.draw(summary.sections(job, layers), layers)
+  plot_top = baseline + 24.0
+  table_top = plot_top + frame.height
+  height = table_top + results.height + 36.0
   page: Html = """
     <svg xmlns="http://www.w3.org/2000/svg" class="page" width="{page_width}" height="{height}" viewBox="0 0 {page_width} {height}">
     <title>{job.title}</title>
     {style}<rect width="100%" height="100%" fill="white"/>
-    <text class="title" x="{frame.left}" y="40">{job.title}</text>
-    <g transform="translate(0 {plot_top})">
+    {title}<g transform="translate(0 {plot_top})">
     {plot.draw(job, layers)}</g>
+    <g transform="translate(0 {table_top})">
+    {results.markup}</g>
     </svg>
 
     """

@@ -8,6 +8,7 @@ import ./chart
 import ./layers
 import ./sections { Mistake }
 import ./sheet
+import ./summary
 
 // Draws a car's force at the wheels in every gear as an SVG chart, with its shifts and top speed.
 data Options {
@@ -58,6 +59,8 @@ fn run(options: Options) {
   save(options, chart.draw(job, shown)) catch io.Error(e) {
     fail Failure { exit_code: cannot_save, message: "{e}" }
   }
+
+  for warning in summary.warnings(shown) { io.print_error("pulling-force: warning: {warning}") }
 }
 
 fn main() -> u8 {

@@ -43,3 +43,12 @@ test "files that can't be used are reported" with scenarios {
 test "whatever fails, the saved chart is the old one or the new one" with scenarios {
   with_tool(() => check_all_or_nothing("car -o old.svg"))
 }
+
+test "a warning is printed as well as drawn, and isn't a failure" with scenarios {
+  with_tool(() => {
+    reason = "2nd is no taller than 1st, so check the ratios and their order"
+    expect run_command("-o new.svg", input: simple_sheet.replace("3 1.0", "1 3"))
+      == CommandResult { stderr: "pulling-force: warning: present 1→2: {reason}\n" }
+    expect read_file("new.svg") is some(svg) and svg.contains(">Warning: {reason}<")
+  })
+}

@@ -22,4 +22,7 @@ line, polyline { fill: none; stroke: currentColor; stroke-linejoin: round }
 .label.grade { stroke-width: 7 }
 .leader { stroke-width: 0.6 }
 .gear-name, .top-speed { font-weight: bold }
+.heading { font-size: 14px; font-weight: bold }
+.row { color: #57606a }
+.highlighted { color: #a4262c }
 </style>

@@ -20,8 +20,13 @@ pub fn Units.force(self, newtons: F64) -> F64 {
   }
 }
 
+// The speed as it's printed.
+pub fn Units.shown_speed(self, km_per_hour: F64) -> F64 {
+  (@speed(km_per_hour) * 10.0).round() / 10.0
+}
+
 pub fn Units.speed_text(self, km_per_hour: F64) -> Text {
-  "{@speed(km_per_hour).to_fixed(1)} {@speed_name}"
+  "{@shown_speed(km_per_hour).to_fixed(1)} {@speed_name}"
 }
 
 expect Units.metric.speed_text(100.0) == "100.0 km/h"

@@ -1,4 +1,4 @@
-// The names that the plot and the table share.
+// The wording that the parts of the chart share.
 
 // `position` counts from 0.
 pub fn gear_name(position: Size) -> Text {
@@ -20,6 +20,22 @@ pub fn pair_name(position: Size) -> Text { "{position + 1}→{position + 2}" }
 pub fn grade_name(grade: F64) -> Text {
   if grade == 0.0 { "level ground" } else { "{(grade * 100.0).round_to(2)}% hill" }
 }
+
+// Breaks text at spaces. A word that's longer than a line gets a line to itself.
+pub fn wrap(text: Str, max_characters: Int) -> List<Text> {
+  var lines = List<Text>()
+  for word in text.words() {
+    if lines.last() is some(line) and line.char_count() + 1 + word.char_count() <= max_characters {
+      lines[lines.size - 1].add(" {word}")
+    } else {
+      lines.push(word)
+    }
+  }
+
+  lines
+}
+
+expect wrap("a bc d efghi j", 4) == ["a bc", "d", "efghi", "j"]
 
 expect [0, 1, 2, 3, 10, 11, 12, 20].map(position => gear_name(position)).join(" ")
   == "1st 2nd 3rd 4th 11th 12th 13th 21st"

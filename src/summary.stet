@@ -1,0 +1,128 @@
+// Puts the results into words, as rows with a cell for each setup.
+import ./layers { Layer }
+import ./setup { Setup, km_per_hour }
+import ./sheet { Job }
+import ./shifts { Shift, Warning }
+import ./top_speed { TopSpeed }
+import ./units { Units }
+import ./words { gear_name, grade_name, pair_name }
+
+pub data Cell { text: Text, is_highlighted: Bool = false }
+pub data Row { label: Text, cells: List<Cell> }
+pub data Section { title: Text, rows: List<Row> }
+
+pub fn sections(job: Job, layers: [Layer]) -> List<Section> {
+  all: List<Section> = [
+    Section { title: "Top speed", rows: top_speed_rows(job, layers) },
+    Section { title: "Shifts", rows: shift_rows(job.units, layers) },
+  ]
+
+  all.filter(section => not section.rows.is_empty())
+}
+
+// A line for each pair of gears that has no shift.
+pub fn warnings(layers: [Layer]) -> List<Text> {
+  var lines = List<Text>()
+  for layer in layers {
+    for position, advice in layer.advice {
+      :warning(warning) = advice else continue
+      reason = explain_warning(layer.setup, position, warning)
+      lines.push("{layer.role.name} {pair_name(position)}: {reason}")
+    }
+  }
+
+  lines
+}
+
+fn top_speed_rows(job: Job, layers: [Layer]) -> List<Row> {
+  var rows = List<Row>()
+  for i, grade in job.grades() {
+    cells = layers.map(layer => {
+      top = layer.top_speeds[i] else return Cell { text: "No gear can hold any speed" }
+      compared = if layer.role is :proposed { layers[0].top_speeds[i] } else { none }
+      Cell { text: explain_top_speed(job.units, layer.setup, top, compared) }
+    })
+
+    rows.push(Row { label: "On {grade_name(grade)}", cells })
+  }
+
+  rows
+}
+
+fn explain_top_speed(units: Units, car: Setup, top: TopSpeed, compared: TopSpeed?) -> Text {
+  var text = units.speed_text(km_per_hour(top.speed))
+  if compared is some(before) { text.add(" ({change_in_speed(units, before, top)})") }
+  text.add(" in {gear_name(top.gear)}")
+  if top.is_at_limit(car) { return "{text}, at {limit_name(car)}" }
+  "{text} at {rpm_text(car.milli_rpm(car.gears[top.gear], top.speed))}, where the force runs out"
+}
+
+// It's the difference between the figures as they're printed, so that the row adds up.
+fn change_in_speed(units: Units, before: TopSpeed, after: TopSpeed) -> Text {
+  change =
+    units.shown_speed(km_per_hour(after.speed)) - units.shown_speed(km_per_hour(before.speed))
+  if change == 0.0 { return "no change" }
+  "{if change > 0.0 { "+" } else { "−" }}{change.abs().to_fixed(1)}"
+}
+
+fn shift_rows(units: Units, layers: [Layer]) -> List<Row> {
+  pairs = layers.map(layer => layer.advice.size).max() else 0
+  List.filled_by(pairs, position => Row {
+    label: "{gear_name(position)} to {gear_name(position + 1)}",
+    cells: layers.map(layer => match layer.advice.get(position) {
+      some(:shift(shift)) => Cell { text: explain_shift(units, layer, position, shift) }
+      some(:warning(warning)) => Cell {
+        text: "Warning: {explain_warning(layer.setup, position, warning)}",
+        is_highlighted: true,
+      }
+      none => Cell { text: "There's no {gear_name(position + 1)} gear" }
+    }),
+  })
+}
+
+fn explain_shift(units: Units, layer: Layer, position: Size, shift: Shift) -> Text {
+  car = layer.setup
+  (gear, next) = (car.gears[position], car.gears[position + 1])
+  speed = car.road_speed(gear, shift.rpm)
+  after = shifts.milli_rpm_after_shift(gear, next, shift.rpm)
+  cause = match shift.cause {
+    :next_pulls_harder => "as {gear_name(position + 1)} pulls harder"
+    :limit => "at {limit_name(car)}"
+  }
+
+  var text =
+    "{units.speed_text(speed)}, from {shift.rpm.with_commas()} to {rpm_text(after)}, {cause}"
+  if shifts.is_lead_lost(car.engine, gear, next, shift) {
+    text.add(" (but {gear_name(position)} catches up again later)")
+  }
+
+  // A top speed is rounded down, so a shift that's exactly there is less than one unit above it.
+  if layer.top_speeds[0] is some(top) and speed > km_per_hour(top.speed + 1) {
+    text.add(" (above the top speed)")
+  }
+
+  text
+}
+
+fn explain_warning(car: Setup, position: Size, warning: Warning) -> Text {
+  (name, next_name) = (gear_name(position), gear_name(position + 1))
+  match warning {
+    :not_taller => "{next_name} is no taller than {name}, so check the ratios and their order"
+    :gap => {
+      (gear, next) = (car.gears[position], car.gears[position + 1])
+      after = shifts.milli_rpm_after_shift(gear, next, car.engine.highest_rpm())
+      first_reading = car.engine.lowest_rpm().with_commas()
+      "even from {limit_name(car)}, {next_name} drops the engine to {(after / 1000).with_commas()} rpm, below the first reading at {first_reading}"
+    }
+  }
+}
+
+fn limit_name(car: Setup) -> Str {
+  if car.engine.highest_rpm() == car.engine.rev_limit {
+    "the rev limit"
+  } else {
+    "the last reading"
+  }
+}
+
+fn rpm_text(milli_rpm: Int) -> Text { "{((milli_rpm + 500) / 1000).with_commas()} rpm" }

@@ -1,0 +1,43 @@
+import ./samples { simple_sheet }
+
+fn rows_of(text: Str, title: Str) -> List<Text> {
+  job = sheet.read(text)
+  section = sections(job, layers.of_job(job))
+      .first_where(each_section => each_section.title == title)
+    else return []
+  section.rows.map(row => "{row.label} | {row.cells.map(cell => cell.text).join(" | ")}")
+}
+
+test "top speeds say what sets them, and how the proposal compares" {
+  expect rows_of("hills: 30% 100%\n{simple_sheet}\n[proposed]\ngears: 3 1 0.5", "Top speed") == [
+    "On level ground | 180.0 km/h in 2nd, at the rev limit | 190.9 km/h (+10.9) in 3rd at 3,181 rpm, where the force runs out",
+    "On 30% hill | 60.0 km/h in 1st, at the rev limit | 60.0 km/h (no change) in 1st, at the rev limit",
+    "On 100% hill | No gear can hold any speed | No gear can hold any speed",
+  ]
+}
+
+test "a limit that comes from the measurements isn't called the rev limit" {
+  text = "units: us\nhills: none\n{simple_sheet}\n[proposed]\ntorque: Nm\n1000 200\n5000 200"
+  expect rows_of(text, "Top speed")[0].ends_with("| 93.2 mph (−18.6) in 2nd, at the last reading")
+  expect rows_of(text, "Shifts")[0]
+    .ends_with("| 31.1 mph, from 5,000 to 1,667 rpm, at the last reading")
+}
+
+test "each pair has a row, with its shift or its warning" {
+  expect rows_of("{simple_sheet}\n[proposed]\ngears: 7 1 1", "Shifts") == [
+    "1st to 2nd | 60.0 km/h, from 6,000 to 2,000 rpm, at the rev limit | Warning: even from the rev limit, 2nd drops the engine to 857 rpm, below the first reading at 1,000",
+    "2nd to 3rd | There's no 3rd gear | Warning: 3rd is no taller than 2nd, so check the ratios and their order",
+  ]
+
+  expect rows_of(simple_sheet.replace("3 1.0", "1"), "Shifts").is_empty()
+}
+
+test "a shift says if it can't be reached, or its lead doesn't last" {
+  tall = rows_of(simple_sheet.replace("3 1.0", "1 0.4 0.3"), "Shifts")
+  expect tall.map(row => row.ends_with("(above the top speed)")) == [false, true]
+
+  dipped = simple_sheet.replace("7000 200", "4000 200\n4100 0\n4200 200\n7000 200")
+  expect rows_of(dipped, "Shifts") == [
+    "1st to 2nd | 40.7 km/h, from 4,067 to 1,356 rpm, as 2nd pulls harder (but 1st catches up again later)",
+  ]
+}
