@@ -1,7 +1,9 @@
 // Puts the parts of the chart together as an SVG file.
 import markup
 import ./frame { page_width }
+import ./inputs
 import ./layers { Layer }
+import ./legend
 import ./plot
 import ./sheet { Job }
 import ./summary
@@ -17,15 +19,19 @@ pub fn draw(job: Job, layers: [Layer]) -> Text {
     title.push("<text class=\"title\" x=\"{frame.left}\" y=\"{baseline}\">{line}</text>\n")
   }
 
-  results = summary_table.draw(summary.sections(job, layers), layers)
-  plot_top = baseline + 24.0
+  sections = summary.sections(job, layers) + [inputs.section(job.units, layers)]
+  results = summary_table.draw(sections, layers)
+  legend_middle = baseline + 28.0
+  plot_top = legend_middle + 28.0
   table_top = plot_top + frame.height
   height = table_top + results.height + 36.0
   page: Html = """
     <svg xmlns="http://www.w3.org/2000/svg" class="page" width="{page_width}" height="{height}" viewBox="0 0 {page_width} {height}">
     <title>{job.title}</title>
     {style}<rect width="100%" height="100%" fill="white"/>
-    {title}<g transform="translate(0 {plot_top})">
+    {title}<g transform="translate(0 {legend_middle})">
+    {legend.draw(job.units, layers)}</g>
+    <g transform="translate(0 {plot_top})">
     {plot.draw(job, layers)}</g>
     <g transform="translate(0 {table_top})">
     {results.markup}</g>

@@ -75,3 +75,10 @@ test "each setup's top speed on level ground is marked, if it has one" {
   expect texts(svg, "label top-speed present") == ["top speed 180.0 km/h"]
   expect marks(chart_of(simple_sheet.replace(" 200", " 0")), "top-speed present").is_empty()
 }
+
+test "the legend has only what the plot uses" {
+  always_there = ["Resistance", "Shift (km/h)", "Top speed on level ground"]
+  expect texts(chart_of(simple_sheet), "meaning").join(", ") == "Present, {always_there.join(", ")}"
+  expect texts(chart_of("{simple_sheet}\n[proposed]\ngears: 1 1"), "meaning").join(", ")
+    == "Present, Proposed, {always_there.join(", ")}, Warning (see below)"
+}

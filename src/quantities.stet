@@ -11,7 +11,7 @@ pub const kilograms_per_pound = 0.45359237
 pub const meters_per_foot = 0.3048
 pub const millimeters_per_inch = 25.4
 
-// The first of each list is the metric unit.
+// The first of each list is the metric unit, and the second is the US one.
 pub const torque_units: List<Unit> = [
   Unit { name: "Nm", size: 1.0 },
   Unit { name: "lb-ft", size: newtons_per_pound * meters_per_foot },
@@ -27,7 +27,7 @@ pub const area_units: List<Unit> = [
   Unit { name: "ft2", size: meters_per_foot * meters_per_foot },
 ]
 
-const length_units: List<Unit> = [
+pub const length_units: List<Unit> = [
   Unit { name: "mm", size: 1.0 },
   Unit { name: "in", size: millimeters_per_inch },
 ]

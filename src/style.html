@@ -24,5 +24,6 @@ line, polyline { fill: none; stroke: currentColor; stroke-linejoin: round }
 .gear-name, .top-speed { font-weight: bold }
 .heading { font-size: 14px; font-weight: bold }
 .row { color: #57606a }
-.highlighted { color: #a4262c }
+.changed { color: #c8500a; font-weight: bold }
+.alert { color: #a4262c }
 </style>

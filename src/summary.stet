@@ -7,7 +7,8 @@ import ./top_speed { TopSpeed }
 import ./units { Units }
 import ./words { gear_name, grade_name, pair_name }
 
-pub data Cell { text: Text, is_highlighted: Bool = false }
+pub data Cell { text: Text, style: Style = :plain }
+pub type Style = plain | changed | alert
 pub data Row { label: Text, cells: List<Cell> }
 pub data Section { title: Text, rows: List<Row> }
 
@@ -73,7 +74,7 @@ fn shift_rows(units: Units, layers: [Layer]) -> List<Row> {
       some(:shift(shift)) => Cell { text: explain_shift(units, layer, position, shift) }
       some(:warning(warning)) => Cell {
         text: "Warning: {explain_warning(layer.setup, position, warning)}",
-        is_highlighted: true,
+        style: :alert,
       }
       none => Cell { text: "There's no {gear_name(position + 1)} gear" }
     }),

@@ -49,10 +49,9 @@ fn draw_row(row: Row, above: F64, column_width: F64) -> Drawing {
   var last_line = first_line
   for column, cell in row.cells {
     x = left + label_width + column_width * F64(column)
-    class = if cell.is_highlighted { "cell highlighted" } else { "cell" }
     for i, line in wrap(cell.text, max_characters) {
       y = first_line + line_height * F64(i)
-      parts.push("<text class=\"{class}\" x=\"{x}\" y=\"{y}\">{line}</text>\n")
+      parts.push("<text class=\"cell {cell.style.name}\" x=\"{x}\" y=\"{y}\">{line}</text>\n")
       last_line = max(last_line, y)
     }
   }
