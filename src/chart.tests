@@ -48,7 +48,7 @@ test "a shift at the limit drops to the next gear's curve" {
   svg = chart_of(simple_sheet)
   expect rounded(marks(svg, "shift present")) == "60:6790"
   expect curves(svg, "drop present").map(rounded) == ["60:6790 60:2260"]
-  expect texts(svg, "label shift present") == ["1→2 at 60"]
+  expect texts(svg, "label shift present") == ["1→2 at 60.0"]
 }
 
 // With gears of 2 and 1, the forces are equal at 6,000 rpm in first.
@@ -65,7 +65,7 @@ test "a pair without a shift gets a warning at the end of its lower gear" {
   svg = chart_of(simple_sheet.replace("3 1.0", "9 1 1 0.5"))
   expect rounded(marks(svg, "warning present")) == "20:20360 180:2260"
   expect texts(svg, "label warning present") == ["1→2 no shift", "2→3 no shift"]
-  expect texts(svg, "label shift present") == ["3→4 at 180"]
+  expect texts(svg, "label shift present") == ["3→4 at 180.0"]
 }
 
 test "each setup's top speed on level ground is marked, if it has one" {

@@ -7,11 +7,11 @@ const cell_size = 4.0
 const columns = cells_in(right - left)
 const rows = cells_in(bottom - top)
 
-// Costs are in pixels: how much further a label would go to avoid covering one such cell.
+// What it costs to cover one cell that has such a thing in it.
 pub table Weight | cost: Int {
   faint          | 1
-  bold           | 8
-  solid          | 200
+  bold           | 24
+  solid          | 600
 }
 
 // Where a label goes if there's room. Anywhere else, it gets a line that points the way.
@@ -22,6 +22,7 @@ pub table Side | dx: F64 | dy: F64 {
   upper_right  | 1.0     | -1.0
 }
 
+const cost_per_pixel_of_leader = 2.5
 const gap = 6.0
 const distances = [20.0, 32.0, 48.0, 68.0, 92.0, 120.0, 160.0]
 const directions = 24
@@ -121,5 +122,5 @@ fn Layout.cost(self, point: Point, spot: Placement) -> F64 {
 
   // A thin line across something matters much less than a label on top of it.
   crossed = F64(cells_along(point, end).sum(cell => @costs[cell]))
-  covered + crossed / 10.0 + (end.x - point.x).hypot(end.y - point.y)
+  covered + crossed / 10.0 + cost_per_pixel_of_leader * (end.x - point.x).hypot(end.y - point.y)
 }

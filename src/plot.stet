@@ -153,7 +153,7 @@ fn Plot.add_shift(edit self, layer: Layer, position: Size, shift: Shift) {
     :shift,
     layer,
     from,
-    "{pair_name(position)} at {@frame.units.speed(speed).to_fixed(0)}",
+    "{pair_name(position)} at {@frame.units.shown_speed(speed).to_fixed(1)}",
   )
 }
 
