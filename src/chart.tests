@@ -82,3 +82,40 @@ test "the legend has only what the plot uses" {
   expect texts(chart_of("{simple_sheet}\n[proposed]\ngears: 1 1"), "meaning").join(", ")
     == "Present, Proposed, {always_there.join(", ")}, Warning (see below)"
 }
+
+test "a damaged sheet is refused, or drawn in full" (position: u16, new_byte: u8?) {
+  whole = "units: us\nhills: 9%\n{simple_sheet}\n[proposed]\ntire: 205/55R16\n"
+  var bytes = copy whole.bytes
+  index = Int(position) % bytes.size
+  if new_byte is some(byte) { bytes[index] = byte } else { _ = bytes.remove(index) }
+  text = bytes.utf8_lossy()
+  _ = sheet.read(text) catch _ { return }
+  svg = chart_of(text)
+  expect svg.ends_with("</svg>\n") and not svg.contains("NaN")
+}
+
+test "the ends of the ranges stay inside the plot" {
+  set_time_limit(120s)
+  torque = each("0", "100000")
+  (ratio, rev_limit) = each(("0.1", 1), ("1000", 1), ("1000", 50_000))
+  svg = chart_of("""
+    hills: 100%
+    [present]
+    torque: Nm
+    0 {torque}
+    50000 {torque}
+    rev limit: {rev_limit}
+    gears: {ratio} 1000
+    final drive: {ratio}
+    tire: {each(100, 5000)} mm
+    {each("weight: 10 kg\nrolling resistance: 0", "weight: 1000000 kg\nrolling resistance: 0.5")}
+    {each("drag coefficient: 0.01\nfrontal area: 0.1 m2", "drag coefficient: 5\nfrontal area: 100 m2")}
+    """)
+
+  for class in ["gear present", "resistance level", "resistance hill"] {
+    expect not drawn.points(svg, class).is_empty()
+    for (x, y) in drawn.points(svg, class).join([]) {
+      expect frame.left <= x <= frame.right and frame.top <= y <= frame.bottom
+    }
+  }
+}

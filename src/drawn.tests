@@ -46,12 +46,17 @@ fn spot(speeds: Scale, forces: Scale, x: F64, y: F64) -> Spot {
   Spot { speed: (x - speeds.zero) * speeds.per_pixel, force: (y - forces.zero) * forces.per_pixel }
 }
 
-pub fn curves(svg: Str, class: Str) -> List<List<Spot>> {
-  (speeds, forces) = (speed_scale(svg), force_scale(svg))
+// Each line's corners, in pixels.
+pub fn points(svg: Str, class: Str) -> List<List<(F64, F64)>> {
   elements(svg, class).map(element => attribute(element, "points").words().map(pair => {
     (x, some(y)) = pair.cut(',') else panic("not a point")
-    spot(speeds, forces, number(x), number(y))
+    (number(x), number(y))
   }))
+}
+
+pub fn curves(svg: Str, class: Str) -> List<List<Spot>> {
+  (speeds, forces) = (speed_scale(svg), force_scale(svg))
+  points(svg, class).map(line => line.map(((x, y)) => spot(speeds, forces, x, y)))
 }
 
 pub fn marks(svg: Str, class: Str) -> List<Spot> {
