@@ -35,38 +35,55 @@ pub fn Engine.covers(self, milli_rpm: Int) -> Bool {
   @lowest_rpm() * 1000 <= milli_rpm <= @highest_rpm() * 1000
 }
 
-// Whether `torque` is on the straight line between two readings, rounded down.
-spec fn is_between(below: Reading, above: Reading, milli_rpm: Int, torque: Int) -> Bool {
-  (start, end) = (below.rpm * 1000, above.rpm * 1000)
-  exact = below.torque * (end - milli_rpm) + above.torque * (milli_rpm - start)
-  start <= milli_rpm <= end and torque * (end - start) <= exact < (torque + 1) * (end - start)
+// A torque that hasn't been rounded, in the same units as Torque.
+pub data ExactTorque { numerator: i128, denominator: Int }
+
+// Whether `torque` is on the straight line between two readings, at `turns / minutes` rpm.
+spec fn is_between(
+  below: Reading,
+  above: Reading,
+  turns: Int,
+  minutes: Int,
+  torque: ExactTorque,
+) -> Bool {
+  (start, end) = (below.rpm * minutes, above.rpm * minutes)
+  start <= turns <= end
+    and torque.denominator == end - start
+    and torque.numerator
+      == below.torque * (end - start) + (above.torque - below.torque) * (turns - start)
 }
 
-// Joins the readings with straight lines, which never promise more torque than was measured.
-pub fn Engine.torque_at(self, milli_rpm: Int) -> Torque {
-  proved require @covers(milli_rpm)
+// The torque at `turns / minutes` rpm. It joins the readings with straight lines, which never
+// promise more than was measured.
+pub fn Engine.exact_torque(self, turns: Int, minutes: Int) -> ExactTorque {
+  proved require minutes > 0 and @lowest_rpm() * minutes <= turns <= @highest_rpm() * minutes
   claim any i in 1..@readings.size {
-    is_between(@readings[i - 1], @readings[i], milli_rpm, result)
+    is_between(@readings[i - 1], @readings[i], turns, minutes, result)
   }
 
   var low = 0, high = @readings.size - 1
   while high - low > 1 {
     invariant 0 <= low < high < @readings.size
-    invariant @readings[low].rpm * 1000 <= milli_rpm <= @readings[high].rpm * 1000
+    invariant @readings[low].rpm * minutes <= turns <= @readings[high].rpm * minutes
 
     middle = (low + high) / 2
-    if @readings[middle].rpm * 1000 <= milli_rpm { low = middle } else { high = middle }
+    if @readings[middle].rpm * minutes <= turns { low = middle } else { high = middle }
   }
 
-  interpolate(@readings[high - 1], @readings[high], milli_rpm)
+  (below, above) = (@readings[high - 1], @readings[high])
+  (start, end) = (below.rpm * minutes, above.rpm * minutes)
+  ExactTorque {
+    numerator: i128(below.torque) * i128(end - turns) + i128(above.torque) * i128(turns - start),
+    denominator: end - start,
+  }
 }
 
-fn interpolate(below: Reading, above: Reading, milli_rpm: Int) -> Torque {
-  proved require below.rpm < above.rpm and below.rpm * 1000 <= milli_rpm <= above.rpm * 1000
-  claim is_between(below, above, milli_rpm, result)
+// The torque rounded down, for working out forces.
+pub fn Engine.torque_at(self, milli_rpm: Int) -> Torque {
+  proved require @covers(milli_rpm)
 
-  (start, end) = (below.rpm * 1000, above.rpm * 1000)
-  (below.torque * (end - milli_rpm) + above.torque * (milli_rpm - start)) / (end - start)
+  exact = @exact_torque(milli_rpm, 1000)
+  Int(exact.numerator) / exact.denominator
 }
 
 // The corners of the torque curve, as far as it may be drawn.

@@ -34,10 +34,13 @@ pub fn advise_all(engine: Engine, gears: [Ratio]) -> List<Advice> {
 
 // At the same road speed, both gears are in the engine's range, and the next has the greater force.
 spec fn is_overtaken(engine: Engine, gear: Ratio, next: Ratio, rpm: Int) -> Bool {
-  (before, after) = (rpm * 1000, rpm * 1000 * next / gear)
-  engine.lowest_rpm() * 1000 <= min(before, after)
-    and max(before, after) <= engine.highest_rpm() * 1000
-    and gear * engine.torque_at(before) < next * engine.torque_at(after)
+  (lowest, highest) = (engine.lowest_rpm(), engine.highest_rpm())
+  if not (lowest <= rpm <= highest and lowest * gear <= rpm * next <= highest * gear) {
+    return false
+  }
+
+  (before, after) = (engine.exact_torque(rpm, 1), engine.exact_torque(rpm * next, gear))
+  gear * before.numerator * after.denominator < next * after.numerator * before.denominator
 }
 
 spec fn is_right(advice: Advice, engine: Engine, gear: Ratio, next: Ratio) -> Bool {
@@ -93,10 +96,14 @@ pub fn milli_rpm_after_shift(gear: Ratio, next: Ratio, rpm: Rpm) -> Int {
 fn next_pulls_harder(engine: Engine, gear: Ratio, next: Ratio, rpm: Rpm) -> Bool {
   claim result == is_overtaken(engine, gear, next, rpm)
 
-  after = milli_rpm_after_shift(gear, next, rpm)
-  engine.covers(rpm * 1000)
-    and engine.covers(after)
-    and engine.torque_at(after) * next > engine.torque_at(rpm * 1000) * gear
+  if rpm < engine.lowest_rpm() or rpm > engine.highest_rpm() { return false }
+  turns = rpm * next
+  if turns < engine.lowest_rpm() * gear or turns > engine.highest_rpm() * gear { return false }
+
+  // Nothing is rounded, since that could turn a tie into a lead.
+  (before, after) = (engine.exact_torque(rpm, 1), engine.exact_torque(turns, gear))
+  after.numerator * i128(next * before.denominator)
+    > before.numerator * i128(gear * after.denominator)
 }
 
 // Whether the next gear's lead at this shift is lost again before the limit, as happens at a dip

@@ -11,6 +11,17 @@ test "the shift is at the first whole rpm past the tie" {
   expect advise(engine_of(falling, 6001), 20_000, 10_000) == crossing_at(6001)
 }
 
+test "a tie isn't a lead, even where the next gear's engine speed isn't a round number" {
+  readings = [(1900, 0), (2200, 29), (3400, 18)]
+  expect advise(engine_of(readings, 2965), 22_000, 18_000) == crossing_at(2951)
+  expect advise(engine_of(readings, 2950), 22_000, 18_000) == limit_at(2950)
+}
+
+test "the largest torque and ratios don't overflow" {
+  engine = engine_of([(0, 100_000), (50_000, 100_000)], 50_000)
+  expect advise(engine, 10_000_000, 9_999_999) == limit_at(50_000)
+}
+
 test "the shift is at the rev limit if the next gear only ties, or would win later" {
   rev_limit = each(5000, 6000)
   expect advise(engine_of(falling, rev_limit), 20_000, 10_000) == limit_at(rev_limit)
