@@ -1,8 +1,9 @@
 // An engine's measured torque, and the range of speeds over which it may be used.
 //
-// Everything here is a whole number of small units, so that comparisons at a limit are exact.
+// Speeds and torques are whole numbers or fractions, so that a tie or a limit isn't moved by
+// rounding.
 
-// These bounds are beyond any road vehicle. They keep the arithmetic within an Int.
+// These bounds are beyond any road vehicle. They keep the arithmetic within an i128.
 pub const max_rpm = 50_000
 pub const max_newton_meters = 100_000
 
@@ -13,6 +14,8 @@ pub type Torque = Int where 0 <= it <= max_newton_meters * torque_scale
 pub const torque_scale = 1_000_000
 
 pub data Reading { rpm: Rpm, torque: Torque }
+
+pub fn Reading.newton_meters(self) -> F64 { F64(@torque) / F64(torque_scale) }
 
 pub data Engine { readings: List<Reading>, rev_limit: Rpm }
   where readings.size >= 2 and is_rising(readings) and readings[0].rpm < rev_limit
@@ -26,41 +29,49 @@ pub fn Engine.lowest_rpm(self) -> Rpm { @readings[0].rpm }
 // The rev limit, or the last reading if the measurements stop short of it.
 pub fn Engine.highest_rpm(self) -> Rpm { min(@rev_limit, @readings[@readings.size - 1].rpm) }
 
-// Whether the engine is measured and within its rev limit at this many thousandths of an rpm.
-pub fn Engine.covers(self, milli_rpm: Int) -> Bool {
-  claim result
-    == (@readings[0].rpm * 1000 <= milli_rpm <= @readings[@readings.size - 1].rpm * 1000
-      and milli_rpm <= @rev_limit * 1000)
+// An engine speed of `turns / minutes` rpm.
+pub data Revs { turns: i128, minutes: i128 } where minutes > 0
 
-  @lowest_rpm() * 1000 <= milli_rpm <= @highest_rpm() * 1000
+pub fn Revs.at(rpm: Rpm) -> Revs { Revs { turns: rpm, minutes: 1 } }
+pub fn Revs.rpm(self) -> F64 { F64(@turns) / F64(@minutes) }
+
+// A fraction, in the same units as Torque.
+pub data ExactTorque { numerator: i128, denominator: i128 }
+
+pub fn ExactTorque.rounded_down(self) -> Torque { Int(@numerator / @denominator) }
+
+pub fn ExactTorque.newton_meters(self) -> F64 {
+  F64(@numerator) / F64(@denominator) / F64(torque_scale)
 }
 
-// A torque that hasn't been rounded, in the same units as Torque.
-pub data ExactTorque { numerator: i128, denominator: Int }
+// Whether the engine is measured and within its rev limit at this speed.
+pub fn Engine.covers(self, revs: Revs) -> Bool {
+  claim result
+    == (@readings[0].rpm * revs.minutes
+        <= revs.turns
+        <= @readings[@readings.size - 1].rpm * revs.minutes
+      and revs.turns <= @rev_limit * revs.minutes)
 
-// Whether `torque` is on the straight line between two readings, at `turns / minutes` rpm.
-spec fn is_between(
-  below: Reading,
-  above: Reading,
-  turns: Int,
-  minutes: Int,
-  torque: ExactTorque,
-) -> Bool {
-  (start, end) = (below.rpm * minutes, above.rpm * minutes)
-  start <= turns <= end
+  @lowest_rpm() * revs.minutes <= revs.turns and not @is_over_limit(revs)
+}
+
+pub fn Engine.is_over_limit(self, revs: Revs) -> Bool { revs.turns > @highest_rpm() * revs.minutes }
+
+// Whether `torque` is on the straight line between two readings.
+spec fn is_between(below: Reading, above: Reading, revs: Revs, torque: ExactTorque) -> Bool {
+  (start, end) = (below.rpm * revs.minutes, above.rpm * revs.minutes)
+  start <= revs.turns <= end
     and torque.denominator == end - start
     and torque.numerator
-      == below.torque * (end - start) + (above.torque - below.torque) * (turns - start)
+      == below.torque * (end - start) + (above.torque - below.torque) * (revs.turns - start)
 }
 
-// The torque at `turns / minutes` rpm. It joins the readings with straight lines, which never
-// promise more than was measured.
-pub fn Engine.exact_torque(self, turns: Int, minutes: Int) -> ExactTorque {
-  proved require minutes > 0 and @lowest_rpm() * minutes <= turns <= @highest_rpm() * minutes
-  claim any i in 1..@readings.size {
-    is_between(@readings[i - 1], @readings[i], turns, minutes, result)
-  }
+// Joins the readings with straight lines, which never promise more torque than was measured.
+pub fn Engine.torque_at(self, revs: Revs) -> ExactTorque {
+  proved require @covers(revs)
+  claim any i in 1..@readings.size { is_between(@readings[i - 1], @readings[i], revs, result) }
 
+  (turns, minutes) = (revs.turns, revs.minutes)
   var low = 0, high = @readings.size - 1
   while high - low > 1 {
     invariant 0 <= low < high < @readings.size
@@ -73,22 +84,16 @@ pub fn Engine.exact_torque(self, turns: Int, minutes: Int) -> ExactTorque {
   (below, above) = (@readings[high - 1], @readings[high])
   (start, end) = (below.rpm * minutes, above.rpm * minutes)
   ExactTorque {
-    numerator: i128(below.torque) * i128(end - turns) + i128(above.torque) * i128(turns - start),
+    numerator: below.torque * (end - turns) + above.torque * (turns - start),
     denominator: end - start,
   }
 }
 
-// The torque rounded down, for working out forces.
-pub fn Engine.torque_at(self, milli_rpm: Int) -> Torque {
-  proved require @covers(milli_rpm)
-
-  exact = @exact_torque(milli_rpm, 1000)
-  Int(exact.numerator) / exact.denominator
-}
-
 // The corners of the torque curve, as far as it may be drawn.
 pub fn Engine.curve(self) -> List<Reading> {
-  claim every corner in result { @covers(corner.rpm * 1000) }
+  claim every corner in result {
+    @readings[0].rpm <= corner.rpm <= min(@readings[@readings.size - 1].rpm, @rev_limit)
+  }
 
   // It isn't cut short either: no usable reading is left out, and it ends at the limit.
   claim every reading in @readings {
@@ -99,6 +104,6 @@ pub fn Engine.curve(self) -> List<Reading> {
 
   limit = @highest_rpm()
   var corners = @readings.filter(reading => reading.rpm < limit)
-  corners.push(Reading { rpm: limit, torque: @torque_at(limit * 1000) })
+  corners.push(Reading { rpm: limit, torque: @torque_at(Revs.at(limit)).rounded_down() })
   corners
 }

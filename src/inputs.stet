@@ -1,6 +1,5 @@
 // Says back what was entered or assumed, so that a chart can be checked without its sheet.
 import math { pi }
-import ./engine { torque_scale }
 import ./layers { Layer }
 import ./quantities { Unit, area_units, length_units, torque_units, weight_units }
 import ./setup { Setup }
@@ -62,7 +61,7 @@ fn describe(input: Input, units: Units, car: Setup) -> Text {
 fn describe_torque(units: Units, car: Setup) -> Text {
   readings = car.engine.readings
   peak = readings.max_by(reading => reading.torque) else panic("there are at least two readings")
-  torque = amount(F64(peak.torque) / F64(torque_scale), torque_units, units)
+  torque = amount(peak.newton_meters(), torque_units, units)
   range = "{readings[0].rpm.with_commas()} to {readings[readings.size - 1].rpm.with_commas()} rpm"
   "peak {torque} at {peak.rpm.with_commas()} rpm, measured from {range}"
 }

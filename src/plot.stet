@@ -1,5 +1,6 @@
 // Draws the forces against road speed.
 import markup
+import ./engine { Revs }
 import ./frame { Frame, Point, pixels, points_text }
 import ./labels { Layout, Rectangle, Side, Weight }
 import ./layers { Layer }
@@ -140,13 +141,10 @@ fn Plot.add_shift(edit self, layer: Layer, position: Size, shift: Shift) {
   car = layer.setup
   (gear, next) = (car.gears[position], car.gears[position + 1])
   speed = car.road_speed(gear, shift.rpm)
-  (before, after) = (shift.rpm * 1000, shifts.milli_rpm_after_shift(gear, next, shift.rpm))
-  if not (car.engine.covers(before) and car.engine.covers(after)) {
-    panic("a shift starts and lands within the engine's range")
-  }
-
-  from = @frame.point(speed, car.force(gear, car.engine.torque_at(before)))
-  to = @frame.point(speed, car.force(next, car.engine.torque_at(after)))
+  before = car.force_at_revs(gear, Revs.at(shift.rpm)) else panic("a shift starts within range")
+  after = car.force_at_revs(next, shifts.revs_after_shift(gear, next, shift.rpm))
+    else panic("a shift lands within range")
+  (from, to) = (@frame.point(speed, before), @frame.point(speed, after))
   @add_line("drop {layer.role.name}", [from, to], :bold)
   @add_mark(:shift, layer, from)
   @label_mark(

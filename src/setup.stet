@@ -1,6 +1,6 @@
 // A car as it is or as it might be, and the forces on it at a steady speed.
 import math { tau }
-import ./engine { Engine, Rpm, Torque, torque_scale }
+import ./engine { Engine, Revs, Rpm }
 import ./shifts { Ratio, ratio_scale }
 
 const gravity = 9.80665    // m/s²
@@ -36,23 +36,27 @@ pub fn Setup.road_speed(self, gear: Ratio, rpm: Rpm) -> F64 {
   F64(rpm) * 60.0 / @overall_ratio(gear) * F64(@circumference) / 1e9
 }
 
-// The engine's speed in thousandths of an rpm, rounded down.
-pub fn Setup.milli_rpm(self, gear: Ratio, speed: Speed) -> Int {
+pub fn Setup.revs(self, gear: Ratio, speed: Speed) -> Revs {
   // A unit of speed is 10^7 / 60 micrometers a minute, and the two ratios are scaled by 10^8.
-  Int(i128(speed) * i128(gear * @final_drive) * 5 / i128(@circumference * 3))
+  Revs { turns: i128(speed) * (gear * @final_drive), minutes: @circumference * 600 }
 }
 
 // The force at the wheels in newtons.
-pub fn Setup.force(self, gear: Ratio, torque: Torque) -> F64 {
+pub fn Setup.force(self, gear: Ratio, newton_meters: F64) -> F64 {
   radius = F64(@circumference) / 1e6 / tau
-  F64(torque) / F64(torque_scale) * @overall_ratio(gear) * @efficiency / radius
+  newton_meters * @overall_ratio(gear) * @efficiency / radius
 }
 
 // Is none if the engine would be outside its range.
+pub fn Setup.force_at_revs(self, gear: Ratio, revs: Revs) -> F64? {
+  claim (result is not none) == @engine.covers(revs)
+
+  if not @engine.covers(revs) { return none }
+  @force(gear, @engine.torque_at(revs).newton_meters())
+}
+
 pub fn Setup.force_at(self, gear: Ratio, speed: Speed) -> F64? {
-  milli_rpm = @milli_rpm(gear, speed)
-  if not @engine.covers(milli_rpm) { return none }
-  @force(gear, @engine.torque_at(milli_rpm))
+  @force_at_revs(gear, @revs(gear, speed))
 }
 
 // The force in newtons from the slope, the tires and the air. A grade is the rise over the run.

@@ -5,11 +5,11 @@ const car = simple_car([30_000, 10_000])
 
 expect is_close(car.road_speed(10_000, 4000), 120.0)
 expect is_close(car.road_speed(30_000, 6000), 60.0)
-expect car.milli_rpm(10_000, 120_00) == 4_000_000
+expect car.revs(10_000, 120_00).rpm() == 4000.0
 
 test "the power at the wheels is the engine's, less the losses" {
   gear = each(30_000, 10_000)
-  watts = car.force(gear, 200 * torque_scale) * car.road_speed(gear, 3000) / 3.6
+  watts = car.force(gear, 200.0) * car.road_speed(gear, 3000) / 3.6
   expect is_close(watts, 0.9 * 200.0 * 3000.0 * tau / 60.0)
 }
 

@@ -2,7 +2,7 @@
 //
 // The tires, the final drive and the losses scale every gear's force alike, so the engine speed at
 // which to shift depends only on the torque curve and the two ratios.
-import ./engine { Engine, Rpm }
+import ./engine { Engine, Revs, Rpm }
 
 // A gear ratio in ten-thousandths, from 0.1 to 1,000.
 pub type Ratio = Int where ratio_scale / 10 <= it <= 1000 * ratio_scale
@@ -39,7 +39,8 @@ spec fn is_overtaken(engine: Engine, gear: Ratio, next: Ratio, rpm: Int) -> Bool
     return false
   }
 
-  (before, after) = (engine.exact_torque(rpm, 1), engine.exact_torque(rpm * next, gear))
+  before = engine.torque_at(Revs { turns: rpm, minutes: 1 })
+  after = engine.torque_at(Revs { turns: rpm * next, minutes: gear })
   gear * before.numerator * after.denominator < next * after.numerator * before.denominator
 }
 
@@ -71,7 +72,7 @@ fn advise(engine: Engine, gear: Ratio, next: Ratio) -> Advice {
 
   if next >= gear { return :warning(:not_taller) }
   limit = engine.highest_rpm()
-  if not engine.covers(milli_rpm_after_shift(gear, next, limit)) { return :warning(:gap) }
+  if not engine.covers(revs_after_shift(gear, next, limit)) { return :warning(:gap) }
 
   for rpm in 0..limit + 1 {
     invariant every earlier in 0..rpm { not is_overtaken(engine, gear, next, earlier) }
@@ -85,10 +86,8 @@ fn advise(engine: Engine, gear: Ratio, next: Ratio) -> Advice {
 }
 
 // The engine's speed in the next gear, at the same road speed.
-pub fn milli_rpm_after_shift(gear: Ratio, next: Ratio, rpm: Rpm) -> Int {
-  claim result * gear <= rpm * 1000 * next < (result + 1) * gear
-
-  rpm * 1000 * next / gear
+pub fn revs_after_shift(gear: Ratio, next: Ratio, rpm: Rpm) -> Revs {
+  Revs { turns: rpm * next, minutes: gear }
 }
 
 // Compares the gears at the road speed that `gear` has at `rpm`. It's false on a tie, and wherever
@@ -96,14 +95,11 @@ pub fn milli_rpm_after_shift(gear: Ratio, next: Ratio, rpm: Rpm) -> Int {
 fn next_pulls_harder(engine: Engine, gear: Ratio, next: Ratio, rpm: Rpm) -> Bool {
   claim result == is_overtaken(engine, gear, next, rpm)
 
-  if rpm < engine.lowest_rpm() or rpm > engine.highest_rpm() { return false }
-  turns = rpm * next
-  if turns < engine.lowest_rpm() * gear or turns > engine.highest_rpm() * gear { return false }
+  (revs, next_revs) = (Revs.at(rpm), revs_after_shift(gear, next, rpm))
+  if not engine.covers(revs) or not engine.covers(next_revs) { return false }
 
-  // Nothing is rounded, since that could turn a tie into a lead.
-  (before, after) = (engine.exact_torque(rpm, 1), engine.exact_torque(turns, gear))
-  after.numerator * i128(next * before.denominator)
-    > before.numerator * i128(gear * after.denominator)
+  (before, after) = (engine.torque_at(revs), engine.torque_at(next_revs))
+  after.numerator * before.denominator * next > before.numerator * after.denominator * gear
 }
 
 // Whether the next gear's lead at this shift is lost again before the limit, as happens at a dip

@@ -1,4 +1,5 @@
 // Puts the results into words, as rows with a cell for each setup.
+import ./engine { Revs }
 import ./layers { Layer }
 import ./setup { Setup, km_per_hour }
 import ./sheet { Job }
@@ -55,7 +56,7 @@ fn explain_top_speed(units: Units, car: Setup, top: TopSpeed, compared: TopSpeed
   if compared is some(before) { text.add(" ({change_in_speed(units, before, top)})") }
   text.add(" in {gear_name(top.gear)}")
   if top.is_at_limit(car) { return "{text}, at {limit_name(car)}" }
-  "{text} at {rpm_text(car.milli_rpm(car.gears[top.gear], top.speed))}, where the force runs out"
+  "{text} at {rpm_text(car.revs(car.gears[top.gear], top.speed))}, where the force runs out"
 }
 
 // It's the difference between the figures as they're printed, so that the row adds up.
@@ -85,7 +86,7 @@ fn explain_shift(units: Units, layer: Layer, position: Size, shift: Shift) -> Te
   car = layer.setup
   (gear, next) = (car.gears[position], car.gears[position + 1])
   speed = car.road_speed(gear, shift.rpm)
-  after = shifts.milli_rpm_after_shift(gear, next, shift.rpm)
+  after = shifts.revs_after_shift(gear, next, shift.rpm)
   cause = match shift.cause {
     :next_pulls_harder => "as {gear_name(position + 1)} pulls harder"
     :limit => "at {limit_name(car)}"
@@ -111,9 +112,9 @@ fn explain_warning(car: Setup, position: Size, warning: Warning) -> Text {
     :not_taller => "{next_name} is no taller than {name}, so check the ratios and their order"
     :gap => {
       (gear, next) = (car.gears[position], car.gears[position + 1])
-      after = shifts.milli_rpm_after_shift(gear, next, car.engine.highest_rpm())
+      after = shifts.revs_after_shift(gear, next, car.engine.highest_rpm())
       first_reading = car.engine.lowest_rpm().with_commas()
-      "even from {limit_name(car)}, {next_name} drops the engine to {(after / 1000).with_commas()} rpm, below the first reading at {first_reading}"
+      "even from {limit_name(car)}, {next_name} drops the engine to {Int(after.turns / after.minutes).with_commas()} rpm, below the first reading at {first_reading}"
     }
   }
 }
@@ -126,4 +127,4 @@ fn limit_name(car: Setup) -> Str {
   }
 }
 
-fn rpm_text(milli_rpm: Int) -> Text { "{((milli_rpm + 500) / 1000).with_commas()} rpm" }
+fn rpm_text(revs: Revs) -> Text { "{revs.rpm().to_fixed(0).with_commas()} rpm" }

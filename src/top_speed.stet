@@ -116,7 +116,7 @@ fn is_past_every_gear(setup: Setup, speed: Speed) -> Bool {
     }
   }
 
-  setup.gears.all(gear => setup.milli_rpm(gear, speed) > setup.engine.highest_rpm() * 1000)
+  setup.gears.all(gear => setup.engine.is_over_limit(setup.revs(gear, speed)))
 }
 
 // Whether the engine runs out of revs at the top speed, and not out of force.

@@ -51,3 +51,19 @@ test "nor does a curve that starts from no torque" {
   car = Setup { ..simple_car([10_000]), engine: engine_of([(0, 0), (6000, 200)], 6000) }
   expect find(car, 0.0) == TopSpeed { speed: 180_00, gear: 0 }
 }
+
+test "a speed that's only just held isn't lost to rounding" {
+  car = Setup {
+    ..simple_car([13_000]),
+    engine: engine_of([(1600, 3), (2800, 186)], 1834),
+    final_drive: 39_000,
+    circumference: 1_413_717,
+    efficiency: 0.85,
+    kilograms: 6000.0,
+    drag_coefficient: 0.35,
+    frontal_area: 2.2,
+    rolling_resistance: 0.012,
+  }
+
+  expect find(car, 0.0) == TopSpeed { speed: 30_68, gear: 0 }
+}
