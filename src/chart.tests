@@ -119,3 +119,5 @@ test "the ends of the ranges stay inside the plot" {
     }
   }
 }
+
+expect not texts(chart_of(simple_sheet.replace("3 1.0", "1")), "meaning").has("Shift (km/h)")

@@ -122,5 +122,5 @@ fn Layout.cost(self, point: Point, spot: Placement) -> F64 {
 
   // A thin line across something matters much less than a label on top of it.
   crossed = F64(cells_along(point, end).sum(cell => @costs[cell]))
-  covered + crossed / 10.0 + cost_per_pixel_of_leader * (end.x - point.x).hypot(end.y - point.y)
+  covered + crossed / 40.0 + cost_per_pixel_of_leader * (end.x - point.x).hypot(end.y - point.y)
 }

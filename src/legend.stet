@@ -11,7 +11,10 @@ pub fn draw(units: Units, layers: [Layer]) -> Html {
   var legend = Legend {}
   for layer in layers { legend.add_line("gear {layer.role.name}", layer.role.title) }
   legend.add_line("resistance level", "Resistance")
-  legend.add_mark(:shift, "Shift ({units.speed_name})")
+  if layers.any(layer => layer.advice.any(advice => advice is :shift(_))) {
+    legend.add_mark(:shift, "Shift ({units.speed_name})")
+  }
+
   legend.add_mark(:top_speed, "Top speed on level ground")
   if layers.any(layer => layer.advice.any(advice => advice is :warning(_))) {
     legend.add_mark(:warning, "Warning (see below)")
