@@ -1,0 +1,26 @@
+#!/bin/sh
+# Draws a reading for every possible rpm, in 18 gears, for two setups.
+set -eu
+
+{
+  printf '[present]\ntorque: Nm\n'
+  awk 'BEGIN { for (rpm = 0; rpm <= 50000; rpm++) print rpm, 300 - rpm / 250 }'
+  cat <<END
+rev limit: 50000
+gears: 14.4 12.3 8.6 7.3 6.1 5.2 4.4 3.7 3.2 2.7 2.3 1.9 1.6 1.4 1.2 1 0.86 0.73
+final drive: 30
+tire: 295/80R22.5
+weight: 36000 kg
+drag coefficient: 0.6
+frontal area: 10 m2
+[proposed]
+final drive: 36
+END
+} > truck.txt
+
+"$PROGRAM" truck.txt -o chart.svg
+for role in present proposed; do
+  test "$(grep -c "class=\"gear $role\"" chart.svg)" = 18
+  test "$(grep -c "class=\"mark shift $role\"" chart.svg)" = 17
+  test "$(grep -c "class=\"mark top-speed $role\"" chart.svg)" = 1
+done
