@@ -15,4 +15,22 @@
 4. Following a shift never over-revs the engine, or drops it below the speeds that were measured.
 5. The top speed is one that the car can reach and hold, and it can't accelerate past it.
 6. The proposed setup is drawn on the same scales as the present one, and never changes its figures.
-7. A mistake in what I enter is pointed out, and is never drawn as if it were right.
+7. If something that I enter is missing, unreadable or out of range, I'm told what, and get no chart.
+
+## Other rules
+- "The limit" is the rev limit, or the last reading if that's lower. The table says which.
+- Torque between readings is on a straight line. Nothing is smoothed or extended.
+- A tie isn't pulling harder. If the next gear is already stronger at its first measured speed, the
+  shift is there.
+- Each pair is judged by itself, so skipping a gear isn't suggested. A shift above the top speed is
+  still marked, and the table says so.
+- The clutch is taken to slip until some gear can beat the resistance. Speeds that fall between two
+  gears' measurements are taken to be passable, so a gap doesn't set the top speed.
+- The plot marks the top speed on level ground, and the table also gives it for each hill.
+- The proposal gets its own resistance curves only if it changes the resistance.
+- Numbers have no commas, and engine speeds are whole. Ratios are rounded to four decimals.
+- Readings that are out of order or repeated are refused, and not sorted.
+- The ranges are 0 to 50,000 rpm, 0 to 100,000 Nm, ratios of 0.1 to 1,000, tires of 100 to 5,000 mm,
+  10 to 1,000,000 kg, drag coefficients of 0.01 to 5, 0.1 to 100 m², efficiency of 1% to 100%, rolling
+  resistance of 0 to 0.5, and hills of 0.1% to 100%.
+- `-o` replaces an older chart whole or not at all, and refuses the file that's named as the sheet.
