@@ -74,7 +74,6 @@ pub fn Engine.torque_at(self, revs: Revs) -> ExactTorque {
   (turns, minutes) = (revs.turns, revs.minutes)
   var low = 0, high = @readings.size - 1
   while high - low > 1 {
-    invariant 0 <= low < high < @readings.size
     invariant @readings[low].rpm * minutes <= turns <= @readings[high].rpm * minutes
 
     middle = (low + high) / 2

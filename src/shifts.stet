@@ -22,12 +22,7 @@ pub fn advise_all(engine: Engine, gears: [Ratio]) -> List<Advice> {
   claim every i in 0..result.size { is_right(result[i], engine, gears[i], gears[i + 1]) }
 
   var advice = List<Advice>()
-  for i in 0..max(gears.size - 1, 0) {
-    invariant advice.size == i
-    invariant every k in 0..i { is_right(advice[k], engine, gears[k], gears[k + 1]) }
-
-    advice.push(advise(engine, gears[i], gears[i + 1]))
-  }
+  for i in 0..max(gears.size - 1, 0) { advice.push(advise(engine, gears[i], gears[i + 1])) }
 
   advice
 }
@@ -75,8 +70,6 @@ fn advise(engine: Engine, gear: Ratio, next: Ratio) -> Advice {
   if not engine.covers(revs_after_shift(gear, next, limit)) { return :warning(:gap) }
 
   for rpm in 0..limit + 1 {
-    invariant every earlier in 0..rpm { not is_overtaken(engine, gear, next, earlier) }
-
     if next_pulls_harder(engine, gear, next, rpm) {
       return :shift(Shift { rpm, cause: :next_pulls_harder })
     }

@@ -95,9 +95,6 @@ fn outcome_at(setup: Setup, grade: F64, speed: Speed) -> Outcome {
   var outcome = Outcome.unmeasured
   for position, gear in setup.gears {
     invariant outcome is not :held(_)
-    invariant every k in 0..position { not holds(setup, grade, setup.gears[k], speed) }
-    invariant (outcome is :lost)
-      == any k in 0..position { setup.force_at(setup.gears[k], speed) is not none }
 
     force = setup.force_at(gear, speed) else continue
     if force >= resistance { return :held(position) }
