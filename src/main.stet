@@ -24,6 +24,9 @@ const mistake_in_sheet: u8 = 1
 const cannot_start: u8 = 2
 const cannot_save: u8 = 3
 
+// A sheet with a mistake in it gets no chart.
+claim before io.save_or_print(_, _) { sheet.read returned _ }
+
 fn read_sheet(options: Options) -> Text {
   bytes = io.reader_or_stdin(options.sheet?.path()).read_all() catch e {
     fail Failure { exit_code: cannot_start, message: "{e}" }
@@ -48,9 +51,6 @@ fn save(options: Options, svg: Str) {
 }
 
 fn run(options: Options) {
-  // A sheet with a mistake in it gets no chart.
-  claim before save(_, _) { sheet.read returned _ }
-
   job = sheet.read(read_sheet(options)) catch Mistake(mistake) {
     fail Failure { exit_code: mistake_in_sheet, message: describe(mistake) }
   }
