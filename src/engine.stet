@@ -9,13 +9,14 @@ pub const max_newton_meters = 100_000
 
 pub type Rpm = Int where 0 <= it <= max_rpm
 
-// Torque in millionths of a newton meter.
+// Torque in millionths of the unit that it was measured in, which is a newton meter or larger.
+// Converting each reading would round it, and that can turn a tie between two gears into a lead.
 pub type Torque = Int where 0 <= it <= max_newton_meters * torque_scale
 pub const torque_scale = 1_000_000
 
 pub data Reading { rpm: Rpm, torque: Torque }
 
-pub fn Reading.newton_meters(self) -> F64 { F64(@torque) / F64(torque_scale) }
+pub fn Reading.measured_torque(self) -> F64 { F64(@torque) / F64(torque_scale) }
 
 pub data Engine { readings: List<Reading>, rev_limit: Rpm }
   where readings.size >= 2 and is_rising(readings) and readings[0].rpm < rev_limit
@@ -40,7 +41,7 @@ pub data ExactTorque { numerator: i128, denominator: i128 }
 
 pub fn ExactTorque.rounded_down(self) -> Torque { Int(@numerator / @denominator) }
 
-pub fn ExactTorque.newton_meters(self) -> F64 {
+pub fn ExactTorque.measured_torque(self) -> F64 {
   F64(@numerator) / F64(@denominator) / F64(torque_scale)
 }
 

@@ -33,7 +33,7 @@ pub fn section(units: Units, layers: [Layer]) -> Section {
 // This compares the values, since their descriptions leave out some detail.
 fn differs(input: Input, a: Setup, b: Setup) -> Bool {
   match input {
-    :torque => a.engine.readings != b.engine.readings
+    :torque => a.engine.readings != b.engine.readings or a.torque_unit != b.torque_unit
     :rev_limit => a.engine.rev_limit != b.engine.rev_limit
     :gears => a.gears != b.gears
     :final_drive => a.final_drive != b.final_drive
@@ -61,7 +61,7 @@ fn describe(input: Input, units: Units, car: Setup) -> Text {
 fn describe_torque(units: Units, car: Setup) -> Text {
   readings = car.engine.readings
   peak = readings.max_by(reading => reading.torque) else panic("there are at least two readings")
-  torque = amount(peak.newton_meters(), torque_units, units)
+  torque = amount(peak.measured_torque() * car.torque_unit, torque_units, units)
   range = "{readings[0].rpm.with_commas()} to {readings[readings.size - 1].rpm.with_commas()} rpm"
   "peak {torque} at {peak.rpm.with_commas()} rpm, measured from {range}"
 }

@@ -27,3 +27,8 @@ test "only what the proposal changes stands out" {
     == ["Torque", "Weight"]
   expect rows.all(row => row.cells[0].style is :plain)
 }
+
+test "the same readings in another unit are a change" {
+  cell = rows_of("{simple_sheet}\n[proposed]\ntorque: lb-ft\n1000 200\n7000 200")[0].cells[1]
+  expect cell.style is :changed and cell.text.starts_with("peak 271.2 Nm ")
+}

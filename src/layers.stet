@@ -42,6 +42,6 @@ fn Layer.new(role: Role, setup: Setup, grades: [F64]) -> Layer {
 fn force_curve(setup: Setup, gear: Ratio) -> List<Pull> {
   setup.engine.curve().map(corner => Pull {
     km_per_hour: setup.road_speed(gear, corner.rpm),
-    newtons: setup.force(gear, corner.newton_meters()),
+    newtons: setup.force(gear, corner.measured_torque()),
   })
 }

@@ -15,6 +15,7 @@ pub fn engine_of(readings: [(Int, Int)], rev_limit: Rpm) -> Engine {
 pub fn simple_car(gears: [Ratio]) -> Setup {
   Setup {
     engine: engine_of([(1000, 200), (7000, 200)], 6000),
+    torque_unit: 1.0,
     gears,
     final_drive: 40_000,
     tire: "636.6198 mm",

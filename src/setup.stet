@@ -14,6 +14,7 @@ pub type Circumference = Int where 100_000 <= it <= 20_000_000
 
 pub data Setup {
   engine: Engine,
+  torque_unit: F64,  // the newton meters in one unit of the engine's readings
   gears: List<Ratio>,
   final_drive: Ratio,
   tire: Text,  // as it was entered
@@ -41,10 +42,10 @@ pub fn Setup.revs(self, gear: Ratio, speed: Speed) -> Revs {
   Revs { turns: i128(speed) * (gear * @final_drive), minutes: @circumference * 600 }
 }
 
-// The force at the wheels in newtons.
-pub fn Setup.force(self, gear: Ratio, newton_meters: F64) -> F64 {
+// The force at the wheels in newtons, from a torque in the unit of the engine's readings.
+pub fn Setup.force(self, gear: Ratio, torque: F64) -> F64 {
   radius = F64(@circumference) / 1e6 / tau
-  newton_meters * @overall_ratio(gear) * @efficiency / radius
+  torque * @torque_unit * @overall_ratio(gear) * @efficiency / radius
 }
 
 // Is none if the engine would be outside its range.
@@ -52,7 +53,7 @@ pub fn Setup.force_at_revs(self, gear: Ratio, revs: Revs) -> F64? {
   claim (result is not none) == @engine.covers(revs)
 
   if not @engine.covers(revs) { return none }
-  @force(gear, @engine.torque_at(revs).newton_meters())
+  @force(gear, @engine.torque_at(revs).measured_torque())
 }
 
 pub fn Setup.force_at(self, gear: Ratio, speed: Speed) -> F64? {

@@ -28,10 +28,11 @@ pub fn read(sheet: Str) -> Job {
 }
 
 fn read_setup(fields: [Field]) -> Setup {
-  readings = read_torque(field_for(fields, :torque))
+  (readings, torque_unit) = read_torque(field_for(fields, :torque))
   rev_limit = required(fields, :rev_limit, text => read_rev_limit(text, readings[0].rpm))
   Setup {
     engine: Engine { readings, rev_limit },
+    torque_unit: torque_unit.size,
     gears: required(fields, :gears, read_gears),
     final_drive: required(fields, :final_drive, read_ratio),
     tire: field_for(fields, :tire).value,
@@ -77,7 +78,7 @@ fn optional<T: Owned>(fields: [Field], key: Key, parse: fn(Str) -> T fails Inval
   required(fields, key, parse)
 }
 
-fn read_torque(field: Field) -> List<Reading> {
+fn read_torque(field: Field) -> (List<Reading>, Unit) {
   unit = quantities.unit_named(field.value, quantities.torque_units) catch e {
     fail Mistake { line: field.line, message: "torque: {e.message}, with the readings below it" }
   }
@@ -103,14 +104,15 @@ fn read_torque(field: Field) -> List<Reading> {
     fail Mistake { line: field.line, message: "torque: a curve needs at least two readings" }
   }
 
-  readings
+  (readings, unit)
 }
 
 fn read_reading(text: Str, unit: Unit) -> Reading {
   [rpm, torque] = text.words().list()
     else fail Invalid { message: "expected an engine speed and a torque, as in \"3000 145\"" }
-  newton_meters = in_range(number(torque) * unit.size, 0.0, F64(max_newton_meters), " Nm")
-  Reading { rpm: read_rpm(rpm), torque: whole(newton_meters * F64(torque_scale)) }
+  measured = number(torque)
+  _ = in_range(measured * unit.size, 0.0, F64(max_newton_meters), " Nm")
+  Reading { rpm: read_rpm(rpm), torque: whole(measured * F64(torque_scale)) }
 }
 
 fn read_rpm(text: Str) -> Rpm {

@@ -29,8 +29,9 @@ test "losses that aren't given get typical values" {
 }
 
 test "torque in pound-feet is converted" {
-  torque = read(simple_sheet.replace("Nm", "lb-ft")).present.engine.readings[0].torque
-  expect is_close(F64(torque) / F64(torque_scale), 271.1636)
+  present = read(simple_sheet.replace("Nm", "lb-ft")).present
+  expect is_close(present.engine.readings[0].measured_torque() * present.torque_unit, 271.1636)
+  expect is_close(present.force(10_000, 200.0), car.force(10_000, 271.16359))
 }
 
 fn mistake_in(sheet: Str) -> Text {

@@ -41,3 +41,13 @@ test "a shift says if it can't be reached, or its lead doesn't last" {
     "1st to 2nd | 40.7 km/h, from 4,067 to 1,356 rpm, as 2nd pulls harder (but 1st catches up again later)",
   ]
 }
+
+test "a tie isn't a lead, whatever the torque's unit" {
+  // From 4,000 rpm up, 1st has half the torque of 2nd, and twice its ratio.
+  text = simple_sheet
+    .replace("1000 200\n  7000 200", "1000 220\n3000 220\n4000 110\n6000 110")
+    .replace("3 1.0", "2 1")
+    .replace("Nm", each("Nm", "lb-ft"))
+  expect rows_of(text, "Shifts")
+    == ["1st to 2nd | 90.0 km/h, from 6,000 to 3,000 rpm, at the rev limit"]
+}
