@@ -25,6 +25,13 @@ fn is_rising(readings: [Reading]) -> Bool {
   every i in 1..readings.size { readings[i - 1].rpm < readings[i].rpm }
 }
 
+proof fn all_pairs_rise(readings: [Reading]) {
+  require every i in 1..readings.size { readings[i - 1].rpm < readings[i].rpm }
+  claim every i in 0..readings.size {
+    every k in i + 1..readings.size { readings[i].rpm < readings[k].rpm }
+  }
+}
+
 pub fn Engine.lowest_rpm(self) -> Rpm { @readings[0].rpm }
 
 // The rev limit, or the last reading if the measurements stop short of it.
@@ -89,6 +96,14 @@ pub fn Engine.torque_at(self, revs: Revs) -> ExactTorque {
   }
 }
 
+// Whether a corner is on the straight line between two readings, with its torque rounded down.
+spec fn is_on_line(below: Reading, above: Reading, corner: Reading) -> Bool {
+  width = above.rpm - below.rpm
+  exact = below.torque * width + (above.torque - below.torque) * (corner.rpm - below.rpm)
+  below.rpm < corner.rpm <= above.rpm
+    and corner.torque * width <= exact < (corner.torque + 1) * width
+}
+
 // The corners of the torque curve, as far as it may be drawn.
 pub fn Engine.curve(self) -> List<Reading> {
   claim every corner in result {
@@ -102,8 +117,19 @@ pub fn Engine.curve(self) -> List<Reading> {
 
   claim result.last() is some(last) and last.rpm == @highest_rpm()
 
+  // The corners are in order, and all but the last are the readings as they were measured.
+  claim 2 <= result.size <= @readings.size
+  claim every i in 1..result.size { result[i - 1].rpm < result[i].rpm }
+  claim every i in 0..result.size - 1 { result[i] == @readings[i] }
+
+  // The last is on the line to the next reading, so it's that reading if the limit falls on it.
+  claim is_on_line(@readings[result.size - 2], @readings[result.size - 1], result[result.size - 1])
+
   limit = @highest_rpm()
-  var corners = @readings.filter(reading => reading.rpm < limit)
+  proof all_pairs_rise(@readings)
+  usable =
+    @readings.find_where(reading => reading.rpm >= limit) else panic("the limit was measured")
+  var corners = copy @readings[..usable]
   corners.push(Reading { rpm: limit, torque: @torque_at(Revs.at(limit)).rounded_down() })
   corners
 }
