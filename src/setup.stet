@@ -1,4 +1,6 @@
 // A car as it is or as it might be, and the forces on it at a steady speed.
+part proofs/setup
+
 import math { tau }
 import ./engine { Engine, Revs, Rpm }
 import ./shifts { Ratio, ratio_scale }
@@ -38,8 +40,30 @@ pub fn Setup.road_speed(self, gear: Ratio, rpm: Rpm) -> F64 {
 }
 
 pub fn Setup.revs(self, gear: Ratio, speed: Speed) -> Revs {
+  // In an hour, the wheels roll 10^7 micrometers for each unit of speed.
+  claim 60 * result.turns * ratio_scale * ratio_scale * @circumference
+    == speed * 10_000_000 * result.minutes * gear * @final_drive
+
   // A unit of speed is 10^7 / 60 micrometers a minute, and the two ratios are scaled by 10^8.
   Revs { turns: i128(speed) * (gear * @final_drive), minutes: @circumference * 600 }
+}
+
+// How far rounding may move a road speed, in km/h.
+pub const speed_error = 1e-6
+
+// Curves and shifts are placed by `road_speed`, and top speeds are found by `revs`. Each undoes the
+// other, so they agree on which side of an engine speed a road speed is.
+pub proof fn road_speed_agrees_with_revs(setup: Setup, gear: Ratio, rpm: Rpm, speed: Speed) {
+  spec revs = setup.revs(gear, speed)
+  claim if revs.turns <= rpm * revs.minutes {
+    km_per_hour(speed) <= setup.road_speed(gear, rpm) + speed_error
+  }
+
+  claim if revs.turns >= rpm * revs.minutes {
+    km_per_hour(speed) >= setup.road_speed(gear, rpm) - speed_error
+  }
+
+  division_keeps_order(speed, gear * setup.final_drive, rpm * setup.circumference * 600)
 }
 
 // The force at the wheels in newtons, from a torque in the unit of the engine's readings.
