@@ -1,5 +1,5 @@
 // What the chart shows of each setup, worked out once for the plot and the table.
-import ./setup { Setup }
+import ./setup { Setup, km_per_hour, road_speed_agrees_with_revs, speed_error }
 import ./sheet { Job }
 import ./shifts { Advice, Ratio }
 import ./top_speed { TopSpeed }
@@ -11,27 +11,54 @@ pub table Role | title: Str {
 
 pub data Pull { km_per_hour: F64, newtons: F64 }
 
-// There's a curve for each gear, advice for each pair of gears, and a top speed for each grade,
-// starting with level ground.
-pub data Layer {
-  role: Role,
-  setup: Setup,
-  curves: List<List<Pull>>,
-  advice: List<Advice>,
-  top_speeds: List<TopSpeed?>,
+// Only this module can build a Layer, so the plot and the table can rely on its claims.
+pub type Layer {
+  pub readonly role: Role,
+  pub readonly setup: Setup,
+  pub readonly grades: List<F64>,
+  pub readonly curves: List<List<Pull>>,
+  pub readonly advice: List<Advice>,
+  pub readonly top_speeds: List<TopSpeed?>,
 }
+  // Each gear has its own curve.
+  claim @curves.size == @setup.gears.size
+  claim every i in 0..@curves.size { identical(@curves[i], force_curve(@setup, @setup.gears[i])) }
+
+  // Each neighboring pair of gears has its own shift or warning.
+  claim @advice.size == @setup.gears.size - 1
+  claim every i in 0..@advice.size {
+    shifts.is_right(@advice[i], @setup.engine, @setup.gears[i], @setup.gears[i + 1])
+  }
+
+  // Each grade has its own top speed.
+  claim @top_speeds.size == @grades.size
+  claim every i in 0..@grades.size { @top_speeds[i] == top_speed.find(@setup, @grades[i]) }
 
 // The present setup comes first, so that the proposed one is drawn over it.
 pub fn of_job(job: Job) -> List<Layer> {
+  claim result.size == if job.proposed is none { 1 } else { 2 }
+  claim result[0].role is :present and identical(result[0].setup, job.present)
+  claim if job.proposed is some(proposed) {
+    result[1].role is :proposed and identical(result[1].setup, proposed)
+  }
+
+  claim every layer in result { identical(layer.grades, [0.0] + job.hills) }
+
   var layers: List<Layer> = [Layer(:present, job.present, job.grades())]
   if job.proposed is some(proposed) { layers.push(Layer(:proposed, proposed, job.grades())) }
   layers
+}
+
+// The present figures are the same with any proposal, or with none.
+pub proof fn proposal_leaves_present_alone(job: Job, proposed: Setup?) {
+  claim identical(of_job(Job { ..job, proposed })[0], of_job(job)[0])
 }
 
 fn Layer.new(role: Role, setup: Setup, grades: [F64]) -> Layer {
   Layer {
     role,
     setup,
+    grades,
     curves: setup.gears.map(gear => force_curve(setup, gear)),
     advice: shifts.advise_all(setup.engine, setup.gears),
     top_speeds: grades.map(grade => top_speed.find(setup, grade)),
@@ -40,8 +67,32 @@ fn Layer.new(role: Role, setup: Setup, grades: [F64]) -> Layer {
 
 // Speed is proportional to rpm and force to torque, so the corners are all that the curve needs.
 fn force_curve(setup: Setup, gear: Ratio) -> List<Pull> {
+  spec corners = setup.engine.curve()
+  claim result.size == corners.size
+  claim every i, corner in corners {
+    identical(result[i].km_per_hour, setup.road_speed(gear, corner.rpm))
+      and identical(result[i].newtons, setup.force(gear, corner.measured_torque()))
+  }
+
   setup.engine.curve().map(corner => Pull {
     km_per_hour: setup.road_speed(gear, corner.rpm),
     newtons: setup.force(gear, corner.measured_torque()),
   })
+}
+
+// A top speed isn't promised beyond either end of the curve that's drawn for its gear.
+pub proof fn top_speed_is_within_its_curve(layer: Layer, hill: Size) {
+  require hill < layer.grades.size
+  claim if layer.top_speeds[hill] is some(top) {
+    curve = layer.curves[top.gear]
+    curve[0].km_per_hour - speed_error
+      <= km_per_hour(top.speed)
+      <= curve[curve.size - 1].km_per_hour + speed_error
+  }
+
+  if layer.top_speeds[hill] is some(top) {
+    (car, gear) = (layer.setup, layer.setup.gears[top.gear])
+    road_speed_agrees_with_revs(car, gear, car.engine.lowest_rpm(), top.speed)
+    road_speed_agrees_with_revs(car, gear, car.engine.highest_rpm(), top.speed)
+  }
 }

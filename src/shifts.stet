@@ -39,7 +39,7 @@ spec fn is_overtaken(engine: Engine, gear: Ratio, next: Ratio, rpm: Int) -> Bool
   gear * before.numerator * after.denominator < next * after.numerator * before.denominator
 }
 
-spec fn is_right(advice: Advice, engine: Engine, gear: Ratio, next: Ratio) -> Bool {
+pub spec fn is_right(advice: Advice, engine: Engine, gear: Ratio, next: Ratio) -> Bool {
   limit = engine.highest_rpm()
   has_gap = limit * next < engine.lowest_rpm() * gear
   match advice {
