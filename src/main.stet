@@ -26,8 +26,23 @@ const cannot_save: u8 = 3
 
 // A sheet with a mistake in it gets no chart.
 claim before io.save_or_print(_, _) { sheet.read returned _ }
+claim never uses files except [read_sheet, io.is_same_file, io.save_or_print]
+claim never uses Stdout except [cli.read, cli.report, io.save_or_print]
+
+// The chart is drawn from the job that was read, and from the layers of that job.
+claim before chart.draw(job, shown) {
+  any sheet.read(_) returned accepted {
+    identical(job, accepted) and identical(shown, layers.of_job(accepted))
+  }
+}
+
+claim before save(_, svg) {
+  any chart.draw(_, _) returned drawn { svg == drawn }
+}
 
 fn read_sheet(options: Options) -> Text {
+  claim never uses files except [files.read]
+
   bytes = io.reader_or_stdin(options.sheet?.path()).read_all() catch e {
     fail Failure { exit_code: cannot_start, message: "{e}" }
   }

@@ -14,6 +14,11 @@ pub data Job { title: Text, units: Units, hills: List<F64>, present: Setup, prop
 pub fn Job.grades(self) -> List<F64> { [0.0] + @hills }
 
 pub fn read(sheet: Str) -> Job {
+  // Nothing below [proposed] goes into the present setup.
+  claim if succeeds {
+    identical(result.present, read_setup(sections.split(sheet).present))
+  }
+
   parts = sections.split(sheet)
   title = optional(parts.heading, :title, text => Text(text)) else "Pulling force in every gear"
   chosen_units = optional(parts.heading, :units, read_units) else Units.metric
