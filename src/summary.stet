@@ -98,8 +98,7 @@ fn explain_shift(units: Units, layer: Layer, position: Size, shift: Shift) -> Te
     text.add(" (but {gear_name(position)} catches up again later)")
   }
 
-  // A top speed is rounded down, so a shift that's exactly there is less than one unit above it.
-  if layer.top_speeds[0] is some(top) and speed > km_per_hour(top.speed + 1) {
+  if layer.top_speeds[0] is some(top) and top.falls_short_of(car, gear, shift.rpm) {
     text.add(" (above the top speed)")
   }
 

@@ -51,3 +51,12 @@ test "a tie isn't a lead, whatever the torque's unit" {
   expect rows_of(text, "Shifts")
     == ["1st to 2nd | 90.0 km/h, from 6,000 to 3,000 rpm, at the rev limit"]
 }
+
+test "a shift that the car only just misses is above the top speed" {
+  text = "hills: none\n{simple_sheet.replace("3 1.0", "1 0.5")}"
+  shift = "1st to 2nd | 180.0 km/h, from 6,000 to 3,000 rpm, at the rev limit"
+
+  // The last kilogram takes the top speed from 180.00 to 179.99 km/h.
+  expect rows_of(text.replace("1000 kg", "13696 kg"), "Shifts") == [shift]
+  expect rows_of(text.replace("1000 kg", "13697 kg"), "Shifts") == ["{shift} (above the top speed)"]
+}

@@ -1,5 +1,6 @@
 // Finds the speed that a car can accelerate to, in whichever gear.
-import ./setup { Setup, Speed, km_per_hour }
+import ./engine { Rpm }
+import ./setup { Setup, Speed, km_per_hour, road_speed_agrees_with_revs, speed_error }
 import ./shifts { Ratio }
 
 // `gear` is a position in the setup's gears, from 0.
@@ -119,4 +120,16 @@ fn is_past_every_gear(setup: Setup, speed: Speed) -> Bool {
 // Whether the engine runs out of revs at the top speed, and not out of force.
 pub fn TopSpeed.is_at_limit(self, setup: Setup) -> Bool {
   setup.force_at(setup.gears[@gear], @speed + 1) is none
+}
+
+// Whether the car tops out before it gets to `rpm` in `gear`. A top speed is rounded down, so that
+// takes a whole unit of speed above it.
+pub fn TopSpeed.falls_short_of(self, setup: Setup, gear: Ratio, rpm: Rpm) -> Bool {
+  spec beyond = km_per_hour(@speed + 1)
+  claim if result { setup.road_speed(gear, rpm) >= beyond - speed_error }
+  claim if not result { setup.road_speed(gear, rpm) <= beyond + speed_error }
+
+  revs = setup.revs(gear, @speed + 1)
+  proof road_speed_agrees_with_revs(setup, gear, rpm, @speed + 1)
+  revs.turns <= rpm * revs.minutes
 }
