@@ -32,7 +32,10 @@ pub type Layer {
 
   // Each grade has its own top speed.
   claim @top_speeds.size == @grades.size
-  claim every i in 0..@grades.size { @top_speeds[i] == top_speed.find(@setup, @grades[i]) }
+  claim every i in 0..@grades.size {
+    top_speed.find(@setup, @grades[i]) returns _
+      and @top_speeds[i] == top_speed.find(@setup, @grades[i])
+  }
 
 // The present setup comes first, so that the proposed one is drawn over it.
 pub fn of_job(job: Job) -> List<Layer> {

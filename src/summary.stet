@@ -1,10 +1,10 @@
 // Puts the results into words, as rows with a cell for each setup.
-import ./engine { Revs }
+import ./engine { Engine, Revs }
 import ./layers { Layer }
-import ./setup { Setup, km_per_hour }
+import ./setup { Setup, Speed, km_per_hour }
 import ./sheet { Job }
 import ./shifts { Shift, Warning }
-import ./top_speed { TopSpeed }
+import ./top_speed { TopSpeed, is_held }
 import ./units { Units }
 import ./words { gear_name, grade_name, pair_name }
 
@@ -40,9 +40,8 @@ fn top_speed_rows(job: Job, layers: [Layer]) -> List<Row> {
   var rows = List<Row>()
   for i, grade in job.grades() {
     cells = layers.map(layer => {
-      top = layer.top_speeds[i] else return Cell { text: "No gear can hold any speed" }
       compared = if layer.role is :proposed { layers[0].top_speeds[i] } else { none }
-      Cell { text: explain_top_speed(job.units, layer.setup, top, compared) }
+      Cell { text: explain_top_speed(job.units, layer, i, compared) }
     })
 
     rows.push(Row { label: "On {grade_name(grade)}", cells })
@@ -51,7 +50,31 @@ fn top_speed_rows(job: Job, layers: [Layer]) -> List<Row> {
   rows
 }
 
-fn explain_top_speed(units: Units, car: Setup, top: TopSpeed, compared: TopSpeed?) -> Text {
+// `hill` is a position in the layer's grades.
+fn explain_top_speed(units: Units, layer: Layer, hill: Size, compared: TopSpeed?) -> Text {
+  require hill < layer.grades.size
+
+  claim match layer.top_speeds[hill] {
+    none => result == "No gear can hold any speed"
+      and every speed: Speed { not is_held(layer.setup, layer.grades[hill], speed) }
+    some(top) => result.starts_with(units.speed_text(km_per_hour(top.speed)))
+  }
+
+  // What's said to stop the car is what happens one unit of speed higher, in the same gear.
+  claim if layer.top_speeds[hill] is some(top) {
+    engine = layer.setup.engine
+    faster = layer.setup.revs(layer.setup.gears[top.gear], top.speed + 1)
+    if faster.turns > engine.highest_rpm() * faster.minutes {
+      result.ends_with(", at " + limit_words(engine))
+    } else {
+      result.ends_with(", where the force runs out")
+        and engine.covers(faster)
+        and not is_held(layer.setup, layer.grades[hill], top.speed + 1)
+    }
+  }
+
+  car = layer.setup
+  top = layer.top_speeds[hill] else return "No gear can hold any speed"
   var text = units.speed_text(km_per_hour(top.speed))
   if compared is some(before) { text.add(" ({change_in_speed(units, before, top)})") }
   text.add(" in {gear_name(top.gear)}")
@@ -118,7 +141,14 @@ fn explain_warning(car: Setup, position: Size, warning: Warning) -> Text {
   }
 }
 
+spec fn limit_words(engine: Engine) -> [u8] {
+  last = engine.readings[engine.readings.size - 1]
+  if last.rpm < engine.rev_limit { "the last reading" } else { "the rev limit" }
+}
+
 fn limit_name(car: Setup) -> Str {
+  claim result == limit_words(car.engine)
+
   if car.engine.highest_rpm() == car.engine.rev_limit {
     "the rev limit"
   } else {

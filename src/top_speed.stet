@@ -12,7 +12,7 @@ spec fn holds(setup: Setup, grade: F64, gear: Ratio, speed: Speed) -> Bool {
     and force >= setup.resistance(grade, km_per_hour(speed))
 }
 
-spec fn is_held(setup: Setup, grade: F64, speed: Speed) -> Bool {
+pub spec fn is_held(setup: Setup, grade: F64, speed: Speed) -> Bool {
   any gear in setup.gears { holds(setup, grade, gear, speed) }
 }
 
