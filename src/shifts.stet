@@ -27,12 +27,15 @@ pub fn advise_all(engine: Engine, gears: [Ratio]) -> List<Advice> {
   advice
 }
 
+// Both gears are in the engine's range, at the road speed that `gear` has at `rpm`.
+spec fn is_in_range(engine: Engine, gear: Ratio, next: Ratio, rpm: Int) -> Bool {
+  (lowest, highest) = (engine.lowest_rpm(), engine.highest_rpm())
+  lowest <= rpm <= highest and lowest * gear <= rpm * next <= highest * gear
+}
+
 // At the same road speed, both gears are in the engine's range, and the next has the greater force.
 spec fn is_overtaken(engine: Engine, gear: Ratio, next: Ratio, rpm: Int) -> Bool {
-  (lowest, highest) = (engine.lowest_rpm(), engine.highest_rpm())
-  if not (lowest <= rpm <= highest and lowest * gear <= rpm * next <= highest * gear) {
-    return false
-  }
+  if not is_in_range(engine, gear, next, rpm) { return false }
 
   before = engine.torque_at(Revs { turns: rpm, minutes: 1 })
   after = engine.torque_at(Revs { turns: rpm * next, minutes: gear })
@@ -95,9 +98,23 @@ fn next_pulls_harder(engine: Engine, gear: Ratio, next: Ratio, rpm: Rpm) -> Bool
   after.numerator * before.denominator * next > before.numerator * after.denominator * gear
 }
 
+// Somewhere above `shift_rpm`, both gears are in the engine's range at the same road speed, and the
+// lower one has at least as much force.
+pub spec fn catches_up(engine: Engine, gear: Ratio, next: Ratio, shift_rpm: Int) -> Bool {
+  any rpm in shift_rpm + 1..engine.highest_rpm() + 1 {
+    is_in_range(engine, gear, next, rpm) and not is_overtaken(engine, gear, next, rpm)
+  }
+}
+
 // Whether the next gear's lead at this shift is lost again before the limit, as happens at a dip
 // in the torque curve.
 pub fn is_lead_lost(engine: Engine, gear: Ratio, next: Ratio, shift: Shift) -> Bool {
+  proved require is_right(:shift(shift), engine, gear, next)
+  claim result == catches_up(engine, gear, next, shift.rpm)
+
+  // There's no lead to lose after a shift at the limit.
+  claim if result { shift.cause is :next_pulls_harder }
+
   any rpm in shift.rpm + 1..engine.highest_rpm() + 1 {
     not next_pulls_harder(engine, gear, next, rpm)
   }

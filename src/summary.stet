@@ -106,17 +106,54 @@ fn shift_rows(units: Units, layers: [Layer]) -> List<Row> {
 }
 
 fn explain_shift(units: Units, layer: Layer, position: Size, shift: Shift) -> Text {
+  proved require position < layer.advice.size and layer.advice[position] == :shift(shift)
+  claim result.starts_with(
+    units.speed_text(layer.setup.road_speed(layer.setup.gears[position], shift.rpm))
+  )
+  claim result.ends_with(shift_remarks(layer, position, shift))
+
   car = layer.setup
   (gear, next) = (car.gears[position], car.gears[position + 1])
-  speed = car.road_speed(gear, shift.rpm)
-  after = shifts.revs_after_shift(gear, next, shift.rpm)
-  cause = match shift.cause {
+  speed = units.speed_text(car.road_speed(gear, shift.rpm))
+  after = rpm_text(shifts.revs_after_shift(gear, next, shift.rpm))
+  "{speed}, from {shift.rpm.with_commas()} to {after}, {shift_remarks(layer, position, shift)}"
+}
+
+// The car's top speed on level ground is at least a unit of speed short of this shift.
+spec fn is_out_of_reach(layer: Layer, position: Size, shift: Shift) -> Bool {
+  some(some(top)) = layer.top_speeds.first() else return false
+  beyond = layer.setup.revs(layer.setup.gears[position], top.speed + 1)
+  beyond.turns <= shift.rpm * beyond.minutes
+}
+
+// Why the shift is where it is, and what else the customer should know of it.
+fn shift_remarks(layer: Layer, position: Size, shift: Shift) -> Text {
+  proved require position < layer.advice.size and layer.advice[position] == :shift(shift)
+  claim {
+    (engine, gears) = (layer.setup.engine, layer.setup.gears)
+    why = if shift.cause is :limit {
+      "at " + limit_words(engine)
+    } else {
+      "as " + gear_name(position + 1) + " pulls harder"
+    }
+
+    lead = if shifts.catches_up(engine, gears[position], gears[position + 1], shift.rpm) {
+      " (but " + gear_name(position) + " catches up again later)"
+    } else {
+      ""
+    }
+
+    reach = if is_out_of_reach(layer, position, shift) { " (above the top speed)" } else { "" }
+    result == why + lead + reach
+  }
+
+  car = layer.setup
+  (gear, next) = (car.gears[position], car.gears[position + 1])
+  var text = match shift.cause {
     :next_pulls_harder => "as {gear_name(position + 1)} pulls harder"
     :limit => "at {limit_name(car)}"
   }
 
-  var text =
-    "{units.speed_text(speed)}, from {shift.rpm.with_commas()} to {rpm_text(after)}, {cause}"
   if shifts.is_lead_lost(car.engine, gear, next, shift) {
     text.add(" (but {gear_name(position)} catches up again later)")
   }
