@@ -1,0 +1,156 @@
+// Generated jobs, as the sheet that a mechanic would write and as the model's cars.
+import ./model { Model }
+
+type Hundreds = Int where 1 <= it <= 20
+type Torque = Int where 0 <= it <= 400
+type Tenths = Int where 5 <= it <= 45
+type Steps = List<(Hundreds, Torque)> where 2 <= it.size <= 7
+type Gears = List<Tenths> where 1 <= it.size <= 5
+type Reach = Int where 1 <= it <= 130
+type FinalDrive = Int where 250 <= it <= 600
+type Weight = Int where 500 <= it <= 9000
+type Drag = Int where 20 <= it <= 90
+type Area = Int where 15 <= it <= 90
+type Efficiency = Int where 50 <= it <= 100
+type Rolling = Int where 0 <= it <= 40
+
+type Millimeters = Int where 450 <= it <= 900
+type Inches = Int where 18 <= it <= 35
+type Width = Int where 135 <= it <= 335
+type Profile = Int where 25 <= it <= 85
+type Rim = Int where 12 <= it <= 22
+
+pub type Tire =
+  | millimeters(Millimeters)
+  | inches(Inches)
+  | flotation(Inches)
+  | size(Width, Profile, Rim)
+
+// Each step is how far the next reading is above the last, and its torque. The rev limit is
+// `reach` percent of the way from the first reading to the last.
+pub data Car {
+  steps: Steps,
+  is_in_pound_feet: Bool,
+  reach: Reach,
+  gears: Gears,
+  is_in_order: Bool,
+  final_drive: FinalDrive,  // hundredths
+  tire: Tire,
+  weight: Weight,
+  is_in_pounds: Bool,
+  drag: Drag,  // hundredths
+  area: Area,  // square feet, or tenths of a square meter
+  is_in_square_feet: Bool,
+  efficiency: Efficiency?,  // percent
+  rolling: Rolling?,        // thousandths
+}
+
+pub type Entry =
+  | torque
+  | rev_limit
+  | gears
+  | final_drive
+  | tire
+  | weight
+  | drag
+  | area
+  | efficiency
+  | rolling
+
+// Which of the second car's entries go below [proposed].
+pub type Proposal = only(List<Entry>) | all_but(List<Entry>) | missing
+
+pub data Order { is_us: Bool, present: Car, proposal: Proposal, second: Car }
+
+// `setups` has each setup's name in the chart, and its model.
+pub data Written { sheet: Text, setups: List<(Text, Model)> }
+
+pub fn Order.write(self) -> Written {
+  var model = Model { is_us: @is_us }
+  var sheet = "units: {if @is_us { "us" } else { "metric" }}\nhills: none\n[present]\n"
+  for entry in Entry.all { sheet.add(enter(edit model, @present, entry)) }
+  var setups: List<(Text, Model)> = [("present", model)]
+  changes = match @proposal {
+    :only(listed) => Entry.all.filter(entry => listed.has(entry))
+    :all_but(listed) => Entry.all.filter(entry => not listed.has(entry))
+    :missing => return Written { sheet, setups }
+  }
+
+  sheet.add("[proposed]\n")
+  for entry in changes { sheet.add(enter(edit model, @second, entry)) }
+  setups.push(("proposed", model))
+  Written { sheet, setups }
+}
+
+fn Car.speeds(self) -> List<Int> {
+  List.filled_by(@steps.size, i => 100 * @steps[..i + 1].sum(step => step.0))
+}
+
+// Puts one of the car's entries into the model, and returns its lines for the sheet.
+fn enter(edit model: Model, car: Car, entry: Entry) -> Text {
+  speeds = car.speeds()
+  match entry {
+    :torque => {
+      (unit, size) = if car.is_in_pound_feet { ("lb-ft", 1.3558179483314) } else { ("Nm", 1.0) }
+      model.readings =
+        List.filled_by(speeds.size, i => (F64(speeds[i]), F64(car.steps[i].1) * size))
+      "torque: {unit}\n{List.filled_by(speeds.size, i => "{speeds[i]} {car.steps[i].1}\n").join("")}"
+    }
+    :rev_limit => {
+      model.rev_limit = F64(speeds[0] + (speeds[speeds.size - 1] - speeds[0]) * car.reach / 100)
+      "rev limit: {model.rev_limit}\n"
+    }
+    :gears => {
+      tenths = if car.is_in_order { car.gears.sorted().reversed() } else { copy car.gears }
+      model.gears = tenths.map(gear => F64(gear) / 10.0)
+      "gears: {model.gears.map(gear => "{gear}").join(" ")}\n"
+    }
+    :final_drive => {
+      model.final_drive = F64(car.final_drive) / 100.0
+      "final drive: {model.final_drive}\n"
+    }
+    :tire => {
+      (model.tire, model.millimeters) = describe(car.tire)
+      "tire: {model.tire}\n"
+    }
+    :weight => {
+      (unit, size) = if car.is_in_pounds { ("lb", 0.45359237) } else { ("kg", 1.0) }
+      model.kilograms = F64(car.weight) * size
+      "weight: {car.weight} {unit}\n"
+    }
+    :drag => {
+      model.drag = F64(car.drag) / 100.0
+      "drag coefficient: {model.drag}\n"
+    }
+    :area => {
+      model.area = if car.is_in_square_feet {
+        F64(car.area) * 0.09290304
+      } else {
+        F64(car.area) / 10.0
+      }
+
+      "frontal area: {if car.is_in_square_feet { "{car.area} ft2" } else { "{model.area} m2" }}\n"
+    }
+    :efficiency => {
+      percent = car.efficiency else return ""
+      model.efficiency = F64(percent) / 100.0
+      "efficiency: {percent}%\n"
+    }
+    :rolling => {
+      thousandths = car.rolling else return ""
+      model.rolling = F64(thousandths) / 1000.0
+      "rolling resistance: {model.rolling}\n"
+    }
+  }
+}
+
+// What's written on the sheet, and the diameter in millimeters.
+fn describe(tire: Tire) -> (Text, F64) {
+  match tire {
+    :millimeters(across) => ("{across} mm", F64(across))
+    :inches(across) => ("{across} in", F64(across) * 25.4)
+    :flotation(across) => ("{across}x10.5R15", F64(across) * 25.4)
+    :size(width, profile, rim) =>
+      ("{width}/{profile}R{rim}", F64(width * profile) / 50.0 + F64(rim) * 25.4)
+  }
+}
