@@ -60,14 +60,23 @@ pub type Entry =
 // Which of the second car's entries go below [proposed].
 pub type Proposal = only(List<Entry>) | all_but(List<Entry>) | missing
 
-pub data Order { is_us: Bool, present: Car, proposal: Proposal, second: Car }
+type Grade = Int where 1 <= it <= 1000  // tenths of a percent
+type Hills = List<Grade> where it.size <= 3
+
+pub data Order { is_us: Bool, hills: Hills, present: Car, proposal: Proposal, second: Car }
 
 // `setups` has each setup's name in the chart, and its model.
 pub data Written { sheet: Text, setups: List<(Text, Model)> }
 
 pub fn Order.write(self) -> Written {
   var model = Model { is_us: @is_us }
-  var sheet = "units: {if @is_us { "us" } else { "metric" }}\nhills: none\n[present]\n"
+  hills = if @hills.is_empty() {
+    "none"
+  } else {
+    @hills.map(hill => "{F64(hill) / 10.0}%").join(" ")
+  }
+
+  var sheet = "units: {if @is_us { "us" } else { "metric" }}\nhills: {hills}\n[present]\n"
   for entry in Entry.all { sheet.add(enter(edit model, @present, entry)) }
   var setups: List<(Text, Model)> = [("present", model)]
   changes = match @proposal {
@@ -82,6 +91,16 @@ pub fn Order.write(self) -> Written {
   Written { sheet, setups }
 }
 
+// Level ground, and then each hill once, from the gentlest up, with its name in the chart.
+pub fn Order.grades(self) -> List<(F64, Text)> {
+  var grades: List<(F64, Text)> = [(0.0, "level ground")]
+  for hill in Set.of(@hills).keys().sorted() {
+    grades.push((F64(hill) / 1000.0, "{F64(hill) / 10.0}% hill"))
+  }
+
+  grades
+}
+
 fn Car.speeds(self) -> List<Int> {
   List.filled_by(@steps.size, i => 100 * @steps[..i + 1].sum(step => step.0))
 }
@@ -92,8 +111,8 @@ fn enter(edit model: Model, car: Car, entry: Entry) -> Text {
   match entry {
     :torque => {
       (unit, size) = if car.is_in_pound_feet { ("lb-ft", 1.3558179483314) } else { ("Nm", 1.0) }
-      model.readings =
-        List.filled_by(speeds.size, i => (F64(speeds[i]), F64(car.steps[i].1) * size))
+      model.readings = List.filled_by(speeds.size, i => (F64(speeds[i]), F64(car.steps[i].1)))
+      model.torque_unit = size
       "torque: {unit}\n{List.filled_by(speeds.size, i => "{speeds[i]} {car.steps[i].1}\n").join("")}"
     }
     :rev_limit => {

@@ -28,13 +28,13 @@ fn number(text: Str) -> F64 {
 pub fn number_in(element: Str, name: Str) -> F64 { number(attribute(element, name)) }
 
 // `slack` is how much the rounding of a position can change its value.
-pub data Scale { zero: F64, per_pixel: F64, slack: F64 }
+pub data Scale { zero: F64, end: F64, per_pixel: F64, slack: F64 }
 
 fn scale(svg: Str, class: Str, coordinate: Str) -> Scale {
   ticks = elements(svg, class)
   (zero, last) = (number_in(ticks[0], coordinate), ticks[ticks.size - 1])
   per_pixel = number(content(last)) / (number_in(last, coordinate) - zero)
-  Scale { zero, per_pixel, slack: per_pixel.abs() * 0.006 }
+  Scale { zero, end: number(content(last)), per_pixel, slack: per_pixel.abs() * 0.006 }
 }
 
 pub fn speed_scale(svg: Str) -> Scale { scale(svg, "speed-tick", "x") }

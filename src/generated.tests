@@ -16,11 +16,10 @@ fn expect_same(svg: Str, found: [Spot], wanted: [Spot]) {
 
 fn expect_curves(svg: Str, role: Str, model: Model) {
   corners = model.readings.map(reading => reading.0).filter(rpm => rpm < model.highest())
-    + [model.highest()]
   found = curves(svg, "gear {role}")
   expect found.size == model.gears.size
   for i, gear in model.gears {
-    expect_same(svg, found[i], corners.map(rpm => model.spot(gear, rpm)))
+    expect_same(svg, found[i], corners.map(rpm => model.spot(gear, rpm)) + [model.curve_end(gear)])
   }
 }
 
@@ -34,7 +33,7 @@ fn expect_shifts(svg: Str, role: Str, model: Model) {
       drops += [model.spot(gear, rpm), model.spot(next, rpm * next / gear)]
       shifted.push("{i}→{i + 1}")
     } else {
-      warnings.push(model.spot(gear, model.highest()))
+      warnings.push(model.curve_end(gear))
       warned.push("{i}→{i + 1}")
     }
   }
@@ -58,6 +57,33 @@ fn expect_top_speed(svg: Str, role: Str, model: Model, level: Top?) {
   expect_same(svg, curves(svg, "plumb {role}").join([]), [spot, Spot { ..spot, force: 0.0 }])
 }
 
+// The curve follows the model from a standstill to an edge of the plot.
+fn expect_resistance(svg: Str, curve: [Spot], model: Model, grade: F64) {
+  (speeds, forces) = (speed_scale(svg), force_scale(svg))
+  for i, spot in curve {
+    least = model.shown_resistance(grade, max(spot.speed - speeds.slack, 0.0))
+    most = model.shown_resistance(grade, spot.speed + speeds.slack)
+    expect least - forces.slack <= spot.force <= most + forces.slack
+    if i > 0 {
+      expect 0.0 <= spot.speed - curve[i - 1].speed <= speeds.end / 50.0
+    }
+  }
+
+  last = curve[curve.size - 1]
+  expect curve[0].speed == 0.0
+  expect last.speed <= speeds.end + speeds.slack and last.force <= forces.end + forces.slack
+  expect last.speed >= speeds.end - speeds.slack or last.force >= forces.end - forces.slack
+}
+
+// `suffix` tells the proposal's curves and labels from the present ones.
+fn expect_resistances(svg: Str, suffix: Str, model: Model, grades: [(F64, Text)]) {
+  (level, hills) = (curves(svg, "resistance level{suffix}"), curves(svg, "resistance hill{suffix}"))
+  expect level.size == grades.count(((grade, _)) => grade == 0.0)
+  expect level.size + hills.size == grades.size
+  expect texts(svg, "label grade{suffix}") == grades.map(((_, name)) => name)
+  for i, curve in level + hills { expect_resistance(svg, curve, model, grades[i].0) }
+}
+
 fn expect_chart(order: Order) {
   written = order.write()
 
@@ -71,9 +97,13 @@ fn expect_chart(order: Order) {
   for (role, model) in written.setups {
     expect_curves(svg, role, model)
     expect_shifts(svg, role, model)
-    expect_top_speed(svg, role, model, model.top_speed())
+    expect_top_speed(svg, role, model, model.top_speed(0.0))
   }
 
+  (present, last) = (written.setups[0].1, written.setups[written.setups.size - 1].1)
+  changed = order.grades().filter(((grade, _)) => not last.resists_like(present, grade))
+  expect_resistances(svg, "", present, order.grades())
+  expect_resistances(svg, " proposed", last, changed)
   if order.proposal is :missing { expect curves(svg, "gear proposed").is_empty() }
 }
 

@@ -3,10 +3,11 @@
 import math { pi }
 import ./drawn { Spot }
 
-// In rpm, Nm, kg and m², with the gears as plain ratios. The losses start at README.md's defaults.
+// In rpm, kg and m², with the gears as plain ratios. The losses start at README.md's defaults.
 pub data Model {
   is_us: Bool,  // whether the chart is in mph and lbf
   readings: List<(F64, F64)> = [],
+  torque_unit: F64 = 1.0,  // in Nm
   rev_limit: F64 = 0.0,
   gears: List<F64> = [],
   final_drive: F64 = 0.0,
@@ -42,11 +43,24 @@ fn Model.torque(self, gear: F64, rpm: F64) -> F64? {
 }
 
 fn Model.force(self, gear: F64, rpm: F64) -> F64? {
-  (try @torque(gear, rpm)) * @final_drive * @efficiency / @radius()
+  (try @torque(gear, rpm)) * @torque_unit * @final_drive * @efficiency / @radius()
 }
 
-fn Model.resistance(self, speed: F64) -> F64 {
-  @kilograms * 9.80665 * @rolling + 0.6125 * @drag * @area * (speed / 3.6).powi(2)
+fn Model.resistance(self, grade: F64, speed: F64) -> F64 {
+  angle = grade.atan()
+  @kilograms * 9.80665 * (angle.sin() + @rolling * angle.cos())
+    + 0.6125 * @drag * @area * (speed / 3.6).powi(2)
+}
+
+// The same, with the speed and the result in the chart's units.
+pub fn Model.shown_resistance(self, grade: F64, speed: F64) -> F64 {
+  @shown(0.0, @resistance(grade, speed / @shown(1.0, 0.0).speed)).force
+}
+
+pub fn Model.resists_like(self, other: Model, grade: F64) -> Bool {
+  [0.0, 100.0].all(
+    speed => (@resistance(grade, speed) - other.resistance(grade, speed)).abs() < margin
+  )
 }
 
 // Converts km/h and newtons to the chart's units.
@@ -60,6 +74,16 @@ pub fn Model.shown(self, speed: F64, force: F64) -> Spot {
 
 pub fn Model.spot(self, gear: F64, rpm: F64) -> Spot {
   @shown(@speed(gear, rpm), @force(gear, rpm) else panic("it's out of range"))
+}
+
+// A curve's last torque is kept to a millionth, which shows if the engine has almost none.
+pub fn Model.curve_end(self, gear: F64) -> Spot {
+  exact = @torque(1.0, @highest()) else panic("the limit is in range")
+  kept = (exact * 1e6 + 1e-4).floor() / 1e6
+  @shown(
+    @speed(gear, @highest()),
+    kept * gear * @torque_unit * @final_drive * @efficiency / @radius(),
+  )
 }
 
 pub fn Model.next_leads(self, gear: F64, next: F64, rpm: F64) -> Bool {
@@ -79,12 +103,12 @@ pub fn Model.shift(self, gear: F64, next: F64) -> F64? {
 // `gear` is the position of the first gear that holds the speed, and `rpm` is its engine speed.
 pub data Top { speed: F64, gear: Size, rpm: F64 }
 
-pub fn Model.top_speed(self) -> Top? {
+pub fn Model.top_speed(self, grade: F64) -> Top? {
   var reached: Top? = none
   end = @speed(@gears.min_by(gear => gear) else panic("no gears"), @highest())
   for step in 0..=((end * 100.0).ceil().to_int() else panic("it's finite")) {
     speed = F64(step) / 100.0
-    resistance = @resistance(speed)
+    resistance = @resistance(grade, speed)
     forces = @gears.map(gear => @force(gear, speed / @speed(gear, 1.0)))
     if forces.find_where(each_force => each_force is some(force) and force >= resistance)
         is some(gear) {
