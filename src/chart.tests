@@ -37,6 +37,15 @@ test "the proposal has its own resistance only if that changes" {
   expect curves(loaded, "resistance level proposed").map(ends) == ["0:200 200:1330"]
 }
 
+test "changes that cancel out don't give the proposal its own resistance" {
+  changes = each(
+    "drag coefficient: 0.4\nfrontal area: 1.5 m2",
+    "weight: 1250 kg\nrolling resistance: 0.008",
+  )
+  svg = chart_of("{simple_sheet}\n[proposed]\n{changes}")
+  expect curves(svg, "resistance level proposed").is_empty()
+}
+
 test "each curve is named" {
   svg = chart_of("hills: 8%\n{simple_sheet}\n[proposed]\ngears: 3 2 1")
   expect texts(svg, "label gear-name present") == ["1st", "2nd"]

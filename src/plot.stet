@@ -77,12 +77,10 @@ fn Plot.add_resistance(edit self, job: Job, grade: F64) {
   present = resistance_curve(@frame, job.present, grade)
   @add_line("resistance {kind}", present, :faint)
   @label_resistance("grade", present, grade)
-  if job.proposed is some(proposed) {
+  if job.proposed is some(proposed) and not proposed.has_same_resistance(job.present, grade) {
     changed = resistance_curve(@frame, proposed, grade)
-    if changed != present {
-      @add_line("resistance {kind} proposed", changed, :faint)
-      @label_resistance("grade proposed", changed, grade)
-    }
+    @add_line("resistance {kind} proposed", changed, :faint)
+    @label_resistance("grade proposed", changed, grade)
   }
 }
 

@@ -90,6 +90,15 @@ pub fn Setup.resistance(self, grade: F64, speed_in_km_per_hour: F64) -> F64 {
   ground + @drag_factor() * (speed_in_km_per_hour / 3.6).powi(2)
 }
 
+// Different entries can have the same product, which floats would round differently. Two speeds are
+// enough to compare, since the resistance has one part that's fixed and one that's from the air.
+pub fn Setup.has_same_resistance(self, other: Setup, grade: F64) -> Bool {
+  [0.0, 100.0].all(speed => {
+    newtons = @resistance(grade, speed)
+    (other.resistance(grade, speed) - newtons).abs() <= newtons * 1e-12
+  })
+}
+
 // The speed in km/h at which the resistance has grown to `newtons`.
 pub fn Setup.speed_against(self, grade: F64, newtons: F64) -> F64 {
   require newtons >= @resistance(grade, 0.0)
