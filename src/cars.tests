@@ -1,4 +1,5 @@
 // Generated jobs, as the sheet that a mechanic would write and as the model's cars.
+import random { Rng }
 import ./model { Model }
 
 type Hundreds = Int where 1 <= it <= 20
@@ -171,5 +172,37 @@ fn describe(tire: Tire) -> (Text, F64) {
     :flotation(across) => ("{across}x10.5R15", F64(across) * 25.4)
     :size(width, profile, rim) =>
       ("{width}/{profile}R{rim}", F64(width * profile) / 50.0 + F64(rim) * 25.4)
+  }
+}
+
+// Generated values lean toward the ends of their ranges, so most of those cars can barely move.
+// This draws each value evenly, and has a proposal that changes about a third of the entries.
+pub fn typical_order(seed: u64) -> Order {
+  var rng = random.new(seed)
+  Order {
+    is_us: rng.below(2) == 0,
+    hills: [1 + rng.below(150), 1 + rng.below(1000)],
+    present: typical_car(edit rng),
+    proposal: :only(Entry.all.filter(_ => rng.below(3) == 0)),
+    second: typical_car(edit rng),
+  }
+}
+
+fn typical_car(edit rng: Rng) -> Car {
+  Car {
+    steps: List.filled_by(2 + rng.below(6), _ => (1 + rng.below(20), rng.below(401))),
+    is_in_pound_feet: rng.below(2) == 0,
+    reach: 50 + rng.below(81),
+    gears: List.filled_by(2 + rng.below(4), _ => 5 + rng.below(41)),
+    is_in_order: rng.below(8) > 0,
+    final_drive: 250 + rng.below(351),
+    tire: :size(135 + rng.below(201), 25 + rng.below(61), 12 + rng.below(11)),
+    weight: 500 + rng.below(4000),
+    is_in_pounds: rng.below(2) == 0,
+    drag: 20 + rng.below(71),
+    area: 15 + rng.below(76),
+    is_in_square_feet: rng.below(2) == 0,
+    efficiency: 50 + rng.below(51),
+    rolling: rng.below(41),
   }
 }

@@ -74,3 +74,23 @@ pub fn rounded(spots: [Spot]) -> Text {
     .map(each_spot => "{each_spot.speed.to_fixed(0)}:{(each_spot.force / 10.0).round() * 10.0}")
     .join(" ")
 }
+
+// What the table says in one row and one setup's column, found by where it is on the page.
+pub fn cell(svg: Str, label: Str, role: Str) -> Text {
+  cell_lines(svg, label, role).map(content).join(" ").replace("&#39;", "'")
+}
+
+fn cell_lines(svg: Str, label: Str, role: Str) -> List<Text> {
+  rows = elements(svg, "row")
+  row = rows.find_where(element => content(element) == label) else panic("no row is called {label}")
+  top = number_in(rows[row], "y")
+  bottom = rows.get(row + 1).map(next => number_in(next, "y")) else F64.infinity()
+  left = number_in(elements(svg, "heading {role}")[0], "x")
+  svg.lines()
+    .filter(
+      line => line.contains(" class=\"cell ")
+        and number_in(line, "x") == left
+        and top <= number_in(line, "y") < bottom
+    )
+    .map(line => Text(line))
+}

@@ -1,7 +1,10 @@
 // Checks finished charts of generated cars against the plain model.
-import ./cars { Order }
-import ./drawn { Spot, chart_of, curves, force_scale, marks, speed_scale, texts }
+import ./cars { Order, typical_order }
+import ./drawn { Spot, cell, chart_of, curves, force_scale, marks, speed_scale, texts }
 import ./model { Model, Top }
+import ./printed {
+  change_words, expect_reads, gear_names, shift_words, speed_figure, speed_words, top_speed_words,
+}
 import ./sheet
 import ./sections
 
@@ -18,6 +21,7 @@ fn expect_curves(svg: Str, role: Str, model: Model) {
   corners = model.readings.map(reading => reading.0).filter(rpm => rpm < model.highest())
   found = curves(svg, "gear {role}")
   expect found.size == model.gears.size
+  expect texts(svg, "label gear-name {role}") == gear_names[..found.size]
   for i, gear in model.gears {
     expect_same(svg, found[i], corners.map(rpm => model.spot(gear, rpm)) + [model.curve_end(gear)])
   }
@@ -31,15 +35,15 @@ fn expect_shifts(svg: Str, role: Str, model: Model) {
     if model.shift(gear, next) is some(rpm) {
       shifts.push(model.spot(gear, rpm))
       drops += [model.spot(gear, rpm), model.spot(next, rpm * next / gear)]
-      shifted.push("{i}→{i + 1}")
+      shifted.push("{i}→{i + 1} at {speed_figure(model, model.speed(gear, rpm))}")
     } else {
       warnings.push(model.curve_end(gear))
-      warned.push("{i}→{i + 1}")
+      warned.push("{i}→{i + 1} no shift")
     }
   }
 
-  expect texts(svg, "label shift {role}").map(label => Text(label.cut(' ').0)) == shifted
-  expect texts(svg, "label warning {role}").map(label => Text(label.cut(' ').0)) == warned
+  expect_reads(texts(svg, "label shift {role}").join(" "), shifted.join(" "))
+  expect texts(svg, "label warning {role}") == warned
   expect_same(svg, marks(svg, "shift {role}"), shifts)
   expect_same(svg, curves(svg, "drop {role}").join([]), drops)
   expect_same(svg, marks(svg, "warning {role}"), warnings)
@@ -54,6 +58,10 @@ fn expect_top_speed(svg: Str, role: Str, model: Model, level: Top?) {
 
   spot = model.spot(model.gears[top.gear], top.rpm)
   expect_same(svg, found, [spot])
+  expect_reads(
+    texts(svg, "label top-speed {role}").join(" "),
+    "top speed {speed_words(model, top.speed)}",
+  )
   expect_same(svg, curves(svg, "plumb {role}").join([]), [spot, Spot { ..spot, force: 0.0 }])
 }
 
@@ -84,20 +92,37 @@ fn expect_resistances(svg: Str, suffix: Str, model: Model, grades: [(F64, Text)]
   for i, curve in level + hills { expect_resistance(svg, curve, model, grades[i].0) }
 }
 
-fn expect_chart(order: Order) {
+// Returns what the table says of the top speeds and shifts.
+fn expect_chart(order: Order) -> List<Text> {
   written = order.write()
 
   // A proposal can change the readings or the rev limit alone, and leave no speed between them.
   if written.setups.any(((_, model)) => model.rev_limit <= model.lowest()) {
     expect sheet.read(written.sheet) fails sections.Mistake { .. }
-    return
+    return []
   }
 
   svg = chart_of(written.sheet)
+  most_gears = written.setups.map(((_, model)) => model.gears.size).max() else panic("no setups")
+  hill_rows = order.grades().map(((_, name)) => "On {name}")
+  shift_rows = List.filled_by(most_gears - 1, i => "{gear_names[i]} to {gear_names[i + 1]}")
+  expect texts(svg, "row").starts_with(hill_rows + shift_rows + ["Torque"])
+  var cells = List<Text>()
   for (role, model) in written.setups {
+    cells += (hill_rows + shift_rows).map(row => cell(svg, row, role))
+    tops = order.grades().map(((grade, _)) => model.top_speed(grade))
     expect_curves(svg, role, model)
     expect_shifts(svg, role, model)
-    expect_top_speed(svg, role, model, model.top_speed(0.0))
+    expect_top_speed(svg, role, model, tops[0])
+    for i, row in hill_rows {
+      found = cell(svg, row, role)
+      change = if role == "proposed" { change_words(cell(svg, row, "present"), found) } else { "" }
+      expect_reads(found, top_speed_words(model, tops[i], change))
+    }
+
+    for i, row in shift_rows {
+      expect_reads(cell(svg, row, role), shift_words(model, tops[0], i))
+    }
   }
 
   (present, last) = (written.setups[0].1, written.setups[written.setups.size - 1].1)
@@ -105,9 +130,39 @@ fn expect_chart(order: Order) {
   expect_resistances(svg, "", present, order.grades())
   expect_resistances(svg, " proposed", last, changed)
   if order.proposal is :missing { expect curves(svg, "gear proposed").is_empty() }
+  cells
 }
 
 test "each setup's chart matches the model" (order: Order) {
   set_time_limit(120s)
-  expect_chart(order)
+  _ = expect_chart(order)
+}
+
+test "typical cars match it too" (seed: u64) {
+  set_time_limit(120s)
+  _ = expect_chart(typical_order(seed))
+}
+
+// This keeps the comparison from passing just because no car reaches some remark.
+test "sixty fixed cars match it, and get every remark between them" {
+  set_time_limit(120s)
+  cells = List.filled_by(60, seed => expect_chart(typical_order(u64(seed)))).join([])
+  remarks = [
+    "No gear can hold",
+    "(+",
+    "(−",
+    "(no change)",
+    "where the force runs out",
+    "pulls harder",
+    "catches up again later",
+    "above the top speed",
+    "is no taller",
+    "below the first reading",
+    "There's no",
+    "rpm, at the rev limit",
+    "rpm, at the last reading",
+    "rd, at the rev limit",
+    "rd, at the last reading",
+  ]
+  for remark in remarks { expect cells.count(text => text.contains(remark)) >= 3 }
 }

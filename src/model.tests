@@ -100,6 +100,12 @@ pub fn Model.shift(self, gear: F64, next: F64) -> F64? {
   rpm
 }
 
+pub fn Model.catches_up(self, gear: F64, next: F64, shift: F64) -> Bool {
+  var rpm = shift + 1.0
+  while rpm <= @highest() and @next_leads(gear, next, rpm) { rpm += 1.0 }
+  rpm <= @highest()
+}
+
 // `gear` is the position of the first gear that holds the speed, and `rpm` is its engine speed.
 pub data Top { speed: F64, gear: Size, rpm: F64 }
 
@@ -119,4 +125,13 @@ pub fn Model.top_speed(self, grade: F64) -> Top? {
   }
 
   reached
+}
+
+// Whether one more step of speed would take the engine past its limit.
+pub fn Model.is_at_limit(self, top: Top) -> Bool {
+  (top.speed + 0.01) / @speed(@gears[top.gear], 1.0) > @highest() + margin
+}
+
+pub fn Model.is_above(self, top: Top, gear: F64, rpm: F64) -> Bool {
+  (top.speed + 0.01) / @speed(gear, 1.0) <= rpm + margin
 }

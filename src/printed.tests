@@ -1,0 +1,79 @@
+// What the chart should say of a car, going by the plain model.
+import ./model { Model, Top }
+
+// A figure that's halfway between two roundings may be printed as either, as in "60.0|60.1".
+fn figure(value: F64, places: Int) -> Text {
+  [value - 1e-7, value + 1e-7].map(near => near.to_fixed(places)).join("|")
+}
+
+pub fn expect_reads(found: Str, wanted: Str) {
+  words = found.words().list()
+  var settled = List<Text>()
+  for i, choices in wanted.words().list() {
+    settled.push(
+      if words.get(i) is some(word) and choices.split('|').has(word) { word } else { choices }
+    )
+  }
+
+  expect found == settled.join(" ")
+}
+
+pub fn speed_figure(model: Model, speed: F64) -> Text { figure(model.shown(speed, 0.0).speed, 1) }
+
+pub fn speed_words(model: Model, speed: F64) -> Text {
+  "{speed_figure(model, speed)} {if model.is_us { "mph" } else { "km/h" }}"
+}
+
+fn rpm_figure(rpm: F64) -> Text {
+  figure(rpm, 0).split('|').map(near => near.with_commas()).join("|")
+}
+
+pub const gear_names: List<Text> = ["1st", "2nd", "3rd", "4th", "5th"]
+
+fn limit_words(model: Model) -> Text {
+  if model.highest() < model.rev_limit { "the last reading" } else { "the rev limit" }
+}
+
+// The change from the present top speed is the difference between the figures in the two cells.
+pub fn change_words(present_cell: Str, proposed_cell: Str) -> Text {
+  before = present_cell.cut(' ').0.to_float() else return ""
+  after = proposed_cell.cut(' ').0.to_float() else return ""
+  if after > before { return "(+{(after - before).to_fixed(1)})" }
+  if after < before { return "(−{(before - after).to_fixed(1)})" }
+  "(no change)"
+}
+
+pub fn top_speed_words(model: Model, found: Top?, change: Str) -> Text {
+  top = found else return "No gear can hold any speed"
+  start = "{speed_words(model, top.speed)} {change} in {gear_names[top.gear]}"
+  if model.is_at_limit(top) { return "{start}, at {limit_words(model)}" }
+  "{start} at {rpm_figure(top.rpm)} rpm, where the force runs out"
+}
+
+// `level` is the top speed on level ground, and the shift is from the gear at `position`.
+pub fn shift_words(model: Model, level: Top?, position: Size) -> Text {
+  (name, next_name) = (gear_names[position], gear_names[position + 1])
+  next = model.gears.get(position + 1) else return "There's no {next_name} gear"
+  gear = model.gears[position]
+  if next >= gear {
+    return "Warning: {next_name} is no taller than {name}, so check the ratios and their order"
+  }
+
+  rpm = model.shift(gear, next) else {
+    // It's rounded down, so that it can't look the same as the first reading.
+    landing = rpm_figure((model.highest() * next / gear + 1e-7).floor())
+    return "Warning: even from {limit_words(model)}, {next_name} drops the engine to {landing} rpm, below the first reading at {rpm_figure(model.lowest())}"
+  }
+
+  var text = "{speed_words(model, model.speed(gear, rpm))}, from {rpm_figure(rpm)} to {rpm_figure(rpm * next / gear)} rpm, "
+  text.add(
+    if model.next_leads(gear, next, rpm) {
+      "as {next_name} pulls harder"
+    } else {
+      "at {limit_words(model)}"
+    }
+  )
+  if model.catches_up(gear, next, rpm) { text.add(" (but {name} catches up again later)") }
+  if level is some(top) and model.is_above(top, gear, rpm) { text.add(" (above the top speed)") }
+  text
+}
