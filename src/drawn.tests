@@ -80,6 +80,10 @@ pub fn cell(svg: Str, label: Str, role: Str) -> Text {
   cell_lines(svg, label, role).map(content).join(" ").replace("&#39;", "'")
 }
 
+pub fn is_marked_changed(svg: Str, label: Str, role: Str) -> Bool {
+  cell_lines(svg, label, role).all(line => line.contains("cell changed"))
+}
+
 fn cell_lines(svg: Str, label: Str, role: Str) -> List<Text> {
   rows = elements(svg, "row")
   row = rows.find_where(element => content(element) == label) else panic("no row is called {label}")

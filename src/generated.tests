@@ -1,9 +1,12 @@
 // Checks finished charts of generated cars against the plain model.
 import ./cars { Order, typical_order }
-import ./drawn { Spot, cell, chart_of, curves, force_scale, marks, speed_scale, texts }
+import ./drawn {
+  Spot, cell, chart_of, curves, force_scale, is_marked_changed, marks, speed_scale, texts,
+}
 import ./model { Model, Top }
 import ./printed {
-  change_words, expect_reads, gear_names, shift_words, speed_figure, speed_words, top_speed_words,
+  change_words, expect_reads, gear_names, setup_rows, shift_words, speed_figure, speed_words,
+  top_speed_words,
 }
 import ./sheet
 import ./sections
@@ -92,6 +95,14 @@ fn expect_resistances(svg: Str, suffix: Str, model: Model, grades: [(F64, Text)]
   for i, curve in level + hills { expect_resistance(svg, curve, model, grades[i].0) }
 }
 
+fn expect_setup(svg: Str, role: Str, model: Model, present: Model) {
+  before = setup_rows(present)
+  for i, row in setup_rows(model) {
+    expect_reads(cell(svg, row.label, role), row.words)
+    expect is_marked_changed(svg, row.label, role) == (row.values != before[i].values)
+  }
+}
+
 // Returns what the table says of the top speeds and shifts.
 fn expect_chart(order: Order) -> List<Text> {
   written = order.write()
@@ -106,11 +117,13 @@ fn expect_chart(order: Order) -> List<Text> {
   most_gears = written.setups.map(((_, model)) => model.gears.size).max() else panic("no setups")
   hill_rows = order.grades().map(((_, name)) => "On {name}")
   shift_rows = List.filled_by(most_gears - 1, i => "{gear_names[i]} to {gear_names[i + 1]}")
-  expect texts(svg, "row").starts_with(hill_rows + shift_rows + ["Torque"])
+  (present, last) = (written.setups[0].1, written.setups[written.setups.size - 1].1)
+  expect texts(svg, "row") == hill_rows + shift_rows + setup_rows(present).map(row => row.label)
   var cells = List<Text>()
   for (role, model) in written.setups {
     cells += (hill_rows + shift_rows).map(row => cell(svg, row, role))
     tops = order.grades().map(((grade, _)) => model.top_speed(grade))
+    expect_setup(svg, role, model, present)
     expect_curves(svg, role, model)
     expect_shifts(svg, role, model)
     expect_top_speed(svg, role, model, tops[0])
@@ -125,7 +138,6 @@ fn expect_chart(order: Order) -> List<Text> {
     }
   }
 
-  (present, last) = (written.setups[0].1, written.setups[written.setups.size - 1].1)
   changed = order.grades().filter(((grade, _)) => not last.resists_like(present, grade))
   expect_resistances(svg, "", present, order.grades())
   expect_resistances(svg, " proposed", last, changed)

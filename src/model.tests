@@ -27,7 +27,7 @@ pub fn Model.lowest(self) -> F64 { @readings[0].0 }
 pub fn Model.highest(self) -> F64 { min(@rev_limit, @readings[@readings.size - 1].0) }
 
 // A tire's circumference is kept to a micrometer, which can decide whether a speed is in range.
-fn Model.radius(self) -> F64 { (@millimeters * pi * 1000.0).round() / 1e6 / (2.0 * pi) }
+pub fn Model.radius(self) -> F64 { (@millimeters * pi * 1000.0).round() / 1e6 / (2.0 * pi) }
 
 pub fn Model.speed(self, gear: F64, rpm: F64) -> F64 {
   rpm / gear / @final_drive * 2.0 * pi / 60.0 * @radius() * 3.6

@@ -77,3 +77,55 @@ pub fn shift_words(model: Model, level: Top?, position: Size) -> Text {
   if level is some(top) and model.is_above(top, gear, rpm) { text.add(" (above the top speed)") }
   text
 }
+
+fn amount(value: F64, places: Int) -> Text {
+  figure(value, places)
+    .split('|')
+    .map(near => near.without_trailing_zeros().with_commas())
+    .join("|")
+}
+
+// A row that says back what was entered. It stands out if the proposal changes its `values`.
+pub data SetupRow { label: Text, words: Text, values: Text }
+
+pub fn setup_rows(model: Model) -> List<SetupRow> {
+  peak = model.readings.max_by(((rpm, torque)) => (torque, -rpm)) else panic("no readings")
+  (newton_meters, meters) = (peak.1 * model.torque_unit, 2.0 * model.radius())
+  (torque, diameter, weight, area) = if model.is_us {
+    (
+      "{amount(newton_meters / 1.3558179483314, 1)} lb-ft",
+      "{amount(meters / 0.0254, 1)} in",
+      "{amount(model.kilograms / 0.45359237, 1)} lb",
+      "{amount(model.area / 0.09290304, 2)} ft²",
+    )
+  } else {
+    (
+      "{amount(newton_meters, 1)} Nm",
+      "{amount(meters * 1000.0, 1)} mm",
+      "{amount(model.kilograms, 1)} kg",
+      "{amount(model.area, 2)} m²",
+    )
+  }
+
+  range =
+    "{rpm_figure(model.lowest())} to {rpm_figure(model.readings[model.readings.size - 1].0)} rpm"
+  efficiency = (model.efficiency * 100.0).round()
+  [
+    (
+      "Torque",
+      "peak {torque} at {rpm_figure(peak.0)} rpm, measured from {range}",
+      "{model.readings} {model.torque_unit}",
+    ),
+    ("Rev limit", "{rpm_figure(model.rev_limit)} rpm", "{model.rev_limit}"),
+    ("Gears", model.gears.map(gear => "{gear}").join(", "), "{model.gears}"),
+    ("Final drive", "{model.final_drive}", "{model.final_drive}"),
+    ("Tire", "{model.tire}, diameter {diameter}", model.tire),
+    ("Weight", weight, "{model.kilograms}"),
+    ("Drag", "coefficient {model.drag}, frontal area {area}", "{model.drag} {model.area}"),
+    (
+      "Losses",
+      "driveline efficiency {efficiency}%, rolling resistance {model.rolling}",
+      "{efficiency} {model.rolling}",
+    ),
+  ].map(((label, words, values)) => SetupRow { label, words, values })
+}
