@@ -52,3 +52,20 @@ test "a warning is printed as well as drawn, and isn't a failure" with scenarios
     expect read_file("new.svg") is some(svg) and svg.contains(">Warning: {reason}<")
   })
 }
+
+test "each warning names its own setup and pair" with scenarios {
+  with_tool(() => {
+    input = "{simple_sheet}\n[proposed]\ngears: 7 1 0.8 0.8"
+    expect run_command("-o new.svg", input: input).stderr.lines() == [
+      "pulling-force: warning: proposed 1→2: even from the rev limit, 2nd drops the engine to 857 rpm, below the first reading at 1,000",
+      "pulling-force: warning: proposed 3→4: 4th is no taller than 3rd, so check the ratios and their order",
+    ]
+  })
+}
+
+test "a wrong option is reported, and gets no chart" with scenarios {
+  with_tool(() => {
+    result = run_command("car --png")
+    expect result.exit_code == 2 and result.stdout.is_empty() and result.stderr.contains("--png")
+  })
+}

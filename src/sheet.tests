@@ -67,3 +67,82 @@ test "a torque curve that makes no sense is refused" {
   expect mistake_with("6000", each("1000", "999 rpm"))
     == "5: rev limit: must be above the first torque reading, which is at 1000 rpm"
 }
+
+// Each has a place for a value, both ends of its range in NOTES.md, and a value just past each.
+const ranges: List<(Text, List<Text>, List<Text>)> = [
+  ("torque: Nm\n0 1\n? 1", ["1", "50000"], ["0", "50001"]),
+  ("torque: Nm\n0 1\n9 ?", ["0", "100000"], ["-0.1", "100000.1"]),
+  ("torque: lb-ft\n0 1\n9 ?", ["0", "73756"], ["-0.1", "73757"]),
+  ("rev limit: ?", ["1001", "50000"], ["1000", "50001"]),
+  ("gears: 3 ? 1", ["0.1", "1000"], ["0.0999", "1000.001"]),
+  ("final drive: ?", ["0.1", "1000"], ["0.0999", "1000.001"]),
+  ("tire: ? mm", ["100", "5000"], ["99.9", "5000.1"]),
+  ("tire: ? in", ["3.94", "196.8"], ["3.93", "196.9"]),
+  ("tire: ?/50R1", ["75", "4974"], ["74", "4975"]),
+  ("weight: ? kg", ["10", "1000000"], ["9.9", "1000000.1"]),
+  ("weight: ? lb", ["22.1", "2204622"], ["22", "2204623"]),
+  ("drag coefficient: ?", ["0.01", "5"], ["0.0099", "5.001"]),
+  ("frontal area: ? m2", ["0.1", "100"], ["0.099", "100.1"]),
+  ("frontal area: ? ft2", ["1.08", "1076"], ["1.07", "1077"]),
+  ("efficiency: ?%", ["1", "100"], ["0.99", "100.1"]),
+  ("rolling resistance: ?", ["0", "0.5"], ["-0.001", "0.501"]),
+]
+
+fn name_in(entry: Str) -> Text { entry.cut(':').0 }
+
+fn sheet_without(name: Str) -> Text {
+  simple_sheet.lines()
+    .filter(line => name_in(line) != name and not (name == "torque" and line.starts_with(" ")))
+    .join("\n")
+}
+
+// The entry goes last, as a proposal or in place of the present one.
+fn sheet_with(entry: Str, is_proposed: Bool) -> Text {
+  if is_proposed {
+    "{simple_sheet}\n[proposed]\n{entry}"
+  } else {
+    "{sheet_without(name_in(entry))}\n{entry}"
+  }
+}
+
+test "each range is accepted to its ends, and a value that's past them or unreadable is named" {
+  (entry, inside, outside) = each(ranges)
+  is_proposed = each(false, true)
+  for value in inside {
+    expect mistake_in(sheet_with(entry.replace("?", value), is_proposed)) == "none"
+  }
+
+  for value in outside + ["many", "1,5"] {
+    text = sheet_with(entry.replace("?", value), is_proposed)
+    expect mistake_in(text).starts_with("{text.lines().size}: {name_in(entry)}: ")
+  }
+}
+
+test "hills are accepted from 0.1% to 100%" {
+  expect read("hills: 100% 0.1%\n{simple_sheet}").hills == [0.001, 1.0]
+  expect mistake_in("hills: 5% {each("0.09", "100.1")}%\n{simple_sheet}")
+    == "1: hills: must be from 0.1 to 100%"
+}
+
+test "a required entry that's left out is named, even if the proposal has it" {
+  name = each(
+    "torque",
+    "rev limit",
+    "gears",
+    "final drive",
+    "tire",
+    "weight",
+    "drag coefficient",
+    "frontal area",
+  )
+  proposal = each("", simple_sheet.replace("[present]", "[proposed]"))
+  expect mistake_in("{sheet_without(name)}\n{proposal}") == "0: [present] has no {name}"
+}
+
+test "an entry that's left blank doesn't fall back on a default or on the present one" {
+  name = each("weight", "efficiency", "rolling resistance")
+  text = sheet_with("{name}:", each(false, true))
+  expect mistake_in(text) == "{text.lines().size}: {name} is blank"
+}
+
+expect read(sheet_with("gears: 1.23454 1.23456", false)).present.gears == [12_345, 12_346]
