@@ -40,6 +40,17 @@ fn scale(svg: Str, class: Str, coordinate: Str) -> Scale {
 pub fn speed_scale(svg: Str) -> Scale { scale(svg, "speed-tick", "x") }
 pub fn force_scale(svg: Str) -> Scale { scale(svg, "force-tick", "y") }
 
+// The scales come from the ticks at the ends, so this checks the numbers between them.
+pub fn expect_even_ticks(svg: Str) {
+  for (class, coordinate) in [("speed-tick", "x"), ("force-tick", "y")] {
+    axis = scale(svg, class, coordinate)
+    for tick in elements(svg, class) {
+      value = (number_in(tick, coordinate) - axis.zero) * axis.per_pixel
+      expect (number(content(tick)) - value).abs() <= axis.slack
+    }
+  }
+}
+
 pub data Spot { speed: F64, force: F64 }
 
 fn spot(speeds: Scale, forces: Scale, x: F64, y: F64) -> Spot {
@@ -66,6 +77,31 @@ pub fn marks(svg: Str, class: Str) -> List<Spot> {
       attribute(element, "d").words().list() else panic("a mark starts at its center")
     spot(speeds, forces, number(x), number(y))
   })
+}
+
+// Each label is right beside its spot, or has a line that leads there.
+pub fn expect_labels_at(svg: Str, class: Str, spots: [Spot]) {
+  (speeds, forces) = (speed_scale(svg), force_scale(svg))
+  labels = elements(svg, "label {class}")
+  leaders = points(svg, "leader {class}")
+  expect labels.size == spots.size
+  for i, label in labels {
+    (x, y) = (
+      speeds.zero + spots[i].speed / speeds.per_pixel,
+      forces.zero + spots[i].force / forces.per_pixel,
+    )
+    expect is_beside(label, x, y)
+      or leaders.any(
+        line => (line[0].0 - x).hypot(line[0].1 - y) < 0.01
+          and is_beside(label, line[1].0, line[1].1)
+      )
+  }
+}
+
+fn is_beside(label: Str, x: F64, y: F64) -> Bool {
+  half_width = 3.5 * F64(content(label).char_count())
+  (number_in(label, "x") - x).abs() <= half_width + 10.0
+    and (number_in(label, "y") - y).abs() <= 14.0
 }
 
 // Rounds to whole units of speed and tens of force, for tests with figures worked out by hand.

@@ -1,7 +1,8 @@
 // Checks finished charts of generated cars against the plain model.
 import ./cars { Order, typical_order }
 import ./drawn {
-  Spot, cell, chart_of, curves, force_scale, is_marked_changed, marks, speed_scale, texts,
+  Spot, cell, chart_of, curves, expect_even_ticks, expect_labels_at, force_scale, is_marked_changed,
+  marks, speed_scale, texts,
 }
 import ./model { Model, Top }
 import ./printed {
@@ -25,6 +26,11 @@ fn expect_curves(svg: Str, role: Str, model: Model) {
   found = curves(svg, "gear {role}")
   expect found.size == model.gears.size
   expect texts(svg, "label gear-name {role}") == gear_names[..found.size]
+  expect_labels_at(
+    svg,
+    "gear-name {role}",
+    model.gears.map(gear => model.spot(gear, model.lowest())),
+  )
   for i, gear in model.gears {
     expect_same(svg, found[i], corners.map(rpm => model.spot(gear, rpm)) + [model.curve_end(gear)])
   }
@@ -50,6 +56,8 @@ fn expect_shifts(svg: Str, role: Str, model: Model) {
   expect_same(svg, marks(svg, "shift {role}"), shifts)
   expect_same(svg, curves(svg, "drop {role}").join([]), drops)
   expect_same(svg, marks(svg, "warning {role}"), warnings)
+  expect_labels_at(svg, "shift {role}", shifts)
+  expect_labels_at(svg, "warning {role}", warnings)
 }
 
 fn expect_top_speed(svg: Str, role: Str, model: Model, level: Top?) {
@@ -114,6 +122,7 @@ fn expect_chart(order: Order) -> List<Text> {
   }
 
   svg = chart_of(written.sheet)
+  expect_even_ticks(svg)
   most_gears = written.setups.map(((_, model)) => model.gears.size).max() else panic("no setups")
   hill_rows = order.grades().map(((_, name)) => "On {name}")
   shift_rows = List.filled_by(most_gears - 1, i => "{gear_names[i]} to {gear_names[i + 1]}")
