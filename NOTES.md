@@ -20,10 +20,13 @@
 ## Other rules
 - "The limit" is the rev limit, or the last reading if that's lower. The table says which.
 - Torque between readings is on a straight line. Nothing is smoothed or extended.
+- The same numbers give the same shifts in Nm and in lb-ft. Torque is kept to six decimals.
 - A tie isn't pulling harder. If the next gear is already stronger at its first measured speed, the
   shift is there.
+- The lower gear "catches up again later" if it leads or ties at any whole rpm above the shift, up to
+  the limit.
 - Each pair is judged by itself, so skipping a gear isn't suggested. A shift above the top speed is
-  still marked, and the table says so.
+  still marked, and the table says so if it's at least 0.01 km/h above the one on level ground.
 - The clutch is taken to slip until some gear can beat the resistance. Speeds that fall between two
   gears' measurements are taken to be passable, so a gap doesn't set the top speed.
 - The plot marks the top speed on level ground, and the table also gives it for each hill.

@@ -61,20 +61,45 @@ at sea level, and leaves out wheelspin, rotating mass and the time that a shift 
 ## How sure it is
 
 **Proved,** for every run that finishes:
-- The torque curve that each gear is drawn from stays within the measured engine speeds and the rev
-  limit, and runs all the way to the limit.
-- Each neighboring pair of gears gets exactly one shift or warning. It's a warning only if the next
-  gear is no taller, or would land below the first reading even from the limit.
-- A shift is at the first whole rpm at which the next gear pulls harder, or at the limit if there's
-  none. It never over-revs the engine, or lands below the first reading.
-- Given the forces, at steps of 0.01 km/h: a gear holds the top speed, the car doesn't lose to the
-  resistance at any measured speed between getting going and there, and it does before any higher
-  speed that it could hold.
-- No chart is written unless the sheet was accepted.
+- **Curves.** The torque curve is the readings below the limit, in order, and then one corner at the
+  limit, on the line between the readings around it. So it stays within the measured engine speeds
+  and the rev limit. Each gear's curve has a point for each corner.
+- **Shifts.** Each neighboring pair of gears gets exactly one shift or warning. It's a warning only if
+  the next gear is no taller, or would land below the first reading even from the limit. A shift is
+  at the first whole rpm at which the next gear pulls harder, or at the limit if there's none. It
+  never over-revs the engine, or lands below the first reading.
+- **Top speeds.** Given the forces and the resistance, at steps of 0.01 km/h: a gear holds the top
+  speed, the car doesn't lose to the resistance at any measured speed between getting going and there,
+  and it does before any higher speed that it could hold. That goes for each hill too.
+- **Road speeds.** The engine speed follows exactly from the road speed, the ratios and the tire's
+  circumference. Curves and shifts are placed at road speeds that agree with that, to a millionth of
+  a km/h, so a top speed is never past either end of its gear's curve.
+- **The two setups.** Each one's curves, shifts and top speeds are worked out from its own entries.
+  The present ones are the same with any proposal, or with none.
+- **The table's remarks.** "At the rev limit" and "at the last reading" name whichever comes first. A
+  top speed gets one of those if another 0.01 km/h would pass that limit, and otherwise "where the
+  force runs out", and then no gear holds the higher speed. A shift gets "catches up again later" and
+  "above the top speed" exactly when NOTES.md's rules for them apply.
+- **The chart.** None is written unless the sheet was accepted, and it's drawn from that sheet's
+  figures.
 
-**Only tested:** reading the sheet and finding its mistakes, units, the formulas for speed, force
-and resistance, and all of the drawing and wording. That includes putting the proved results in the
-right places, and both setups on the same scales. The tests read the SVGs of generated cars back by
-their axes, and compare the curves, shifts and top speeds with a separate model.
+The proofs start once the sheet's text has been turned into numbers, and stop before anything is put
+on the page.
 
-**Checked at run time:** that arithmetic doesn't overflow, and indexes are in range.
+**Only tested:**
+- Splitting the sheet into its sections, reading its numbers and units, and finding its mistakes.
+  Both ends of each range are tried.
+- The formulas for force and resistance, and the tire's circumference.
+- Converting and rounding the printed figures, naming the gears, the change in top speed, and the
+  wording of warnings.
+- All of the drawing. That includes putting the proved results in the right places in the plot and
+  the table, and both setups on the same scales.
+- That the search for a top speed ends, and that saving replaces an older chart whole or not at all.
+
+The tests generate sheets in both kinds of units, with hills, and with proposals that change any of
+the entries. They read each SVG back by its axes, and compare its curves, marks and labels, and every
+cell of its table, with a separate model. Those cars have up to five gears and seven readings. Larger
+ones, and the extremes of the ranges, get only a few fixed cases.
+
+**Checked at run time:** that arithmetic doesn't overflow, that indexes are in range, and that an
+engine's readings are in rising order and start below its rev limit.
