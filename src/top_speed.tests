@@ -47,6 +47,13 @@ test "speeds that weren't measured don't stop the car" {
   expect find(car, 0.0) == TopSpeed { speed: 180_00, gear: 1 }
 }
 
+test "nor do they if the lower gear's force runs out first" {
+  // 1st has no force left at its limit of 60 km/h, and 2nd is measured from 90 or from 60 km/h.
+  engine = engine_of([(each(3000, 2000), 200), (5000, 200), (5900, 0), (6000, 0)], 6000)
+  car = Setup { ..simple_car([30_000, 10_000]), engine }
+  expect find(car, 0.0) is some(top) and top.gear == 1 and top.speed > 150_00
+}
+
 test "nor does a curve that starts from no torque" {
   car = Setup { ..simple_car([10_000]), engine: engine_of([(0, 0), (6000, 200)], 6000) }
   expect find(car, 0.0) == TopSpeed { speed: 180_00, gear: 0 }
