@@ -1,3 +1,5 @@
+import random
+import ./engine { Engine }
 import ./samples { engine_of, simple_car }
 
 test "drag sets the top speed where the force meets the resistance" {
@@ -73,4 +75,36 @@ test "a speed that's only just held isn't lost to rounding" {
   }
 
   expect find(car, 0.0) == TopSpeed { speed: 30_68, gear: 0 }
+}
+
+// Its torque curve is jagged and may be short, so its gears often run out of force between others.
+// It's slow and heavy, which makes the search short.
+fn rough_car(seed: u64) -> Setup {
+  var rng = random.new(seed)
+  first = 500 * rng.below(9)
+  readings = List.filled_by(6, i => (first + 500 * i, 25 * rng.below(9)))
+  gears = List.filled_by(1 + rng.below(4), _ => Ratio(1000 * (5 + rng.below(36))))
+  Setup {
+    ..simple_car(gears),
+    engine: engine_of(readings, 7000),
+    final_drive: 1_000_000,
+    kilograms: 25_000.0,
+  }
+}
+
+// This compares answers with each other, so it doesn't depend on any rule for where a car is stuck.
+fn expect_never_slower(tops: [TopSpeed?]) {
+  speeds = tops.map(top => top?.speed else -1)
+  expect speeds == speeds.sorted()
+}
+
+test "a higher rev limit never lowers the top speed" (seed: u64) {
+  set_time_limit(120s)
+  car = rough_car(seed)
+  limits = car.engine.readings[1..].map(reading => reading.rpm)
+  for grade in [0.0, 0.1, 0.3] {
+    expect_never_slower(limits.map(rev_limit => {
+      find(Setup { ..car, engine: Engine { ..car.engine, rev_limit } }, grade)
+    }))
+  }
 }
