@@ -27,8 +27,10 @@
   the limit.
 - Each pair is judged by itself, so skipping a gear isn't suggested. A shift above the top speed is
   still marked, and the table says so if it's at least 0.01 km/h above the one on level ground.
-- The clutch is taken to slip until some gear can beat the resistance. Speeds that fall between two
-  gears' measurements are taken to be passable, so a gap doesn't set the top speed.
+- The clutch is taken to slip until some gear can beat the resistance. It may also slip to take a
+  gear early, with the engine at its first reading. So speeds below a gear's measurements don't stop
+  the car, if that reading is strong enough. A top speed itself is held without slipping.
+- A higher rev limit never lowers a top speed.
 - The plot marks the top speed on level ground, and the table also gives it for each hill.
 - The proposal gets its own resistance curves only if it changes the resistance.
 - Numbers have no commas, and engine speeds are whole. Ratios are rounded to four decimals.

@@ -109,6 +109,18 @@ pub fn Model.catches_up(self, gear: F64, next: F64, shift: F64) -> Bool {
 // `gear` is the position of the first gear that holds the speed, and `rpm` is its engine speed.
 pub data Top { speed: F64, gear: Size, rpm: F64 }
 
+// The most force at this road speed with the clutch slipping, or -1 if it can't slip.
+fn Model.most_by_slipping(self, speed: F64) -> F64 {
+  var most = -1.0
+  for gear in @gears {
+    if speed / @speed(gear, 1.0) < @lowest() - margin {
+      most = max(most, @force(gear, @lowest()) else panic("it was measured"))
+    }
+  }
+
+  most
+}
+
 pub fn Model.top_speed(self, grade: F64) -> Top? {
   var reached: Top? = none
   end = @speed(@gears.min_by(gear => gear) else panic("no gears"), @highest())
@@ -119,7 +131,7 @@ pub fn Model.top_speed(self, grade: F64) -> Top? {
     if forces.find_where(each_force => each_force is some(force) and force >= resistance)
         is some(gear) {
       reached = Top { speed, gear, rpm: speed / @speed(@gears[gear], 1.0) }
-    } else if reached is not none and forces.any(force => force is not none) {
+    } else if reached is not none and @most_by_slipping(speed) < resistance {
       break
     }
   }

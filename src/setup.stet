@@ -2,7 +2,7 @@
 part proofs/setup
 
 import math { tau }
-import ./engine { Engine, Revs, Rpm }
+import ./engine { Engine, Reading, Revs, Rpm }
 import ./shifts { Ratio, ratio_scale }
 
 const gravity = 9.80665    // m/s²
@@ -82,6 +82,14 @@ pub fn Setup.force_at_revs(self, gear: Ratio, revs: Revs) -> F64? {
 
 pub fn Setup.force_at(self, gear: Ratio, speed: Speed) -> F64? {
   @force_at_revs(gear, @revs(gear, speed))
+}
+
+// The force with the engine at a reading and the clutch slipping. Is none if the wheels would turn
+// the engine at least that fast, since a clutch can only lose speed.
+pub fn Setup.slipping_force_at(self, gear: Ratio, speed: Speed, reading: Reading) -> F64? {
+  revs = @revs(gear, speed)
+  if revs.turns >= reading.rpm * revs.minutes { return none }
+  @force(gear, reading.measured_torque())
 }
 
 // The force in newtons from the slope, the tires and the air. A grade is the rise over the run.

@@ -1,5 +1,5 @@
 // Finds the speed that a car can accelerate to, in whichever gear.
-import ./engine { Rpm }
+import ./engine { Reading, Rpm }
 import ./setup { Setup, Speed, km_per_hour, road_speed_agrees_with_revs, speed_error }
 import ./shifts { Ratio }
 
@@ -16,15 +16,26 @@ pub spec fn is_held(setup: Setup, grade: F64, speed: Speed) -> Bool {
   any gear in setup.gears { holds(setup, grade, gear, speed) }
 }
 
-// The measurements show that the car would slow down here, whatever the gear.
+// The clutch slips to keep the engine up at this reading, and the gear then pulls at least as hard
+// as the resistance.
+spec fn slips(setup: Setup, grade: F64, gear: Ratio, speed: Speed, reading: Reading) -> Bool {
+  setup.slipping_force_at(gear, speed, reading) is some(force)
+    and force >= setup.resistance(grade, km_per_hour(speed))
+}
+
+// A gear can be taken early, with the engine at its first reading.
+spec fn is_passed_by_slipping(setup: Setup, grade: F64, speed: Speed) -> Bool {
+  any gear in setup.gears { slips(setup, grade, gear, speed, setup.engine.readings[0]) }
+}
+
+// The car would slow down here, whatever the gear.
 spec fn is_lost(setup: Setup, grade: F64, speed: Speed) -> Bool {
-  not is_held(setup, grade, speed)
-    and any gear in setup.gears { setup.force_at(gear, speed) is not none }
+  not is_held(setup, grade, speed) and not is_passed_by_slipping(setup, grade, speed)
 }
 
 // Starts from the lowest speed that the car can hold, since the clutch can slip until then, and
-// goes up until the car would slow down. A gap between two gears' measurements doesn't stop it.
-// Returns none if no gear can hold any speed on this grade.
+// goes up until the car would slow down. A speed that needs a slipping clutch is only passed
+// through. Returns none if no gear can hold any speed on this grade.
 pub fn find(setup: Setup, grade: F64) -> TopSpeed? {
   claim if result is none {
     every speed: Speed { not is_held(setup, grade, speed) }
@@ -71,10 +82,10 @@ pub fn find(setup: Setup, grade: F64) -> TopSpeed? {
       }
     }
 
-    match outcome_at(setup, grade, speed) {
-      :held(gear) => best = TopSpeed { speed, gear }
-      :lost => if best is not none { return best }
-      :unmeasured => {}
+    if gear_that_holds(setup, grade, speed) is some(gear) {
+      best = TopSpeed { speed, gear }
+    } else if best is not none and not can_slip_past(setup, grade, speed) {
+      return best
     }
 
     speed += 1
@@ -83,26 +94,24 @@ pub fn find(setup: Setup, grade: F64) -> TopSpeed? {
   best
 }
 
-type Outcome = held(Size) | lost | unmeasured
-
-fn outcome_at(setup: Setup, grade: F64, speed: Speed) -> Outcome {
-  claim (result is :held(_)) == is_held(setup, grade, speed)
-  claim (result is :lost) == is_lost(setup, grade, speed)
-  claim if result is :held(gear) {
+fn gear_that_holds(setup: Setup, grade: F64, speed: Speed) -> Size? {
+  claim (result is not none) == is_held(setup, grade, speed)
+  claim if result is some(gear) {
     gear < setup.gears.size and holds(setup, grade, setup.gears[gear], speed)
   }
 
   resistance = setup.resistance(grade, km_per_hour(speed))
-  var outcome = Outcome.unmeasured
-  for position, gear in setup.gears {
-    invariant outcome is not :held(_)
+  setup.gears.find_where(gear => setup.force_at(gear, speed) is some(force) and force >= resistance)
+}
 
-    force = setup.force_at(gear, speed) else continue
-    if force >= resistance { return :held(position) }
-    outcome = :lost
-  }
+fn can_slip_past(setup: Setup, grade: F64, speed: Speed) -> Bool {
+  claim result == is_passed_by_slipping(setup, grade, speed)
 
-  outcome
+  resistance = setup.resistance(grade, km_per_hour(speed))
+  setup.gears.any(gear => {
+    setup.slipping_force_at(gear, speed, setup.engine.readings[0]) is some(force)
+      and force >= resistance
+  })
 }
 
 fn is_past_every_gear(setup: Setup, speed: Speed) -> Bool {

@@ -35,7 +35,7 @@ test "a speed that could be held, but can't be reached, doesn't count" {
   // Second gear takes over at 3,000 rpm with too little torque, though it has plenty at 4,000.
   engine = engine_of([(1000, 200), (3000, 20), (4000, 200), (6000, 200)], 6000)
   car = Setup { ..simple_car([20_000, 10_000]), engine }
-  expect outcome_at(car, 0.0, 150_00) == :held(1)
+  expect gear_that_holds(car, 0.0, 150_00) == 1
   expect find(car, 0.0) == TopSpeed { speed: 90_00, gear: 0 }
 }
 
@@ -45,7 +45,7 @@ test "speeds that weren't measured don't stop the car" {
     engine: engine_of([(4000, 200), (6000, 200)], 6000),
   }
 
-  expect outcome_at(car, 0.0, 100_00) == :unmeasured
+  expect car.gears.all(gear => car.force_at(gear, 100_00) is none)
   expect find(car, 0.0) == TopSpeed { speed: 180_00, gear: 1 }
 }
 
@@ -56,7 +56,14 @@ test "nor do they if the lower gear's force runs out first" {
   expect find(car, 0.0) is some(top) and top.gear == 1 and top.speed > 150_00
 }
 
-test "nor does a curve that starts from no torque" {
+test "but a gear that's too weak at its first reading can't be taken early" {
+  engine = engine_of([(3000, 20), (4000, 200), (6000, 200)], 6000)
+  car = Setup { ..simple_car([30_000, 10_000]), engine }
+  expect gear_that_holds(car, 0.0, 150_00) == 1
+  expect find(car, 0.0) == TopSpeed { speed: 60_00, gear: 0 }
+}
+
+test "a curve that starts from no torque doesn't stop the car" {
   car = Setup { ..simple_car([10_000]), engine: engine_of([(0, 0), (6000, 200)], 6000) }
   expect find(car, 0.0) == TopSpeed { speed: 180_00, gear: 0 }
 }
