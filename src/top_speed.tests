@@ -68,6 +68,13 @@ test "a curve that starts from no torque doesn't stop the car" {
   expect find(car, 0.0) == TopSpeed { speed: 180_00, gear: 0 }
 }
 
+test "a dip in the lowest gear doesn't stop the car" {
+  // 1st starts at 6,447 N, dips to 5,598 and rises to 6,786. The hills take about 6,600 and 6,000.
+  engine = engine_of([(2000, 190), (3000, 165), (4000, 200), (6000, 200)], 6000)
+  car = Setup { ..simple_car([30_000, 10_000]), engine, kilograms: 3000.0 }
+  expect find(car, each(0.22, 0.198)) == TopSpeed { speed: 60_00, gear: 0 }
+}
+
 test "a speed that's only just held isn't lost to rounding" {
   car = Setup {
     ..simple_car([13_000]),
