@@ -1,5 +1,5 @@
 import random
-import ./engine { Engine }
+import ./engine { Engine, torque_scale }
 import ./samples { engine_of, simple_car }
 
 test "drag sets the top speed where the force meets the resistance" {
@@ -106,7 +106,7 @@ fn rough_car(seed: u64) -> Setup {
   }
 }
 
-// This compares answers with each other, so it doesn't depend on any rule for where a car is stuck.
+// Comparing answers with each other needs no rule for where a car is stuck.
 fn expect_never_slower(tops: [TopSpeed?]) {
   speeds = tops.map(top => top?.speed else -1)
   expect speeds == speeds.sorted()
@@ -120,5 +120,19 @@ test "a higher rev limit never lowers the top speed" (seed: u64) {
     expect_never_slower(limits.map(rev_limit => {
       find(Setup { ..car, engine: Engine { ..car.engine, rev_limit } }, grade)
     }))
+  }
+}
+
+test "nor does a gentler hill, a lighter load or more torque" (seed: u64) {
+  set_time_limit(120s)
+  car = rough_car(seed)
+  expect_never_slower([0.8, 0.6, 0.4, 0.3, 0.2, 0.1, 0.0].map(grade => find(car, grade)))
+  loads = [100_000.0, 50_000.0, 25_000.0, 12_000.0]
+  expect_never_slower(loads.map(kilograms => find(Setup { ..car, kilograms }, 0.2)))
+
+  for i in 0..car.engine.readings.size {
+    var tuned = copy car
+    tuned.engine.readings[i].torque += 100 * torque_scale
+    expect_never_slower([find(car, 0.3), find(tuned, 0.3)])
   }
 }
