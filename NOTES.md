@@ -13,7 +13,8 @@
 2. A shift is marked where the next gear begins to pull harder, or at the limit if it never does.
 3. Each neighboring pair of gears gets exactly one shift or one warning.
 4. Following a shift never over-revs the engine, or drops it below the speeds that were measured.
-5. The top speed is one that the car can reach and hold, and it can't accelerate past it.
+5. The top speed is one that the car can reach and hold, and it can't accelerate past it. A higher rev
+   limit, more torque, a lighter load or a gentler hill never lowers it.
 6. The proposed setup is drawn on the same scales as the present one, and never changes its figures.
 7. If something that I enter is missing, unreadable or out of range, I'm told what, and get no chart.
 
@@ -27,10 +28,10 @@
   the limit.
 - Each pair is judged by itself, so skipping a gear isn't suggested. A shift above the top speed is
   still marked, and the table says so if it's at least 0.01 km/h above the one on level ground.
-- The clutch is taken to slip until some gear can beat the resistance. It may also slip to take a
-  gear early, with the engine at its first reading. So speeds below a gear's measurements don't stop
-  the car, if that reading is strong enough. A top speed itself is held without slipping.
-- A higher rev limit never lowers a top speed.
+- The clutch may slip on the way to a top speed, but not to hold it. In the lowest gear, it can keep
+  the engine at any speed on its curve. In a higher one, it can only keep it at the first reading.
+  So a dip in the lowest gear doesn't stop the car, and nor does a gap below a gear that starts
+  strongly enough.
 - The plot marks the top speed on level ground, and the table also gives it for each hill.
 - The proposal gets its own resistance curves only if it changes the resistance.
 - Numbers have no commas, and engine speeds are whole. Ratios are rounded to four decimals.

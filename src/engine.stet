@@ -60,10 +60,8 @@ pub fn Engine.covers(self, revs: Revs) -> Bool {
         <= @readings[@readings.size - 1].rpm * revs.minutes
       and revs.turns <= @rev_limit * revs.minutes)
 
-  @lowest_rpm() * revs.minutes <= revs.turns and not @is_over_limit(revs)
+  @lowest_rpm() * revs.minutes <= revs.turns <= @highest_rpm() * revs.minutes
 }
-
-pub fn Engine.is_over_limit(self, revs: Revs) -> Bool { revs.turns > @highest_rpm() * revs.minutes }
 
 // Whether `torque` is on the straight line between two readings.
 spec fn is_between(below: Reading, above: Reading, revs: Revs, torque: ExactTorque) -> Bool {

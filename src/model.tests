@@ -113,8 +113,17 @@ pub data Top { speed: F64, gear: Size, rpm: F64 }
 fn Model.most_by_slipping(self, speed: F64) -> F64 {
   var most = -1.0
   for gear in @gears {
-    if speed / @speed(gear, 1.0) < @lowest() - margin {
-      most = max(most, @force(gear, @lowest()) else panic("it was measured"))
+    is_lowest = @gears.all(other => other <= gear)
+    choices = if is_lowest {
+      @readings.map(((rpm, _)) => min(rpm, @highest()))
+    } else {
+      [@lowest()]
+    }
+
+    for rpm in choices {
+      if speed / @speed(gear, 1.0) < rpm - margin {
+        most = max(most, @force(gear, rpm) else panic("it was measured"))
+      }
     }
   }
 
@@ -131,7 +140,7 @@ pub fn Model.top_speed(self, grade: F64) -> Top? {
     if forces.find_where(each_force => each_force is some(force) and force >= resistance)
         is some(gear) {
       reached = Top { speed, gear, rpm: speed / @speed(@gears[gear], 1.0) }
-    } else if reached is not none and @most_by_slipping(speed) < resistance {
+    } else if @most_by_slipping(speed) < resistance {
       break
     }
   }

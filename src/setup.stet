@@ -30,6 +30,13 @@ pub data Setup {
 
 pub fn km_per_hour(speed: Speed) -> F64 { F64(speed) / 100.0 }
 
+// The one that pulls hardest, which is the first unless they're out of order.
+pub fn Setup.lowest_gear(self) -> Ratio {
+  claim @gears.has(result) and every gear in @gears { gear <= result }
+
+  @gears.max() else panic("there's at least one gear")
+}
+
 fn Setup.overall_ratio(self, gear: Ratio) -> F64 {
   F64(gear * @final_drive) / F64(ratio_scale * ratio_scale)
 }

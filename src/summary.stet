@@ -4,7 +4,7 @@ import ./layers { Layer }
 import ./setup { Setup, Speed, km_per_hour }
 import ./sheet { Job }
 import ./shifts { Shift, Warning }
-import ./top_speed { TopSpeed, is_held }
+import ./top_speed { TopSpeed, is_attainable, is_held }
 import ./units { Units }
 import ./words { gear_name, grade_name, pair_name }
 
@@ -56,7 +56,7 @@ fn explain_top_speed(units: Units, layer: Layer, hill: Size, compared: TopSpeed?
 
   claim match layer.top_speeds[hill] {
     none => result == "No gear can hold any speed"
-      and every speed: Speed { not is_held(layer.setup, layer.grades[hill], speed) }
+      and every speed: Speed { not is_attainable(layer.setup, layer.grades[hill], speed) }
     some(top) => result.starts_with(units.speed_text(km_per_hour(top.speed)))
   }
 

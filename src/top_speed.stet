@@ -23,9 +23,13 @@ spec fn slips(setup: Setup, grade: F64, gear: Ratio, speed: Speed, reading: Read
     and force >= setup.resistance(grade, km_per_hour(speed))
 }
 
-// A gear can be taken early, with the engine at its first reading.
+// Any gear can be taken early, with the engine at its first reading. The lowest can slip at any
+// engine speed, as it does to get going.
 spec fn is_passed_by_slipping(setup: Setup, grade: F64, speed: Speed) -> Bool {
-  any gear in setup.gears { slips(setup, grade, gear, speed, setup.engine.readings[0]) }
+  (any gear in setup.gears { slips(setup, grade, gear, speed, setup.engine.readings[0]) })
+    or (any corner in setup.engine.curve() {
+      slips(setup, grade, setup.lowest_gear(), speed, corner)
+    })
 }
 
 // The car would slow down here, whatever the gear.
@@ -33,38 +37,32 @@ spec fn is_lost(setup: Setup, grade: F64, speed: Speed) -> Bool {
   not is_held(setup, grade, speed) and not is_passed_by_slipping(setup, grade, speed)
 }
 
-// Starts from the lowest speed that the car can hold, since the clutch can slip until then, and
-// goes up until the car would slow down. A speed that needs a slipping clutch is only passed
-// through. Returns none if no gear can hold any speed on this grade.
+// The car can get to this speed from a standstill, and stay there without slipping the clutch.
+pub spec fn is_attainable(setup: Setup, grade: F64, speed: Speed) -> Bool {
+  is_held(setup, grade, speed) and every lower in 0..speed { not is_lost(setup, grade, lower) }
+}
+
+// Goes up from a standstill until the car would slow down. Returns none if it finds no speed that a
+// gear can hold.
 pub fn find(setup: Setup, grade: F64) -> TopSpeed? {
   claim if result is none {
-    every speed: Speed { not is_held(setup, grade, speed) }
+    every speed: Speed { not is_attainable(setup, grade, speed) }
   }
 
   claim if result is some(top) {
     top.gear < setup.gears.size and holds(setup, grade, setup.gears[top.gear], top.speed)
   }
 
-  // Nothing stops the car on its way there.
+  // Nothing stops the car on its way there, and something does before any higher speed.
   claim if result is some(top) {
-    every start: Speed, later: Speed {
-      if start < later <= top.speed and is_held(setup, grade, start) {
-        not is_lost(setup, grade, later)
-      }
-    }
-  }
-
-  // Something stops it before any higher speed that it could hold.
-  claim if result is some(top) {
-    every higher: Speed {
-      if higher > top.speed and is_held(setup, grade, higher) {
-        any between in top.speed + 1..higher { is_lost(setup, grade, between) }
-      }
+    is_attainable(setup, grade, top.speed) and every higher: Speed {
+      if higher > top.speed { not is_attainable(setup, grade, higher) }
     }
   }
 
   var best: TopSpeed? = none, speed: Speed = 0
-  while not is_past_every_gear(setup, speed) {
+  loop {
+    invariant every lower in 0..speed { not is_lost(setup, grade, lower) }
     invariant if best is none {
       every lower in 0..speed { not is_held(setup, grade, lower) }
     }
@@ -76,22 +74,14 @@ pub fn find(setup: Setup, grade: F64) -> TopSpeed? {
         and every higher in top.speed + 1..speed { not is_held(setup, grade, higher) }
     }
 
-    invariant every start in 0..speed {
-      every later in start + 1..speed {
-        if is_held(setup, grade, start) { not is_lost(setup, grade, later) }
-      }
-    }
-
     if gear_that_holds(setup, grade, speed) is some(gear) {
       best = TopSpeed { speed, gear }
-    } else if best is not none and not can_slip_past(setup, grade, speed) {
+    } else if not can_slip_past(setup, grade, speed) {
       return best
     }
 
     speed += 1
   }
-
-  best
 }
 
 fn gear_that_holds(setup: Setup, grade: F64, speed: Speed) -> Size? {
@@ -108,22 +98,15 @@ fn can_slip_past(setup: Setup, grade: F64, speed: Speed) -> Bool {
   claim result == is_passed_by_slipping(setup, grade, speed)
 
   resistance = setup.resistance(grade, km_per_hour(speed))
-  setup.gears.any(gear => {
-    setup.slipping_force_at(gear, speed, setup.engine.readings[0]) is some(force)
-      and force >= resistance
-  })
-}
-
-fn is_past_every_gear(setup: Setup, speed: Speed) -> Bool {
-  claim if result {
-    every higher: Speed {
-      if higher >= speed {
-        every gear in setup.gears { setup.force_at(gear, higher) is none }
-      }
-    }
+  for gear in setup.gears {
+    force = setup.slipping_force_at(gear, speed, setup.engine.readings[0]) else continue
+    if force >= resistance { return true }
   }
 
-  setup.gears.all(gear => setup.engine.is_over_limit(setup.revs(gear, speed)))
+  lowest = setup.lowest_gear()
+  setup.engine.curve().any(
+    corner => setup.slipping_force_at(lowest, speed, corner) is some(force) and force >= resistance
+  )
 }
 
 // Whether the engine runs out of revs at the top speed, and not out of force.

@@ -75,6 +75,19 @@ test "a dip in the lowest gear doesn't stop the car" {
   expect find(car, each(0.22, 0.198)) == TopSpeed { speed: 60_00, gear: 0 }
 }
 
+test "a car that's stuck before it holds any speed doesn't get a later one" {
+  // Only 2nd holds a speed on the steeper hill, at 1.62 km/h. Neither hill lets it past 1.58.
+  car = Setup {
+    ..simple_car([38_000, 37_000]),
+    engine: engine_of([(4500, 25), (5000, 150)], 7000),
+    final_drive: 1_000_000,
+    kilograms: 25_000.0,
+  }
+
+  expect gear_that_holds(car, 0.8, 1_62) == 1
+  expect [0.8, 0.6].map(grade => find(car, grade)?.speed) == [none, 1_57]
+}
+
 test "a speed that's only just held isn't lost to rounding" {
   car = Setup {
     ..simple_car([13_000]),
