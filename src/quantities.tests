@@ -35,3 +35,8 @@ test "a size with any text after it is read or refused" (ending: Text) {
   diameter = tire_diameter("205/55R16{ending}") catch _ { return }
   expect 100.0 <= diameter <= 5000.0
 }
+
+test "a size in another notation isn't read as some other tire" {
+  size = each("35/12.50R17", "195x65R15", "12.5x33R15", "245/645R18", "30/68R18", "205/55R16 8")
+  expect tire_diameter(size) fails Invalid { .. }
+}
