@@ -40,3 +40,35 @@ test "a size in another notation isn't read as some other tire" {
   size = each("35/12.50R17", "195x65R15", "12.5x33R15", "245/645R18", "30/68R18", "205/55R16 8")
   expect tire_diameter(size) fails Invalid { .. }
 }
+
+type Width = Int where 125 <= it <= 385
+type Profile = Int where 25 <= it <= 85
+type Rim = Int where 8 <= it <= 24
+type Sidewalls = Int where 6 <= it <= 24
+type HalfInches = Int where 12 <= it <= 27
+
+// With either separator, and any rating after it, the size is refused or gives the tire's diameter.
+fn expect_never_misread(numbers: (F64, F64), rim: Rim, diameter: F64) {
+  (first, second) = numbers
+  size = "{first}{each("/", "x")}{second}R{rim}{each("", " 6", " 91")}"
+  found = tire_diameter(size) catch _ { return }
+  expect is_close(found, diameter)
+}
+
+test "a metric tire is never misread" (width: Width, profile: Profile, rim: Rim) {
+  diameter = F64(width * profile) / 50.0 + F64(rim) * 25.4
+  expect is_close(tire_diameter("{width}/{profile}R{rim}"), diameter)
+
+  across = F64(width)
+  expect_never_misread(each((across, F64(profile)), (F64(profile), across)), rim, diameter)
+
+  // Racing sizes give the width and the diameter, in millimeters or centimeters.
+  scale = each(1.0, 10.0)
+  expect_never_misread((across / scale, diameter / scale), rim, diameter)
+}
+
+test "nor is one in inches" (sidewalls: Sidewalls, width: HalfInches, rim: Rim) {
+  (inches, across) = (F64(rim + sidewalls), F64(width) / 2.0)
+  expect is_close(tire_diameter("{inches}x{across}R{rim}"), inches * 25.4)
+  expect_never_misread(each((inches, across), (across, inches)), rim, inches * 25.4)
+}
