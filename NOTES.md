@@ -39,4 +39,7 @@
 - The ranges are 0 to 50,000 rpm, 0 to 100,000 Nm, ratios of 0.1 to 1,000, tires of 100 to 5,000 mm,
   10 to 1,000,000 kg, drag coefficients of 0.01 to 5, 0.1 to 100 m², efficiency of 1% to 100%, rolling
   resistance of 0 to 0.5, and hills of 0.1% to 100%.
+- A size such as 205/55R16 has a width of 80 to 1,500 mm and a profile of 15 to 110. One such as
+  33x12.5R15 has a diameter of 5 to 80 in, which is more than its rim and its width of 1 to 60 in.
+  Rims are 4 to 63 in. Any other tire is entered by its diameter.
 - `-o` replaces an older chart whole or not at all, and refuses the file that's named as the sheet.

@@ -72,28 +72,44 @@ pub fn percentage(text: Str, low: F64, high: F64) -> F64 {
 
 // Reads a size such as 205/55R16 or 33x12.5R15, or a diameter such as "632 mm", as millimeters.
 pub fn tire_diameter(text: Str) -> F64 {
-  (low, high) = (100.0, 5000.0)
   code = text.upper_ascii().replace(" ", "")
-  if not code.has('/') and not code.has('X') { return measure(text, length_units, low, high) }
+  if not code.has('/') and not code.has('X') { return measure(text, length_units, 100.0, 5000.0) }
 
-  diameter = diameter_from_code(code) catch _ {
+  diameter_from_code(code) catch e {
     fail Invalid {
-      message: "expected a size such as 205/55R16 or 33x12.5R15, but found \"{text}\"",
+      message: "expected a size such as 205/55R16 or 33x12.5R15, but found \"{text}\" ({e.message})",
     }
   }
-
-  in_range(diameter, low, high, " mm across")
 }
 
+// Each number is held to what real tires have, since 35/12.5R17 or 195x65R15 would otherwise pass
+// for a tire of a very different size. The first is below 80 in inches, and above it in
+// millimeters.
 fn diameter_from_code(code: Str) -> F64 {
-  (section, some(rim_digits)) = code.cut('R') else fail Invalid { message: "no rim" }
-  rim = number(rim_digits) * millimeters_per_inch
-  if section.cut('X') is (inches, some(width)) {
-    _ = number(width)
-    return number(inches) * millimeters_per_inch
+  (section, some(rim_digits)) = code.cut('R') else fail Invalid { message: "it has no R" }
+  rim = size_part("rim", rim_digits, 4.0, 63.0, " in")
+  if section.cut('X') is (diameter_digits, some(width_digits)) {
+    inches = size_part("diameter", diameter_digits, 5.0, 80.0, " in")
+    if inches <= max(rim, size_part("width", width_digits, 1.0, 60.0, " in")) {
+      fail Invalid { message: "the diameter must be more than the width and the rim" }
+    }
+
+    return inches * millimeters_per_inch
   }
 
-  (width, some(profile)) = section.trim_prefix("P").trim_prefix("LT").trim_suffix("Z").cut('/')
-    else fail Invalid { message: "no profile" }
-  rim + 2.0 * number(width) * number(profile) / 100.0
+  (width_digits, some(profile_digits)) = section
+      .trim_prefix("P")
+      .trim_prefix("LT")
+      .trim_suffix("Z")
+      .cut('/')
+    else fail Invalid { message: "it has no profile" }
+  width = size_part("width", width_digits, 80.0, 1500.0, " mm")
+  profile = size_part("profile", profile_digits, 15.0, 110.0, "%")
+  rim * millimeters_per_inch + 2.0 * width * profile / 100.0
+}
+
+fn size_part(name: Str, digits: Str, low: F64, high: F64, suffix: Str) -> F64 {
+  in_range(number(digits), low, high) catch _ {
+    fail Invalid { message: "the {name} must be a number from {low} to {high}{suffix}" }
+  }
 }

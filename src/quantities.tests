@@ -41,6 +41,10 @@ test "a size in another notation isn't read as some other tire" {
   expect tire_diameter(size) fails Invalid { .. }
 }
 
+expect tire_diameter("35/12.50R17") fails Invalid {
+  message: "expected a size such as 205/55R16 or 33x12.5R15, but found \"35/12.50R17\" (the width must be a number from 80 to 1500 mm)",
+}
+
 type Width = Int where 125 <= it <= 385
 type Profile = Int where 25 <= it <= 85
 type Rim = Int where 8 <= it <= 24

@@ -78,7 +78,13 @@ const ranges: List<(Text, List<Text>, List<Text>)> = [
   ("final drive: ?", ["0.1", "1000"], ["0.0999", "1000.001"]),
   ("tire: ? mm", ["100", "5000"], ["99.9", "5000.1"]),
   ("tire: ? in", ["3.94", "196.8"], ["3.93", "196.9"]),
-  ("tire: ?/50R1", ["75", "4974"], ["74", "4975"]),
+  ("tire: ?/110R63", ["80", "1500"], ["79", "1501"]),
+  ("tire: 80/?R4", ["15", "110"], ["14", "111"]),
+  ("tire: 205/55R?", ["4", "63"], ["3.9", "63.1"]),
+  ("tire: ?x4R4", ["5", "80"], ["4.9", "80.1"]),
+  ("tire: 80x?R15", ["1", "60"], ["0.9", "60.1"]),
+  ("tire: 33x?R15", ["32.9"], ["33"]),
+  ("tire: 33x12.5R?", ["32.9"], ["33"]),
   ("weight: ? kg", ["10", "1000000"], ["9.9", "1000000.1"]),
   ("weight: ? lb", ["22.1", "2204622"], ["22", "2204623"]),
   ("drag coefficient: ?", ["0.01", "5"], ["0.0099", "5.001"]),
