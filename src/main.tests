@@ -40,6 +40,14 @@ test "files that can't be used are reported" with scenarios {
   })
 }
 
+test "a sheet that came from standard input isn't overwritten" with scenarios {
+  with_tool(() => {
+    expect run_command("-o car", input: simple_sheet)
+      == refusal(2, "the chart would overwrite the sheet")
+    expect read_file("car") == simple_sheet
+  })
+}
+
 test "whatever fails, the saved chart is the old one or the new one" with scenarios {
   with_tool(() => check_all_or_nothing("car -o old.svg"))
 }
