@@ -37,8 +37,28 @@ expect_text chart.svg '</svg>'
 expect_exit 0 "$PROGRAM" < car.txt
 cmp out chart.svg
 
-expect_exit 2 "$PROGRAM" car.txt -o car.txt
-expect_text car.txt '[present]'
+# However the sheet comes in, and whatever name the chart is to have, the sheet isn't lost.
+named() { "$PROGRAM" "$1" -o "$2"; }
+redirected() { "$PROGRAM" -o "$2" < "$1"; }
+piped() { cat "$1" | "$PROGRAM" -o "$2"; }
+cp car.txt original.txt
+ln -s car.txt soft.txt
+ln car.txt hard.txt
+for way in named redirected piped; do
+  for sheet in car.txt soft.txt hard.txt; do
+    for chart in car.txt ./car.txt soft.txt hard.txt; do
+      expect_exit 2 "$way" "$sheet" "$chart"
+      expect_text err 'would overwrite the sheet'
+      cmp original.txt "$chart"
+    done
+  done
+
+  # Another file is replaced, even if it's as long as the sheet, and a pipe is written to.
+  tr 3 4 < car.txt > other.txt
+  expect_exit 0 "$way" car.txt other.txt
+  cmp chart.svg other.txt
+  "$way" car.txt /dev/stdout | cmp chart.svg -
+done
 
 expect_exit 2 "$PROGRAM" missing
 expect_text err 'no such file or folder'
