@@ -42,4 +42,5 @@
 - A size such as 205/55R16 has a width of 80 to 1,500 mm and a profile of 15 to 110. One such as
   33x12.5R15 has a diameter of 5 to 80 in, which is more than its rim and its width of 1 to 60 in.
   Rims are 4 to 63 in. Any other tire is entered by its diameter.
-- `-o` replaces an older chart whole or not at all, and refuses the file that's named as the sheet.
+- `-o` replaces an older chart whole or not at all, and refuses a file that holds the very sheet
+  that was read, however it came in. Any other file is replaced.

@@ -26,7 +26,7 @@ const cannot_save: u8 = 3
 
 // A sheet with a mistake in it gets no chart.
 claim before io.save_or_print(_, _) { sheet.read returned _ }
-claim never uses files except [read_sheet, io.is_same_file, io.save_or_print]
+claim never uses files except [read_sheet, holds_sheet, io.save_or_print]
 claim never uses Stdout except [cli.read, cli.report, io.save_or_print]
 
 // The chart is drawn from the job that was read, and from the layers of that job.
@@ -36,7 +36,7 @@ claim before chart.draw(job, shown) {
   }
 }
 
-claim before save(_, svg) {
+claim before save(_, _, svg) {
   any chart.draw(_, _) returned drawn { svg == drawn }
 }
 
@@ -55,10 +55,18 @@ fn describe(mistake: Mistake) -> Text {
   if mistake.line is some(line) { "line {line}: {mistake.message}" } else { mistake.message }
 }
 
-fn save(options: Options, svg: Str) {
-  if options.sheet is some(input)
-      and options.out is some(out)
-      and io.is_same_file(input.path(), out.path()) {
+// This goes by what's in the file, since a sheet that was piped in has no name to compare.
+fn holds_sheet(path: Path, text: Str) -> Bool {
+  claim never uses files except [files.read]
+
+  io.stat(path) is some(found)
+    and found.kind is :file
+    and found.size == text.size
+    and io.read(path) == text.bytes
+}
+
+fn save(options: Options, text: Str, svg: Str) {
+  if options.out is some(out) and holds_sheet(out.path(), text) {
     fail Failure { exit_code: cannot_start, message: "the chart would overwrite the sheet" }
   }
 
@@ -66,12 +74,13 @@ fn save(options: Options, svg: Str) {
 }
 
 fn run(options: Options) {
-  job = sheet.read(read_sheet(options)) catch Mistake(mistake) {
+  text = read_sheet(options)
+  job = sheet.read(text) catch Mistake(mistake) {
     fail Failure { exit_code: mistake_in_sheet, message: describe(mistake) }
   }
 
   shown = layers.of_job(job)
-  save(options, chart.draw(job, shown)) catch io.Error(e) {
+  save(options, text, chart.draw(job, shown)) catch io.Error(e) {
     fail Failure { exit_code: cannot_save, message: "{e}" }
   }
 
