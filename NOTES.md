@@ -4,9 +4,13 @@
 - **What if the next gear pulls harder, and then falls behind again?** A dip in the torque curve can
   do that. SPEC.md puts the shift "where the next gear begins to pull harder", so it's marked at the
   first such place, and the chart says that the lower gear leads again later. Holding the gear
-  through a short dip could be quicker.
+  through a short dip could be quicker. A deep dip can also put the marks out of order, as with 3→4
+  at 73 km/h and 2→3 at 97 km/h. The alternative is to mark where the next gear takes the lead for good.
 - **What is the "true" top speed?** It's taken to be the speed that the car can accelerate to, in
   whichever gear. A higher speed that a gear could hold, but that the car can't get to, doesn't count.
+- **How much may the clutch slip on the way there?** It's taken to slip for as long as it's needed, in
+  the ways given below, and the table doesn't say when a top speed relies on that. On a steep hill, or
+  across a wide gap between gears, a real clutch might overheat first. The alternative is a remark.
 
 ## Rules that must always hold
 1. No curve goes below or above the engine speeds that were measured, or past the rev limit.

@@ -9,8 +9,9 @@ one, and lists the figures for both below the plot.
     tmp/pulling-force examples/roadster.txt -o tmp/roadster.svg
     tmp/pulling-force < examples/pickup.txt > tmp/pickup.svg
 
-It exits with 1 for a mistake in the sheet, 2 for a wrong option or a sheet that it can't open, and
-3 if it can't save the chart. Warnings go on the chart and to standard error, and it still exits with 0.
+It exits with 1 for a mistake in the sheet, 2 for a wrong option or a sheet that it can't open or would
+overwrite, and 3 if it can't save the chart. Warnings go on the chart and to standard error, and it
+still exits with 0.
 
 ## The job sheet
 
@@ -68,9 +69,10 @@ at sea level, and leaves out wheelspin, rotating mass and the time that a shift 
   the next gear is no taller, or would land below the first reading even from the limit. A shift is
   at the first whole rpm at which the next gear pulls harder, or at the limit if there's none. It
   never over-revs the engine, or lands below the first reading.
-- **Top speeds.** Given the forces and the resistance, at steps of 0.01 km/h: a gear holds the top
-  speed, the car doesn't lose to the resistance at any measured speed between getting going and there,
-  and it does before any higher speed that it could hold. That goes for each hill too.
+- **Top speeds.** Given the forces and the resistance, at steps of 0.01 km/h: the top speed is the
+  highest that a gear holds and that the car can get to from a standstill, without losing to the
+  resistance on the way. The clutch may slip on the way, as NOTES.md says. "No gear can hold any
+  speed" means that there's no such speed. That goes for each hill too.
 - **Road speeds.** The engine speed follows exactly from the road speed, the ratios and the tire's
   circumference. Curves and shifts are placed at road speeds that agree with that, to a millionth of
   a km/h, so a top speed is never past either end of its gear's curve.
@@ -89,12 +91,15 @@ on the page.
 **Only tested:**
 - Splitting the sheet into its sections, reading its numbers and units, and finding its mistakes.
   Both ends of each range are tried.
-- The formulas for force and resistance, and the tire's circumference.
+- The formulas for force and resistance, with the clutch slipping or not, and the tire's circumference.
+- That a higher rev limit, more torque, a lighter load or a gentler hill never lowers a top speed.
 - Converting and rounding the printed figures, naming the gears, the change in top speed, and the
   wording of warnings.
 - All of the drawing. That includes putting the proved results in the right places in the plot and
   the table, and both setups on the same scales.
-- That the search for a top speed ends, and that saving replaces an older chart whole or not at all.
+- That the search for a top speed ends.
+- That saving writes the chart as it was drawn, replaces an older one whole or not at all, and never
+  replaces the sheet.
 
 The tests generate sheets in both kinds of units, with hills, and with proposals that change any of
 the entries. They read each SVG back by its axes, and compare its curves, marks and labels, and every

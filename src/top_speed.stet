@@ -42,8 +42,8 @@ pub spec fn is_attainable(setup: Setup, grade: F64, speed: Speed) -> Bool {
   is_held(setup, grade, speed) and every lower in 0..speed { not is_lost(setup, grade, lower) }
 }
 
-// Goes up from a standstill until the car would slow down. Returns none if it finds no speed that a
-// gear can hold.
+// Goes up from a standstill until the car would slow down. Returns none if no gear has held a speed
+// by then.
 pub fn find(setup: Setup, grade: F64) -> TopSpeed? {
   claim if result is none {
     every speed: Speed { not is_attainable(setup, grade, speed) }
