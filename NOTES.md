@@ -1,16 +1,7 @@
 # Notes
 
 ## Open questions
-- **What if the next gear pulls harder, and then falls behind again?** A dip in the torque curve can
-  do that. SPEC.md puts the shift "where the next gear begins to pull harder", so it's marked at the
-  first such place, and the chart says that the lower gear leads again later. Holding the gear
-  through a short dip could be quicker. A deep dip can also put the marks out of order, as with 3→4
-  at 73 km/h and 2→3 at 97 km/h. The alternative is to mark where the next gear takes the lead for good.
-- **What is the "true" top speed?** It's taken to be the speed that the car can accelerate to, in
-  whichever gear. A higher speed that a gear could hold, but that the car can't get to, doesn't count.
-- **How much may the clutch slip on the way there?** It's taken to slip for as long as it's needed, in
-  the ways given below, and the table doesn't say when a top speed relies on that. On a steep hill, or
-  across a wide gap between gears, a real clutch might overheat first. The alternative is a remark.
+None.
 
 ## Rules that must always hold
 1. No curve goes below or above the engine speeds that were measured, or past the rev limit.
@@ -21,6 +12,10 @@
    limit, more torque, a lighter load or a gentler hill never lowers it.
 6. The proposed setup is drawn on the same scales as the present one, and never changes its figures.
 7. If something that I enter is missing, unreadable or out of range, I'm told what, and get no chart.
+8. A cruising speed is shown as held exactly when the car can get to it and a gear holds it within the
+   measured engine speeds and the rev limit. No taller gear than the one named holds it.
+9. The text and the chart's table say the same.
+10. Cruising speeds change no other figure.
 
 ## Other rules
 - "The limit" is the rev limit, or the last reading if that's lower. The table says which.
@@ -28,15 +23,31 @@
 - The same numbers give the same shifts in Nm and in lb-ft. Torque is kept to six decimals.
 - A tie isn't pulling harder. If the next gear is already stronger at its first measured speed, the
   shift is there.
+- A shift is at the first crossing, even if a dip in the torque curve puts it below the shift before.
 - The lower gear "catches up again later" if it leads or ties at any whole rpm above the shift, up to
   the limit.
 - Each pair is judged by itself, so skipping a gear isn't suggested. A shift above the top speed is
   still marked, and the table says so if it's at least 0.01 km/h above the one on level ground.
+- A higher speed that a gear could hold, but that the car can't get to, isn't the top speed.
+- "No gear can hold any speed" means just that, at steps of 0.01 km/h. Where a gear holds a speed but
+  the car can get to none, the top speed is "Out of reach".
 - The clutch may slip on the way to a top speed, but not to hold it. In the lowest gear, it can keep
   the engine at any speed on its curve. In a higher one, it can only keep it at the first reading.
   So a dip in the lowest gear doesn't stop the car, and nor does a gap below a gear that starts
-  strongly enough.
+  strongly enough. It slips for as long as it's needed, and that gets no remark.
 - The plot marks the top speed on level ground, and the table also gives it for each hill.
+- A cruising speed is taken at the nearest 0.01 km/h. It's "Out of reach" above that grade's top speed,
+  or if there's none, even if a gear could hold it. Otherwise it gets the tallest gear that holds it
+  without slipping, or "No gear holds it".
+- A smaller ratio is taller, and of equal ratios, the later gear. The top gear is the tallest.
+- The share of a gear's pull that's used is rounded up. The other cruising and gearing figures round to
+  the nearest.
+- The change in the top gear's rpm is between the printed figures. The change in peak pull is between
+  the unrounded forces, and is left out if the present force is 0.
+- A cruising speed gets a line in the plot if it's on the axis, whose end is also taken at the nearest
+  0.01 km/h. So 140 mph is on an axis that ends at 140 mph.
+- The text has one space between a cell's words, as the chart does. In its title, a control character
+  is shown as U+FFFD.
 - The proposal gets its own resistance curves only if it changes the resistance.
 - Numbers have no commas, and engine speeds are whole. Ratios are rounded to four decimals.
 - Readings that are out of order or repeated are refused, and not sorted.
