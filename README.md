@@ -8,6 +8,9 @@ one, and lists the figures for both below the plot.
     stet build -o tmp/pulling-force
     tmp/pulling-force examples/roadster.txt -o tmp/roadster.svg
     tmp/pulling-force < examples/pickup.txt > tmp/pickup.svg
+    tmp/pulling-force examples/roadster.txt --text
+
+`--text` writes the whole table as plain text in place of the SVG, to paste into a quote.
 
 It exits with 1 for a mistake in the sheet, 2 for a wrong option or a sheet that it can't open or would
 overwrite, and 3 if it can't save the chart. Warnings go on the chart and to standard error, and it

@@ -1,7 +1,6 @@
 // Puts the parts of the chart together as an SVG file.
 import markup
 import ./frame { page_width }
-import ./inputs
 import ./layers { Layer }
 import ./legend
 import ./plot
@@ -19,8 +18,7 @@ pub fn draw(job: Job, layers: [Layer]) -> Text {
     title.push("<text class=\"title\" x=\"{frame.left}\" y=\"{baseline}\">{line}</text>\n")
   }
 
-  sections = summary.sections(job, layers) + [inputs.section(job.units, layers)]
-  results = summary_table.draw(sections, layers)
+  results = summary_table.draw(summary.sections(job, layers), layers)
   legend_middle = baseline + 28.0
   plot_top = legend_middle + 28.0
   table_top = plot_top + frame.height

@@ -1,11 +1,17 @@
 // Reads a finished chart back as its reader would: by the labels on its axes.
 import ./chart
 import ./layers
+import ./plain_text
 import ./sheet
 
 pub fn chart_of(text: Str) -> Text {
   job = sheet.read(text) catch e { panic("the test's sheet has a mistake: {e.message}") }
   chart.draw(job, layers.of_job(job))
+}
+
+pub fn text_of(text: Str) -> Text {
+  job = sheet.read(text) catch e { panic("the test's sheet has a mistake: {e.message}") }
+  plain_text.write(job, layers.of_job(job))
 }
 
 // The chart has an element on each line.
@@ -133,4 +139,21 @@ fn cell_lines(svg: Str, label: Str, role: Str) -> List<Text> {
         and top <= number_in(line, "y") < bottom
     )
     .map(line => Text(line))
+}
+
+// Copies the table out in the form that `--text` has, going by where each part is on the page.
+pub fn retyped(svg: Str) -> Text {
+  var text = "{texts(svg, "title").join(" ")}\n"
+  for section in svg.split_text("<text class=\"heading\"").list()[1..] {
+    text.add("\n{content(section)}\n")
+    roles = ["present", "proposed"].filter(role => section.contains("\"heading {role}\""))
+    for label in texts(section, "row") {
+      text.add("{label}\n")
+      for role in roles {
+        text.add("  {texts(section, "heading {role}")[0]}: {cell(section, label, role)}\n")
+      }
+    }
+  }
+
+  text
 }

@@ -2,7 +2,7 @@
 import ./cars { Order, typical_order }
 import ./drawn {
   Spot, cell, chart_of, curves, expect_even_ticks, expect_labels_at, force_scale, is_marked_changed,
-  marks, speed_scale, texts,
+  marks, retyped, speed_scale, text_of, texts,
 }
 import ./model { Model, Top }
 import ./printed {
@@ -122,6 +122,7 @@ fn expect_chart(order: Order) -> List<Text> {
   }
 
   svg = chart_of(written.sheet)
+  expect text_of(written.sheet) == retyped(svg)
   expect_even_ticks(svg)
   most_gears = written.setups.map(((_, model)) => model.gears.size).max() else panic("no setups")
   hill_rows = order.grades().map(((_, name)) => "On {name}")

@@ -1,11 +1,12 @@
-// pulling-force [SHEET] [-o CHART]
+// pulling-force [SHEET] [-o CHART] [--text]
 //
-// Reads a job sheet, and saves or prints its chart.
+// Reads a job sheet, and saves or prints its chart, or the chart's table as text.
 import cli
 import io
 import system
 import ./chart
 import ./layers
+import ./plain_text
 import ./sections { Mistake }
 import ./sheet
 import ./summary
@@ -14,6 +15,7 @@ import ./summary
 data Options {
   sheet: cli.File?,  // the job sheet, which is otherwise read from standard input
   out: cli.File?,    // where to save the chart, which is otherwise printed
+  text: Bool,        // write the table as plain text, in place of the chart
 }
 
 Options is cli.Cli { sheet as "SHEET", out as "-o --out" }
@@ -36,8 +38,19 @@ claim before chart.draw(job, shown) {
   }
 }
 
-claim before save(_, _, svg) {
-  any chart.draw(_, _) returned drawn { svg == drawn }
+// So is the text.
+claim before plain_text.write(job, shown) {
+  any sheet.read(_) returned accepted {
+    identical(job, accepted) and identical(shown, layers.of_job(accepted))
+  }
+}
+
+claim before save(options, _, output) {
+  if options.text {
+    any plain_text.write(_, _) returned written { output == written }
+  } else {
+    any chart.draw(_, _) returned drawn { output == drawn }
+  }
 }
 
 fn read_sheet(options: Options) -> Text {
@@ -65,12 +78,12 @@ fn holds_sheet(path: Path, text: Str) -> Bool {
     and io.read(path) == text.bytes
 }
 
-fn save(options: Options, text: Str, svg: Str) {
+fn save(options: Options, text: Str, output: Str) {
   if options.out is some(out) and holds_sheet(out.path(), text) {
     fail Failure { exit_code: cannot_start, message: "the chart would overwrite the sheet" }
   }
 
-  io.save_or_print(options.out?.path(), add => add(svg))
+  io.save_or_print(options.out?.path(), add => add(output))
 }
 
 fn run(options: Options) {
@@ -80,7 +93,8 @@ fn run(options: Options) {
   }
 
   shown = layers.of_job(job)
-  save(options, text, chart.draw(job, shown)) catch io.Error(e) {
+  output = if options.text { plain_text.write(job, shown) } else { chart.draw(job, shown) }
+  save(options, text, output) catch io.Error(e) {
     fail Failure { exit_code: cannot_save, message: "{e}" }
   }
 

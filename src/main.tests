@@ -1,5 +1,6 @@
 // These tests run the real main on a simulated machine.
 import server/scenarios { CommandResult, check_all_or_nothing, read_file, run_command, write_file }
+import ./drawn { text_of }
 import ./samples { simple_sheet }
 
 fn with_tool(scene: fn()) {
@@ -75,5 +76,21 @@ test "a wrong option is reported, and gets no chart" with scenarios {
   with_tool(() => {
     result = run_command("car --png")
     expect result.exit_code == 2 and result.stdout.is_empty() and result.stderr.contains("--png")
+  })
+}
+
+test "the text is printed, saved and refused as a chart is" with scenarios {
+  with_tool(() => {
+    text = text_of(simple_sheet)
+    expect run_command("--text car") == CommandResult { stdout: text }
+    expect run_command("car --text -o old.svg") == CommandResult {}
+    expect run_command("--text -o old.svg", input: "") == refusal(1, "there's no [present] section")
+    expect read_file("old.svg") == text
+    expect run_command("car --text -o car") == refusal(2, "the chart would overwrite the sheet")
+    expect run_command("car --text -o x/y") == refusal(3, "\"x/y\": no such file or folder")
+
+    input = simple_sheet.replace("3 1.0", "1 3")
+    expect run_command("--text", input: input)
+      == CommandResult { stdout: text_of(input), stderr: run_command("", input: input).stderr }
   })
 }

@@ -1,5 +1,6 @@
 // Puts the results into words, as rows with a cell for each setup.
 import ./engine { Engine, Revs }
+import ./inputs
 import ./layers { Layer }
 import ./setup { Setup, Speed, km_per_hour }
 import ./sheet { Job }
@@ -13,10 +14,12 @@ pub type Style = plain | changed | alert
 pub data Row { label: Text, cells: List<Cell> }
 pub data Section { title: Text, rows: List<Row> }
 
+// The whole table, for the chart and the text alike.
 pub fn sections(job: Job, layers: [Layer]) -> List<Section> {
   all: List<Section> = [
     Section { title: "Top speed", rows: top_speed_rows(job, layers) },
     Section { title: "Shifts", rows: shift_rows(job.units, layers) },
+    inputs.section(job.units, layers),
   ]
 
   all.filter(section => not section.rows.is_empty())

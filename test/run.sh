@@ -36,6 +36,8 @@ expect_exit 0 "$PROGRAM" car.txt -o chart.svg
 expect_text chart.svg '</svg>'
 expect_exit 0 "$PROGRAM" < car.txt
 cmp out chart.svg
+expect_exit 0 "$PROGRAM" --text car.txt -o quote.txt
+expect_text quote.txt '  Present: 6,000 rpm'
 
 # However the sheet comes in, and whatever name the chart is to have, the sheet isn't lost.
 named() { "$PROGRAM" "$1" -o "$2"; }
