@@ -37,6 +37,13 @@ pub fn Engine.lowest_rpm(self) -> Rpm { @readings[0].rpm }
 // The rev limit, or the last reading if the measurements stop short of it.
 pub fn Engine.highest_rpm(self) -> Rpm { min(@rev_limit, @readings[@readings.size - 1].rpm) }
 
+// The first reading that has the most torque. It may be past the rev limit.
+pub fn Engine.peak(self) -> Reading {
+  claim every reading in @readings { reading.torque <= result.torque }
+
+  @readings.max_by(reading => reading.torque) else panic("there are at least two readings")
+}
+
 // An engine speed of `turns / minutes` rpm.
 pub data Revs { turns: i128, minutes: i128 } where minutes > 0
 

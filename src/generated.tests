@@ -140,7 +140,7 @@ fn expect_chart(order: Order) -> List<Text> {
     for i, row in hill_rows {
       found = cell(svg, row, role)
       change = if role == "proposed" { change_words(cell(svg, row, "present"), found) } else { "" }
-      expect_reads(found, top_speed_words(model, tops[i], change))
+      expect_reads(found, top_speed_words(model, order.grades()[i].0, tops[i], change))
     }
 
     for i, row in shift_rows {

@@ -60,7 +60,7 @@ fn describe(input: Input, units: Units, car: Setup) -> Text {
 
 fn describe_torque(units: Units, car: Setup) -> Text {
   readings = car.engine.readings
-  peak = readings.max_by(reading => reading.torque) else panic("there are at least two readings")
+  peak = car.engine.peak()
   torque = amount(peak.measured_torque() * car.torque_unit, torque_units, units)
   range = "{readings[0].rpm.with_commas()} to {readings[readings.size - 1].rpm.with_commas()} rpm"
   "peak {torque} at {peak.rpm.with_commas()} rpm, measured from {range}"

@@ -130,17 +130,27 @@ fn Model.most_by_slipping(self, speed: F64) -> F64 {
   most
 }
 
+// No gear is in range beyond this many steps of 0.01 km/h.
+fn Model.last_step(self) -> Int {
+  end = @speed(@gears.min_by(gear => gear) else panic("no gears"), @highest())
+  (end * 100.0).ceil().to_int() else panic("it's finite")
+}
+
+fn Model.holds(self, gear: F64, grade: F64, speed: F64) -> Bool {
+  @force(gear, speed / @speed(gear, 1.0)) is some(force) and force >= @resistance(grade, speed)
+}
+
+pub fn Model.holds_any_speed(self, grade: F64) -> Bool {
+  any step in 0..@last_step() + 1 { @gears.any(gear => @holds(gear, grade, F64(step) / 100.0)) }
+}
+
 pub fn Model.top_speed(self, grade: F64) -> Top? {
   var reached: Top? = none
-  end = @speed(@gears.min_by(gear => gear) else panic("no gears"), @highest())
-  for step in 0..=((end * 100.0).ceil().to_int() else panic("it's finite")) {
+  for step in 0..=@last_step() {
     speed = F64(step) / 100.0
-    resistance = @resistance(grade, speed)
-    forces = @gears.map(gear => @force(gear, speed / @speed(gear, 1.0)))
-    if forces.find_where(each_force => each_force is some(force) and force >= resistance)
-        is some(gear) {
+    if @gears.find_where(gear => @holds(gear, grade, speed)) is some(gear) {
       reached = Top { speed, gear, rpm: speed / @speed(@gears[gear], 1.0) }
-    } else if @most_by_slipping(speed) < resistance {
+    } else if @most_by_slipping(speed) < @resistance(grade, speed) {
       break
     }
   }

@@ -43,8 +43,11 @@ pub fn change_words(present_cell: Str, proposed_cell: Str) -> Text {
   "(no change)"
 }
 
-pub fn top_speed_words(model: Model, found: Top?, change: Str) -> Text {
-  top = found else return "No gear can hold any speed"
+pub fn top_speed_words(model: Model, grade: F64, found: Top?, change: Str) -> Text {
+  top = found else {
+    return if model.holds_any_speed(grade) { "Out of reach" } else { "No gear can hold any speed" }
+  }
+
   start = "{speed_words(model, top.speed)} {change} in {gear_names[top.gear]}"
   if model.is_at_limit(top) { return "{start}, at {limit_words(model)}" }
   "{start} at {rpm_figure(top.rpm)} rpm, where the force runs out"

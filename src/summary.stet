@@ -58,8 +58,12 @@ fn explain_top_speed(units: Units, layer: Layer, hill: Size, compared: TopSpeed?
   require hill < layer.grades.size
 
   claim match layer.top_speeds[hill] {
-    none => result == "No gear can hold any speed"
-      and every speed: Speed { not is_attainable(layer.setup, layer.grades[hill], speed) }
+    none => if any speed: Speed { is_held(layer.setup, layer.grades[hill], speed) } {
+      result == "Out of reach"
+        and every speed: Speed { not is_attainable(layer.setup, layer.grades[hill], speed) }
+    } else {
+      result == "No gear can hold any speed"
+    }
     some(top) => result.starts_with(units.speed_text(km_per_hour(top.speed)))
   }
 
@@ -77,7 +81,11 @@ fn explain_top_speed(units: Units, layer: Layer, hill: Size, compared: TopSpeed?
   }
 
   car = layer.setup
-  top = layer.top_speeds[hill] else return "No gear can hold any speed"
+  top = layer.top_speeds[hill] else {
+    if top_speed.is_any_speed_held(car, layer.grades[hill]) { return "Out of reach" }
+    return "No gear can hold any speed"
+  }
+
   var text = units.speed_text(km_per_hour(top.speed))
   if compared is some(before) { text.add(" ({change_in_speed(units, before, top)})") }
   text.add(" in {gear_name(top.gear)}")

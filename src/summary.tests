@@ -60,3 +60,12 @@ test "a shift that the car only just misses is above the top speed" {
   expect rows_of(text.replace("1000 kg", "13696 kg"), "Shifts") == [shift]
   expect rows_of(text.replace("1000 kg", "13697 kg"), "Shifts") == ["{shift} (above the top speed)"]
 }
+
+test "a speed that's held but can't be reached isn't called no speed" {
+  // The spike falls between two steps of speed in 1st, and only 2nd lands on it.
+  text = simple_sheet
+    .replace("1000 200\n  7000 200", "1000 0\n3001 0\n3002 200\n3003 0\n7000 0")
+    .replace("3 1.0", "10 1")
+  expect rows_of("hills: 100%\n{text.replace("1000 kg", "4000 kg")}", "Top speed")
+    == ["On level ground | Out of reach", "On 100% hill | No gear can hold any speed"]
+}

@@ -109,6 +109,37 @@ fn can_slip_past(setup: Setup, grade: F64, speed: Speed) -> Bool {
   )
 }
 
+// Whether a gear holds some speed, even one that the car can't get to.
+pub fn is_any_speed_held(setup: Setup, grade: F64) -> Bool {
+  claim result == any speed: Speed { is_held(setup, grade, speed) }
+
+  setup.gears.any(gear => first_speed_held(setup, grade, gear) is not none)
+}
+
+// A very tall gear has millions of speeds, so this stops once the resistance is beyond its peak.
+fn first_speed_held(setup: Setup, grade: F64, gear: Ratio) -> Speed? {
+  claim match result {
+    some(speed) => holds(setup, grade, gear, speed)
+    none => every speed: Speed { not holds(setup, grade, gear, speed) }
+  }
+
+  // The margin keeps rounding from ending the search too soon.
+  ceiling = setup.force(gear, setup.engine.peak().measured_torque()) * 1.001 + 0.001
+  var speed: Speed = 0
+  loop {
+    invariant every lower in 0..speed { not holds(setup, grade, gear, lower) }
+
+    revs = setup.revs(gear, speed)
+    resistance = setup.resistance(grade, km_per_hour(speed))
+    if revs.turns > setup.engine.highest_rpm() * revs.minutes or resistance > ceiling {
+      return none
+    }
+
+    if setup.force_at(gear, speed) is some(force) and force >= resistance { return speed }
+    speed += 1
+  }
+}
+
 // Whether the engine runs out of revs at the top speed, and not out of force.
 pub fn TopSpeed.is_at_limit(self, setup: Setup) -> Bool {
   setup.force_at(setup.gears[@gear], @speed + 1) is none

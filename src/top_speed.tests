@@ -86,6 +86,7 @@ test "a car that's stuck before it holds any speed doesn't get a later one" {
 
   expect gear_that_holds(car, 0.8, 1_62) == 1
   expect [0.8, 0.6].map(grade => find(car, grade)?.speed) == [none, 1_57]
+  expect is_any_speed_held(car, 0.8)
 }
 
 test "a speed that's only just held isn't lost to rounding" {
@@ -116,6 +117,16 @@ fn rough_car(seed: u64) -> Setup {
     engine: engine_of(readings, 7000),
     final_drive: 1_000_000,
     kilograms: 25_000.0,
+  }
+}
+
+test "stopping early misses no speed that's held" (seed: u64) {
+  set_time_limit(120s)
+  car = rough_car(seed)
+  for grade in [0.0, 0.3, 0.6, 1.0] {
+    // Its tallest gear is at the rev limit by 20 km/h.
+    expect is_any_speed_held(car, grade)
+      == any speed in 0..20_00 { gear_that_holds(car, grade, speed) is not none }
   }
 }
 

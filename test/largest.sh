@@ -24,3 +24,9 @@ for role in present proposed; do
   test "$(grep -c "class=\"mark shift $role\"" chart.svg)" = 17
   test "$(grep -c "class=\"mark top-speed $role\"" chart.svg)" = 1
 done
+
+# These gears span hundreds of millions of steps of speed, and hold none of them.
+sed -e '/^[0-9]/s/ .*/ 1/' -e 's/^final drive.*/final drive: 0.1/' -e 's/^gears.*/gears: 0.2 0.1/' \
+  truck.txt > stuck.txt
+timeout 20 "$PROGRAM" stuck.txt --text > stuck.out
+test "$(grep -c 'No gear can hold any speed' stuck.out)" = 8
