@@ -130,3 +130,15 @@ test "the ends of the ranges stay inside the plot" {
 }
 
 expect not texts(chart_of(simple_sheet.replace("3 1.0", "1")), "meaning").has("Shift (km/h)")
+
+test "the columns move over for a long heading, and only then" {
+  // In bold at 14 pixels, DejaVu Sans is among the widest fonts, and this heading takes 180 of
+  // them.
+  svg = chart_of("cruise: 500 mph\n{simple_sheet}")
+  expect texts(svg, "heading").has("Cruising at 804.7 km/h")
+  for heading in drawn.elements(svg, "heading present") {
+    expect drawn.number_in(heading, "x") > frame.left + 185.0
+  }
+
+  expect drawn.number_in(drawn.elements(chart_of(simple_sheet), "heading present")[0], "x") == 234.0
+}

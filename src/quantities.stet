@@ -10,6 +10,7 @@ pub const newtons_per_pound = 4.4482216152605
 pub const kilograms_per_pound = 0.45359237
 pub const meters_per_foot = 0.3048
 pub const millimeters_per_inch = 25.4
+pub const kilometers_per_mile = 1.609344
 
 // The first of each list is the metric unit, and the second is the US one.
 pub const torque_units: List<Unit> = [
@@ -30,6 +31,11 @@ pub const area_units: List<Unit> = [
 pub const length_units: List<Unit> = [
   Unit { name: "mm", size: 1.0 },
   Unit { name: "in", size: millimeters_per_inch },
+]
+
+pub const speed_units: List<Unit> = [
+  Unit { name: "km/h", size: 1.0 },
+  Unit { name: "mph", size: kilometers_per_mile },
 ]
 
 // Only digits and a point are accepted. A comma could mean either thousands or decimals.

@@ -7,6 +7,8 @@ pub table Key        | label: Str           | is_about_setup: Bool {
   title              | "title"              | false
   hills              | "hills"              | false
   units              | "units"              | false
+  cruise             | "cruise"             | false
+  speedometer        | "speedometer"        | false
   torque             | "torque"             | true
   rev_limit          | "rev limit"          | true
   gears              | "gears"              | true

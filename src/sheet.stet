@@ -1,14 +1,25 @@
 // Reads a job sheet, which has a customer's car as it is and as it might be. README.md shows one.
 import math { pi }
+import ./cruising { Speedometer }
 import ./engine { Engine, Reading, Rpm, max_newton_meters, max_rpm, torque_scale }
 import ./quantities { Invalid, Unit, in_range, measure, number, percentage }
 import ./sections { Field, Key, Mistake }
-import ./setup { Setup }
+import ./setup { Setup, Speed }
 import ./shifts { Ratio, ratio_scale }
 import ./units { Units }
 
-// `hills` has the grades to draw besides level ground, from the gentlest up.
-pub data Job { title: Text, units: Units, hills: List<F64>, present: Setup, proposed: Setup? }
+// In whichever unit it's entered.
+const max_cruise = 500
+
+pub data Job {
+  title: Text,
+  units: Units,
+  hills: List<F64>,     // the grades to draw besides level ground, from the gentlest up
+  cruise: List<Speed>,  // from the slowest up
+  speedometer: Speedometer,
+  present: Setup,
+  proposed: Setup?,
+}
 
 // Level ground, and then the hills.
 pub fn Job.grades(self) -> List<F64> { [0.0] + @hills }
@@ -23,13 +34,15 @@ pub fn read(sheet: Str) -> Job {
   title = optional(parts.heading, :title, text => Text(text)) else "Pulling force in every gear"
   chosen_units = optional(parts.heading, :units, read_units) else Units.metric
   hills = optional(parts.heading, :hills, read_hills) else [0.05, 0.1, 0.2]
+  cruise = optional(parts.heading, :cruise, read_cruise) else []
+  speedometer = optional(parts.heading, :speedometer, read_speedometer) else Speedometer.wheels
   present = read_setup(parts.present)
 
   // The first field with a key is the one that's read, so the changes hide what they replace.
   var proposed: Setup? = none
   if parts.proposed is some(changes) { proposed = read_setup(changes + parts.present) }
 
-  Job { title, units: chosen_units, hills, present, proposed }
+  Job { title, units: chosen_units, hills, cruise, speedometer, present, proposed }
 }
 
 fn read_setup(fields: [Field]) -> Setup {
@@ -146,6 +159,32 @@ fn read_hills(text: Str) -> List<F64> {
   grades.sort_by(grade => grade)
   grades.dedup()
   grades
+}
+
+fn read_cruise(text: Str) -> List<Speed> {
+  unit = quantities.speed_units.first_where(known => text.lower_ascii().ends_with(known.name))
+    else fail Invalid { message: "must end with mph or km/h" }
+  var speeds = text[..text.size - unit.name.size].words().list().map(word => read_speed(word, unit))
+  if speeds.is_empty() {
+    fail Invalid { message: "expected speeds, as in \"55 70 mph\"" }
+  }
+
+  speeds.sort()
+  speeds.dedup()
+  speeds
+}
+
+fn read_speed(text: Str, unit: Unit) -> Speed {
+  if text.parse_digits(10) is some(digits) and 1 <= digits <= max_cruise {
+    return whole(F64(digits) * unit.size * 100.0)
+  }
+
+  fail Invalid { message: "expected a whole number from 1 to {max_cruise}, but found \"{text}\"" }
+}
+
+fn read_speedometer(text: Str) -> Speedometer {
+  Speedometer.from_name(text.lower_ascii())
+    else fail Invalid { message: "must be wheels or gearbox" }
 }
 
 fn read_units(text: Str) -> Units {

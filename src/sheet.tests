@@ -6,6 +6,8 @@ expect read(simple_sheet) == Job {
   title: "Pulling force in every gear",
   units: :metric,
   hills: [0.05, 0.1, 0.2],
+  cruise: [],
+  speedometer: :wheels,
   present: car,
   proposed: none,
 }
@@ -128,6 +130,35 @@ test "hills are accepted from 0.1% to 100%" {
   expect read("hills: 100% 0.1%\n{simple_sheet}").hills == [0.001, 1.0]
   expect mistake_in("hills: 5% {each("0.09", "100.1")}%\n{simple_sheet}")
     == "1: hills: must be from 0.1 to 100%"
+}
+
+test "cruising speeds are sorted, without repeats, and in their own unit" {
+  expect read("units: us\ncruise: 130 1 500 130 km/h\n{simple_sheet}").cruise
+    == [1_00, 130_00, 500_00]
+  expect read("cruise: 70 55MPH\n{simple_sheet}").cruise == [88_51, 112_65]
+  expect read("speedometer: Gearbox\n{simple_sheet}").speedometer == :gearbox
+}
+
+test "every speed in mph is taken at the nearest 0.01 km/h" {
+  miles = List.filled_by(500, i => i + 1)
+  expect read("cruise: {miles.map(n => "{n}").join(" ")} mph\n{simple_sheet}").cruise
+    == miles.map(n => Speed((n * 1_609_344 + 5000) / 10_000))
+}
+
+test "a cruising speed that's unreadable or out of range is named" {
+  word = each("0", "501", "55.5", "-5", "+5", "55,", "fifty", "mph", "99999999999999999999")
+  expect mistake_in("cruise: 70 {word} {each("mph", "km/h")}\n{simple_sheet}")
+    == "1: cruise: expected a whole number from 1 to 500, but found \"{word}\""
+}
+
+test "other mistakes in the cruising entries are named too" {
+  expect mistake_in("cruise: {each("55", "55 kph", "mph 55")}\n{simple_sheet}")
+    == "1: cruise: must end with mph or km/h"
+  expect mistake_in("cruise: mph\n{simple_sheet}").starts_with("1: cruise: expected speeds")
+  expect mistake_in("cruise:\n{simple_sheet}") == "1: cruise is blank"
+  expect mistake_in("{simple_sheet}\ncruise: 55 mph") == "14: cruise belongs above [present]"
+  expect mistake_in("speedometer: gps\n{simple_sheet}")
+    == "1: speedometer: must be wheels or gearbox"
 }
 
 test "a required entry that's left out is named, even if the proposal has it" {

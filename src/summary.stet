@@ -1,4 +1,5 @@
 // Puts the results into words, as rows with a cell for each setup.
+import ./cruise_summary
 import ./engine { Engine, Revs }
 import ./inputs
 import ./layers { Layer }
@@ -16,12 +17,10 @@ pub data Section { title: Text, rows: List<Row> }
 
 // The whole table, for the chart and the text alike.
 pub fn sections(job: Job, layers: [Layer]) -> List<Section> {
-  all: List<Section> = [
-    Section { title: "Top speed", rows: top_speed_rows(job, layers) },
-    Section { title: "Shifts", rows: shift_rows(job.units, layers) },
-    inputs.section(job.units, layers),
-  ]
-
+  var all: List<Section> = [Section { title: "Top speed", rows: top_speed_rows(job, layers) }]
+  all += cruise_summary.sections(job, layers)
+  all.push(Section { title: "Shifts", rows: shift_rows(job.units, layers) })
+  all.push(inputs.section(job.units, layers))
   all.filter(section => not section.rows.is_empty())
 }
 
@@ -189,12 +188,12 @@ fn explain_warning(car: Setup, position: Size, warning: Warning) -> Text {
   }
 }
 
-spec fn limit_words(engine: Engine) -> [u8] {
+pub spec fn limit_words(engine: Engine) -> [u8] {
   last = engine.readings[engine.readings.size - 1]
   if last.rpm < engine.rev_limit { "the last reading" } else { "the rev limit" }
 }
 
-fn limit_name(car: Setup) -> Str {
+pub fn limit_name(car: Setup) -> Str {
   claim result == limit_words(car.engine)
 
   if car.engine.highest_rpm() == car.engine.rev_limit {
@@ -204,4 +203,4 @@ fn limit_name(car: Setup) -> Str {
   }
 }
 
-fn rpm_text(revs: Revs) -> Text { "{revs.rpm().to_fixed(0).with_commas()} rpm" }
+pub fn rpm_text(revs: Revs) -> Text { "{revs.rpm().to_fixed(0).with_commas()} rpm" }

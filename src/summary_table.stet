@@ -5,15 +5,17 @@ import ./layers { Layer }
 import ./summary { Row, Section }
 import ./words { wrap }
 
-const label_width = 150.0
+const min_label_width = 150.0
 const line_height = 17.0
 
 // An estimate for the widest ordinary text, since the font is the viewer's.
 const character_width = 6.2
+const heading_character_width = 8.5
 
 pub data Drawing { markup: Html, height: F64 }
 
 pub fn draw(sections: [Section], layers: [Layer]) -> Drawing {
+  label_width = label_width_for(sections)
   column_width = (right - left - label_width) / F64(layers.size)
   var parts = List<Html>(), y = 0.0
   for section in sections {
@@ -27,7 +29,7 @@ pub fn draw(sections: [Section], layers: [Layer]) -> Drawing {
     }
 
     for row in section.rows {
-      drawn = draw_row(row, y, column_width)
+      drawn = draw_row(row, y, label_width, column_width)
       parts.push(drawn.markup)
       y += drawn.height
     }
@@ -36,8 +38,14 @@ pub fn draw(sections: [Section], layers: [Layer]) -> Drawing {
   Drawing { markup: "{parts}", height: y }
 }
 
+// The columns start far enough in to clear the longest heading.
+fn label_width_for(sections: [Section]) -> F64 {
+  longest = sections.map(section => section.title.char_count()).max() else 0
+  max(min_label_width, heading_character_width * F64(longest) + 10.0)
+}
+
 // `above` is the baseline of the text above the row.
-fn draw_row(row: Row, above: F64, column_width: F64) -> Drawing {
+fn draw_row(row: Row, above: F64, label_width: F64, column_width: F64) -> Drawing {
   first_line = above + line_height + 7.0
   var parts: List<Html> = [
     "<line class=\"grid\" x1=\"{left}\" y1=\"{above + 7.5}\" x2=\"{right}\" y2=\"{above + 7.5}\"/>\n",

@@ -1,5 +1,5 @@
 // The units in which the chart is labeled. Each method converts from the metric unit.
-import ./quantities { newtons_per_pound }
+import ./quantities { kilometers_per_mile, newtons_per_pound }
 
 pub table Units | speed_name: Str | force_name: Str {
   metric        | "km/h"          | "N"
@@ -9,7 +9,7 @@ pub table Units | speed_name: Str | force_name: Str {
 pub fn Units.speed(self, km_per_hour: F64) -> F64 {
   match self {
     :metric => km_per_hour
-    :us => km_per_hour / 1.609344
+    :us => km_per_hour / kilometers_per_mile
   }
 }
 

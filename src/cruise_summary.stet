@@ -1,0 +1,59 @@
+// Puts what happens at cruising speeds into words.
+import ./cruising { top_gear }
+import ./engine { Revs }
+import ./layers { Layer }
+import ./setup { Setup, Speed, km_per_hour }
+import ./sheet { Job }
+import ./summary { Cell, Row, Section, limit_name, limit_words, rpm_text }
+import ./words { gear_name }
+
+pub fn sections(job: Job, layers: [Layer]) -> List<Section> {
+  job.cruise.map(speed => section_for(job, layers, speed))
+}
+
+fn section_for(job: Job, layers: [Layer], speed: Speed) -> Section {
+  rows: List<Row> = [
+    row_of("Top gear", layers, layer => explain_top_gear(job.present, layer, speed)),
+    row_of("Speedometer", layers, layer => {
+      "shows {job.units.speed_text(job.speedometer.shows(job.present, layer.setup, speed))}"
+    }),
+  ]
+
+  Section { title: "Cruising at {job.units.speed_text(km_per_hour(speed))}", rows }
+}
+
+fn row_of(label: Str, layers: [Layer], explain: fn(Layer) -> Text) -> Row {
+  Row { label, cells: layers.map(layer => Cell { text: explain(layer) }) }
+}
+
+fn explain_top_gear(present: Setup, layer: Layer, speed: Speed) -> Text {
+  revs = top_gear_revs(layer.setup, speed)
+  var text = "{gear_name(top_gear(layer.setup))} at {rpm_text(revs)}"
+  if layer.role is :proposed {
+    // It's the difference between the figures as they're printed, so that the row adds up.
+    change = revs.rpm().round() - top_gear_revs(present, speed).rpm().round()
+    text.add(" ({whole_change(change)})")
+  }
+
+  text + off_curve_remark(layer.setup, revs)
+}
+
+fn top_gear_revs(car: Setup, speed: Speed) -> Revs { car.revs(car.gears[top_gear(car)], speed) }
+
+fn off_curve_remark(car: Setup, revs: Revs) -> Text {
+  claim result.is_empty() == car.engine.covers(revs)
+  claim if revs.turns < car.engine.readings[0].rpm * revs.minutes {
+    result == ", below the first reading"
+  } else {
+    result.is_empty() or result == ", above " + limit_words(car.engine)
+  }
+
+  if car.engine.covers(revs) { return "" }
+  if revs.turns < car.engine.lowest_rpm() * revs.minutes { return ", below the first reading" }
+  ", above {limit_name(car)}"
+}
+
+fn whole_change(change: F64) -> Text {
+  if change == 0.0 { return "no change" }
+  "{if change > 0.0 { "+" } else { "−" }}{change.abs().to_fixed(0).with_commas()}"
+}

@@ -1,0 +1,39 @@
+import ./samples { simple_sheet }
+
+// The cells of every row with this label, for `simple_sheet` with these lines above and below it.
+fn cells_of(label: Str, heading: Str, changes: Str) -> List<Text> {
+  job = sheet.read("{heading}\n{simple_sheet}\n[proposed]\n{changes}")
+  sections(job, layers.of_job(job))
+    .flat_map(section => section.rows.filter(row => row.label == label))
+    .map(row => row.cells.map(cell => cell.text).join(" | "))
+}
+
+test "the top gear is the tallest, and the later of two that are equal" {
+  expect cells_of("Top gear", "cruise: 120 km/h", "gears: 0.5 2 0.5 1")
+    == ["2nd at 4,000 rpm | 3rd at 2,000 rpm (−2,000)"]
+}
+
+test "the change in rpm is between the printed figures" {
+  // These are 3,333.3 and 3,333.7 rpm, and then 3,366.7 and 3,367.003.
+  expect cells_of("Top gear", "cruise: 100 101 km/h", "gears: 1.0001") == [
+    "2nd at 3,333 rpm | 1st at 3,334 rpm (+1)",
+    "2nd at 3,367 rpm | 1st at 3,367 rpm (no change)",
+  ]
+}
+
+test "the unrounded rpm says whether the top gear is off the curve" {
+  expect cells_of("Top gear", "cruise: 30 km/h", "gears: 0.9999")
+    == ["2nd at 1,000 rpm | 1st at 1,000 rpm (no change), below the first reading"]
+  expect cells_of("Top gear", "cruise: 180 km/h", "final drive: 4.0001")
+    == ["2nd at 6,000 rpm | 2nd at 6,000 rpm (no change), above the rev limit"]
+  expect cells_of("Top gear", "cruise: 210 km/h", "torque: Nm\n1000 200\n5000 200") == [
+    "2nd at 7,000 rpm, above the rev limit | 2nd at 7,000 rpm (no change), above the last reading",
+  ]
+}
+
+test "tires affect both kinds of speedometer, and the final drive only the gearbox's" {
+  (kind, shown) = each(("", 50), ("speedometer: wheels", 50), ("speedometer: gearbox", 75))
+  changes = "tire: 1273.2396 mm\nfinal drive: 6\ngears: 2"
+  expect cells_of("Speedometer", "cruise: 100 km/h\n{kind}", changes)
+    == ["shows 100.0 km/h | shows {shown}.0 km/h"]
+}
