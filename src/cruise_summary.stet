@@ -1,23 +1,28 @@
 // Puts what happens at cruising speeds into words.
-import ./cruising { top_gear }
+import ./cruising { is_tallest_to_hold, top_gear }
 import ./engine { Revs }
 import ./layers { Layer }
 import ./setup { Setup, Speed, km_per_hour }
 import ./sheet { Job }
 import ./summary { Cell, Row, Section, limit_name, limit_words, rpm_text }
-import ./words { gear_name }
+import ./top_speed { is_attainable, is_held }
+import ./words { gear_name, grade_label }
 
 pub fn sections(job: Job, layers: [Layer]) -> List<Section> {
   job.cruise.map(speed => section_for(job, layers, speed))
 }
 
 fn section_for(job: Job, layers: [Layer], speed: Speed) -> Section {
-  rows: List<Row> = [
+  var rows: List<Row> = [
     row_of("Top gear", layers, layer => explain_top_gear(job.present, layer, speed)),
     row_of("Speedometer", layers, layer => {
       "shows {job.units.speed_text(job.speedometer.shows(job.present, layer.setup, speed))}"
     }),
   ]
+
+  for hill, grade in job.grades() {
+    rows.push(row_of(grade_label(grade), layers, layer => explain_hold(layer, hill, speed)))
+  }
 
   Section { title: "Cruising at {job.units.speed_text(km_per_hour(speed))}", rows }
 }
@@ -51,6 +56,37 @@ fn off_curve_remark(car: Setup, revs: Revs) -> Text {
   if car.engine.covers(revs) { return "" }
   if revs.turns < car.engine.lowest_rpm() * revs.minutes { return ", below the first reading" }
   ", above {limit_name(car)}"
+}
+
+// `hill` is a position in the layer's grades.
+fn explain_hold(layer: Layer, hill: Size, speed: Speed) -> Text {
+  require hill < layer.grades.size
+
+  claim if is_attainable(layer.setup, layer.grades[hill], speed) {
+    any gear in 0..layer.setup.gears.size {
+      is_tallest_to_hold(layer.setup, layer.grades[hill], speed, gear)
+        and result == explain_gear(layer.setup, layer.grades[hill], speed, gear)
+    }
+  } else if layer.top_speeds[hill] is some(top) and speed <= top.speed {
+    result == "No gear holds it" and not is_held(layer.setup, layer.grades[hill], speed)
+  } else {
+    result == "Out of reach"
+  }
+
+  match cruising.hold(layer, hill, speed) {
+    :in_gear(gear) => explain_gear(layer.setup, layer.grades[hill], speed, gear)
+    :no_gear => "No gear holds it"
+    :out_of_reach => "Out of reach"
+  }
+}
+
+fn explain_gear(car: Setup, grade: F64, speed: Speed, gear: Size) -> Text {
+  claim result.starts_with(gear_name(gear) + " at ")
+
+  force = car.force_at(car.gears[gear], speed) else panic("the gear holds the speed")
+  percent = (car.resistance(grade, km_per_hour(speed)) / force * 100.0).ceil()
+  rpm = rpm_text(car.revs(car.gears[gear], speed))
+  "{gear_name(gear)} at {rpm}, using {percent}% of its pull"
 }
 
 fn whole_change(change: F64) -> Text {

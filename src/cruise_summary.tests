@@ -37,3 +37,38 @@ test "tires affect both kinds of speedometer, and the final drive only the gearb
   expect cells_of("Speedometer", "cruise: 100 km/h\n{kind}", changes)
     == ["shows 100.0 km/h | shows {shown}.0 km/h"]
 }
+
+test "each grade gets the tallest gear that holds the speed, with its share rounded up" {
+  // 2nd pulls 2,262 N and 1st 6,786. At 60 km/h, the grades take 200 N and 3,014.
+  heading = "hills: 30%\ncruise: 60 km/h"
+  expect cells_of("On level ground", heading, "gears: 1 3 1 0.4")
+    == ["2nd at 2,000 rpm, using 9% of its pull | 3rd at 2,000 rpm, using 9% of its pull"]
+  expect cells_of("On 30% hill", heading, "gears: 1 3 2")
+    == ["1st at 6,000 rpm, using 45% of its pull | 3rd at 4,000 rpm, using 67% of its pull"]
+}
+
+test "the top speed itself is held, and the next is out of reach" {
+  // The last kilogram takes the top speed from 180.00 to 179.99 km/h.
+  cells = ["13696", "13697"].flat_map(
+    weight => cells_of("On level ground", "cruise: 180 km/h", "weight: {weight} kg")
+  )
+  expect cells == [
+    "2nd at 6,000 rpm, using 45% of its pull | 2nd at 6,000 rpm, using 100% of its pull",
+    "2nd at 6,000 rpm, using 45% of its pull | Out of reach",
+  ]
+}
+
+test "a speed that takes a slipping clutch isn't held" {
+  expect cells_of("On level ground", "cruise: 9 25 km/h", "gears: 9 1") == [
+    "No gear holds it | 1st at 2,700 rpm, using 1% of its pull",
+    "1st at 2,500 rpm, using 2% of its pull | No gear holds it",
+  ]
+}
+
+test "a speed that a gear could hold is out of reach if the car can't get to it" {
+  weak_start = "torque: Nm\n3000 20\n4000 200\n6000 200"
+  expect cells_of("On level ground", "cruise: 150 km/h", weak_start)
+    == ["2nd at 5,000 rpm, using 33% of its pull | Out of reach"]
+  expect cells_of("On 100% hill", "hills: 100%\ncruise: 20 km/h", "")
+    == ["Out of reach | Out of reach"]
+}

@@ -1,6 +1,8 @@
 // Works out what a setup does at a steady speed.
+import ./layers { Layer }
 import ./setup { Setup, Speed, km_per_hour }
 import ./shifts { Ratio }
+import ./top_speed { holds, is_attainable, is_held }
 
 // What a speedometer counts the turns of.
 pub type Speedometer = wheels | gearbox
@@ -28,6 +30,58 @@ pub fn top_gear(car: Setup) -> Size {
   claim result < car.gears.size
   claim every other in 0..car.gears.size { not is_taller(car.gears, other, result) }
 
-  ratio = car.gears.min() else panic("there's at least one gear")
+  last_gear_with(car, car.gears.min() else panic("there's at least one gear"))
+}
+
+// `in_gear` has a position in the setup's gears.
+pub type Hold = in_gear(Size) | out_of_reach | no_gear
+
+// `hill` is a position in the layer's grades.
+pub fn hold(layer: Layer, hill: Size, speed: Speed) -> Hold {
+  require hill < layer.grades.size
+
+  spec car = layer.setup
+  spec grade = layer.grades[hill]
+  claim (result is :in_gear(_)) == is_attainable(car, grade, speed)
+  claim if result is :in_gear(gear) { is_tallest_to_hold(car, grade, speed, gear) }
+  claim (result is :out_of_reach)
+    == not (layer.top_speeds[hill] is some(top) and speed <= top.speed)
+  claim if result is :no_gear { not is_held(car, grade, speed) }
+
+  // Whatever the rule, the gear that's named doesn't over-rev the engine, or use a speed that
+  // wasn't measured.
+  claim if result is :in_gear(gear) {
+    (revs, readings) = (car.revs(car.gears[gear], speed), car.engine.readings)
+    readings[0].rpm * revs.minutes <= revs.turns <= readings[readings.size - 1].rpm * revs.minutes
+      and revs.turns <= car.engine.rev_limit * revs.minutes
+  }
+
+  top = layer.top_speeds[hill] else return :out_of_reach
+  if speed > top.speed { return :out_of_reach }
+  :in_gear(tallest_to_hold(layer.setup, layer.grades[hill], speed) else return :no_gear)
+}
+
+pub spec fn is_tallest_to_hold(car: Setup, grade: F64, speed: Speed, gear: Int) -> Bool {
+  0 <= gear < car.gears.size
+    and holds(car, grade, car.gears[gear], speed)
+    and every other in 0..car.gears.size {
+      if is_taller(car.gears, other, gear) { not holds(car, grade, car.gears[other], speed) }
+    }
+}
+
+fn tallest_to_hold(car: Setup, grade: F64, speed: Speed) -> Size? {
+  claim match result {
+    some(gear) => is_tallest_to_hold(car, grade, speed, gear)
+    none => not is_held(car, grade, speed)
+  }
+
+  resistance = car.resistance(grade, km_per_hour(speed))
+  ratio = try car.gears
+    .filter(gear => car.force_at(gear, speed) is some(force) and force >= resistance)
+    .min()
+  last_gear_with(car, ratio)
+}
+
+fn last_gear_with(car: Setup, ratio: Ratio) -> Size {
   car.gears.find_last_where(gear => gear == ratio) else panic("it's one of the gears")
 }

@@ -8,7 +8,7 @@ import ./sheet { Job }
 import ./shifts { Shift, Warning }
 import ./top_speed { TopSpeed, is_attainable, is_held }
 import ./units { Units }
-import ./words { gear_name, grade_name, pair_name }
+import ./words { gear_name, grade_label, pair_name }
 
 pub data Cell { text: Text, style: Style = :plain }
 pub type Style = plain | changed | alert
@@ -46,7 +46,7 @@ fn top_speed_rows(job: Job, layers: [Layer]) -> List<Row> {
       Cell { text: explain_top_speed(job.units, layer, i, compared) }
     })
 
-    rows.push(Row { label: "On {grade_name(grade)}", cells })
+    rows.push(Row { label: grade_label(grade), cells })
   }
 
   rows

@@ -7,7 +7,7 @@ import ./shifts { Ratio }
 pub data TopSpeed { speed: Speed, gear: Size }
 
 // The gear is in the engine's range at this speed, and pulls at least as hard as the resistance.
-spec fn holds(setup: Setup, grade: F64, gear: Ratio, speed: Speed) -> Bool {
+pub spec fn holds(setup: Setup, grade: F64, gear: Ratio, speed: Speed) -> Bool {
   setup.force_at(gear, speed) is some(force)
     and force >= setup.resistance(grade, km_per_hour(speed))
 }

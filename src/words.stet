@@ -21,6 +21,8 @@ pub fn grade_name(grade: F64) -> Text {
   if grade == 0.0 { "level ground" } else { "{(grade * 100.0).round_to(2)}% hill" }
 }
 
+pub fn grade_label(grade: F64) -> Text { "On {grade_name(grade)}" }
+
 // Breaks text at spaces. A word that's longer than a line gets a line to itself.
 pub fn wrap(text: Str, max_characters: Int) -> List<Text> {
   var lines = List<Text>()
