@@ -1,15 +1,18 @@
 // Puts what happens at cruising speeds into words.
-import ./cruising { is_tallest_to_hold, top_gear }
+import ./cruising { is_tallest_to_hold, peak_pull, top_gear, top_ratio }
 import ./engine { Revs }
 import ./layers { Layer }
 import ./setup { Setup, Speed, km_per_hour }
 import ./sheet { Job }
 import ./summary { Cell, Row, Section, limit_name, limit_words, rpm_text }
 import ./top_speed { is_attainable, is_held }
+import ./units { Units }
 import ./words { gear_name, grade_label }
 
 pub fn sections(job: Job, layers: [Layer]) -> List<Section> {
-  job.cruise.map(speed => section_for(job, layers, speed))
+  var all = job.cruise.map(speed => section_for(job, layers, speed))
+  if not job.cruise.is_empty() and job.proposed is not none { all.push(gearing(job, layers)) }
+  all
 }
 
 fn section_for(job: Job, layers: [Layer], speed: Speed) -> Section {
@@ -25,6 +28,17 @@ fn section_for(job: Job, layers: [Layer], speed: Speed) -> Section {
   }
 
   Section { title: "Cruising at {job.units.speed_text(km_per_hour(speed))}", rows }
+}
+
+fn gearing(job: Job, layers: [Layer]) -> Section {
+  rows: List<Row> = [
+    row_of("Peak pull", layers, layer => explain_peak_pull(job.units, layers[0], layer)),
+    row_of("Final drive to match", layers, layer => {
+      (F64(cruising.matching_final_drive(job.present, layer.setup)) / 100.0).to_fixed(2)
+    }),
+  ]
+
+  Section { title: "Gearing", rows }
 }
 
 fn row_of(label: Str, layers: [Layer], explain: fn(Layer) -> Text) -> Row {
@@ -43,7 +57,7 @@ fn explain_top_gear(present: Setup, layer: Layer, speed: Speed) -> Text {
   text + off_curve_remark(layer.setup, revs)
 }
 
-fn top_gear_revs(car: Setup, speed: Speed) -> Revs { car.revs(car.gears[top_gear(car)], speed) }
+fn top_gear_revs(car: Setup, speed: Speed) -> Revs { car.revs(top_ratio(car), speed) }
 
 fn off_curve_remark(car: Setup, revs: Revs) -> Text {
   claim result.is_empty() == car.engine.covers(revs)
@@ -89,7 +103,17 @@ fn explain_gear(car: Setup, grade: F64, speed: Speed, gear: Size) -> Text {
   "{gear_name(gear)} at {rpm}, using {percent}% of its pull"
 }
 
-fn whole_change(change: F64) -> Text {
+fn explain_peak_pull(units: Units, present: Layer, layer: Layer) -> Text {
+  (before, peak) = (peak_pull(present), peak_pull(layer))
+  text = "{units.force(peak).to_fixed(0).with_commas()} {units.force_name}"
+  if layer.role is :present or before == 0.0 { return text }
+
+  // A change such as 4.00 to 4.10 is exactly halfway, and the floats' error mustn't decide it.
+  percent = ((peak / before - 1.0) * 100.0).round_to(10).round()
+  "{text} ({whole_change(percent, "%")})"
+}
+
+fn whole_change(change: F64, suffix: Str = "") -> Text {
   if change == 0.0 { return "no change" }
-  "{if change > 0.0 { "+" } else { "−" }}{change.abs().to_fixed(0).with_commas()}"
+  "{if change > 0.0 { "+" } else { "−" }}{change.abs().to_fixed(0).with_commas()}{suffix}"
 }

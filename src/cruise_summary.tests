@@ -72,3 +72,45 @@ test "a speed that a gear could hold is out of reach if the car can't get to it"
   expect cells_of("On 100% hill", "hills: 100%\ncruise: 20 km/h", "")
     == ["Out of reach | Out of reach"]
 }
+
+fn titles_of(text: Str) -> List<Text> {
+  job = sheet.read(text)
+  sections(job, layers.of_job(job)).map(section => section.title)
+}
+
+test "gearing takes both a cruising speed and a proposal" {
+  expect titles_of("{simple_sheet}\n[proposed]").is_empty()
+  expect titles_of("cruise: 60 mph\n{simple_sheet}") == ["Cruising at 96.6 km/h"]
+  expect titles_of("units: us\ncruise: 100 50 km/h\n{simple_sheet}\n[proposed]")
+    == ["Cruising at 31.1 mph", "Cruising at 62.1 mph", "Gearing"]
+}
+
+test "peak pull is on the curves, and its change is in the unrounded force" {
+  (changes, wanted) = each(
+    ("gears: 1 3.57", "8,075 N (+19%)"),
+    ("final drive: 4.01", "6,803 N (no change)"),
+    ("final drive: 3.99", "6,769 N (no change)"),
+    ("final drive: 4.1", "6,955 N (+3%)"),
+    ("final drive: 3.9", "6,616 N (−3%)"),
+    ("torque: Nm\n1000 0\n11000 200", "3,393 N (−50%)"),
+    ("torque: Nm\n1000 0\n7000 0", "0 N (−100%)"),
+  )
+  expect cells_of("Peak pull", "cruise: 1 mph", changes) == ["6,786 N | {wanted}"]
+}
+
+test "a change from no force is left out, and one from almost none is given in full" {
+  (torque, wanted) = each(("0", "1,526 lbf"), ("0.000001", "1,526 lbf (+19,999,999,900%)"))
+  present = simple_sheet.replace(" 200", " {torque}")
+  job = sheet.read("units: us\ncruise: 1 mph\n{present}\n[proposed]\ntorque: Nm\n0 200\n7000 200")
+  expect gearing(job, layers.of_job(job)).rows[0].cells.map(cell => cell.text) == ["0 lbf", wanted]
+}
+
+test "the final drive to match makes up for the tires and the top gear alone" {
+  (changes, wanted) = each(
+    ("final drive: 5", "4.00"),
+    ("tire: 700.28178 mm", "4.40"),
+    ("gears: 3 0.6 1", "6.67"),
+    ("gears: 6.4", "0.63"),
+  )
+  expect cells_of("Final drive to match", "cruise: 1 mph", changes) == ["4.00 | {wanted}"]
+}

@@ -1,7 +1,7 @@
 // Works out what a setup does at a steady speed.
 import ./layers { Layer }
 import ./setup { Setup, Speed, km_per_hour }
-import ./shifts { Ratio }
+import ./shifts { Ratio, ratio_scale }
 import ./top_speed { holds, is_attainable, is_held }
 
 // What a speedometer counts the turns of.
@@ -31,6 +31,33 @@ pub fn top_gear(car: Setup) -> Size {
   claim every other in 0..car.gears.size { not is_taller(car.gears, other, result) }
 
   last_gear_with(car, car.gears.min() else panic("there's at least one gear"))
+}
+
+pub fn top_ratio(car: Setup) -> Ratio { car.gears[top_gear(car)] }
+
+// The final drive, in hundredths, that would give `car` the present rpm in top gear at any speed.
+pub fn matching_final_drive(present: Setup, car: Setup) -> Int {
+  // Engine speed is proportional to the two ratios over the circumference, so this says that it's
+  // within half a hundredth of the exact match.
+  claim {
+    wanted = top_ratio(present) * present.final_drive * car.circumference
+    hundredth = top_ratio(car) * (ratio_scale / 100) * present.circumference
+    2 * (result * hundredth - wanted).abs() <= hundredth
+  }
+
+  divisor = top_ratio(car) * present.circumference * (ratio_scale / 100)
+  (top_ratio(present) * present.final_drive).mul_div(car.circumference, divisor, :half_up)
+    else panic("the ranges keep it small")
+}
+
+// The greatest force on the layer's curves, in newtons.
+pub fn peak_pull(layer: Layer) -> F64 {
+  var peak = 0.0
+  for curve in layer.curves {
+    for pull in curve { peak = max(peak, pull.newtons) }
+  }
+
+  peak
 }
 
 // `in_gear` has a position in the setup's gears.
