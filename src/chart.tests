@@ -142,3 +142,22 @@ test "the columns move over for a long heading, and only then" {
 
   expect drawn.number_in(drawn.elements(chart_of(simple_sheet), "heading present")[0], "x") == 234.0
 }
+
+test "each cruising speed on the axis gets a labeled line, and the scales stay" {
+  svg = chart_of("cruise: 1 100 200 201 km/h\n{simple_sheet}")
+  expect curves(svg, "cruise").map(rounded) == ["1:7000 1:0", "100:7000 100:0", "200:7000 200:0"]
+  expect texts(svg, "label cruise") == ["cruise 1.0 km/h", "cruise 100.0 km/h", "cruise 200.0 km/h"]
+  expect drawn.speed_scale(svg) == drawn.speed_scale(chart_of(simple_sheet))
+}
+
+test "a speed in mph at the end of the axis is on it, though it was rounded up" {
+  svg = chart_of("units: us\ncruise: 140 141 mph\n{simple_sheet.replace("3 1.0", "3 0.85")}")
+  expect drawn.speed_scale(svg).end == 140.0
+  expect texts(svg, "label cruise") == ["cruise 140.0 mph"]
+}
+
+test "the labels of close speeds each sit on their own line" {
+  svg = chart_of("cruise: 100 101 102 110 km/h\n{simple_sheet}")
+  expect drawn.elements(svg, "label cruise").map(label => drawn.number_in(label, "x"))
+    == drawn.points(svg, "cruise").map(line => line[0].0)
+}

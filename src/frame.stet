@@ -1,6 +1,7 @@
 // The plot's rectangle, and the one pair of scales that everything in it is drawn to.
 import markup
 import ./axis { Axis }
+import ./setup { Speed }
 import ./units { Units }
 
 pub const page_width = 1200.0
@@ -36,6 +37,9 @@ pub fn Frame.point(self, km_per_hour: F64, newtons: F64) -> Point {
 // The speed in km/h at the right edge, and the force in newtons at the top.
 pub fn Frame.max_speed(self) -> F64 { @speeds.end() / @units.speed(1.0) }
 pub fn Frame.max_force(self) -> F64 { @forces.end() / @units.force(1.0) }
+
+// The axis's end is rounded as a speed is, or 140 mph would be just off an axis that ends there.
+pub fn Frame.has_speed(self, speed: Speed) -> Bool { F64(speed) <= (@max_speed() * 100.0).round() }
 
 pub fn pixels(length: F64) -> F64 { length.round_to(2) }
 

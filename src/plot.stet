@@ -5,7 +5,7 @@ import ./frame { Frame, Point, pixels, points_text }
 import ./labels { Layout, Rectangle, Side, Weight }
 import ./layers { Layer }
 import ./marks { Mark }
-import ./setup { Setup, km_per_hour }
+import ./setup { Setup, Speed, km_per_hour }
 import ./sheet { Job }
 import ./shifts { Shift }
 import ./words { gear_name, grade_name, pair_name }
@@ -23,6 +23,7 @@ pub fn draw(job: Job, layers: [Layer]) -> Html {
   for layer in layers { plot.add_gears(layer) }
   for layer in layers { plot.add_top_speed(layer, layers) }
   for layer in layers { plot.add_advice(layer) }
+  for i, speed in job.cruise.filter(speed => scales.has_speed(speed)) { plot.add_cruise(i, speed) }
   for label in replace(edit plot.labels, []) { plot.add_label(label) }
   "{plot.parts}"
 }
@@ -167,4 +168,23 @@ fn Plot.add_top_speed(edit self, layer: Layer, layers: [Layer]) {
   foot = Point { x: point.x, y: frame.bottom - 12.0 }
   side = if is_slower { Side.upper_left } else { Side.upper_right }
   @label_mark(:top_speed, layer, foot, "top speed {@frame.units.speed_text(speed)}", side)
+}
+
+// Other labels don't avoid the line, and are placed before this one, so that nothing else moves.
+fn Plot.add_cruise(edit self, position: Size, speed: Speed) {
+  foot = @frame.point(km_per_hour(speed), 0.0)
+  line = points_text([Point { ..foot, y: frame.top }, foot])
+
+  // Its look isn't in the style sheet, which would change every chart that has no such line.
+  @parts.push(
+    "<polyline class=\"cruise\" points=\"{line}\" opacity=\"0.6\" stroke-dasharray=\"2 3\"/>\n"
+  )
+
+  // The labels go down in steps, so that each of several close speeds can sit on its own line.
+  @labels.push(Label {
+    class: "cruise",
+    point: Point { ..foot, y: frame.top + 12.0 + 22.0 * F64(position % 6) },
+    side: :centered,
+    text: "cruise {@frame.units.speed_text(km_per_hour(speed))}",
+  })
 }
