@@ -64,7 +64,33 @@ pub type Proposal = only(List<Entry>) | all_but(List<Entry>) | missing
 type Grade = Int where 1 <= it <= 1000  // tenths of a percent
 type Hills = List<Grade> where it.size <= 3
 
-pub data Order { is_us: Bool, hills: Hills, present: Car, proposal: Proposal, second: Car }
+type WholeSpeed = Int where 1 <= it <= 500
+type WholeSpeeds = List<WholeSpeed> where it.size <= 3
+
+pub data Cruise { speeds: WholeSpeeds = [], is_in_mph: Bool = false, is_from_gearbox: Bool = false }
+
+// Each speed once, from the slowest up, to the nearest 0.01 km/h.
+pub fn Cruise.km_per_hour(self) -> List<F64> {
+  Set.of(@speeds)
+    .keys()
+    .sorted()
+    .map(speed => (F64(speed) * if @is_in_mph { 1.609344 } else { 1.0 }).round_to(2))
+}
+
+fn Cruise.lines(self) -> Text {
+  kind = if @is_from_gearbox { "speedometer: gearbox\n" } else { "" }
+  if @speeds.is_empty() { return kind }
+  "{kind}cruise: {@speeds.map(speed => "{speed}").join(" ")} {if @is_in_mph { "mph" } else { "km/h" }}\n"
+}
+
+pub data Order {
+  is_us: Bool,
+  hills: Hills,
+  present: Car,
+  proposal: Proposal,
+  second: Car,
+  cruise: Cruise,
+}
 
 // `setups` has each setup's name in the chart, and its model.
 pub data Written { sheet: Text, setups: List<(Text, Model)> }
@@ -77,7 +103,8 @@ pub fn Order.write(self) -> Written {
     @hills.map(hill => "{F64(hill) / 10.0}%").join(" ")
   }
 
-  var sheet = "units: {if @is_us { "us" } else { "metric" }}\nhills: {hills}\n[present]\n"
+  var sheet = "units: {if @is_us { "us" } else { "metric" }}\nhills: {hills}\n"
+  sheet.add("{@cruise.lines()}[present]\n")
   for entry in Entry.all { sheet.add(enter(edit model, @present, entry)) }
   var setups: List<(Text, Model)> = [("present", model)]
   changes = match @proposal {
@@ -185,6 +212,11 @@ pub fn typical_order(seed: u64) -> Order {
     present: typical_car(edit rng),
     proposal: :only(Entry.all.filter(_ => rng.below(3) == 0)),
     second: typical_car(edit rng),
+    cruise: Cruise {
+      speeds: List.filled_by(rng.below(4), _ => 1 + rng.below(130)),
+      is_in_mph: rng.below(2) == 0,
+      is_from_gearbox: rng.below(2) == 0,
+    },
   }
 }
 

@@ -141,10 +141,15 @@ fn cell_lines(svg: Str, label: Str, role: Str) -> List<Text> {
     .map(line => Text(line))
 }
 
+// Each starts inside the element for its heading.
+pub fn table_sections(svg: Str) -> List<Text> {
+  svg.split_text("<text class=\"heading\"").list()[1..].map(section => Text(section))
+}
+
 // Copies the table out in the form that `--text` has, going by where each part is on the page.
 pub fn retyped(svg: Str) -> Text {
   var text = "{texts(svg, "title").join(" ")}\n"
-  for section in svg.split_text("<text class=\"heading\"").list()[1..] {
+  for section in table_sections(svg) {
     text.add("\n{content(section)}\n")
     roles = ["present", "proposed"].filter(role => section.contains("\"heading {role}\""))
     for label in texts(section, "row") {

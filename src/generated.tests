@@ -1,13 +1,13 @@
 // Checks finished charts of generated cars against the plain model.
-import ./cars { Order, typical_order }
+import ./cars { Cruise, Order, typical_order }
 import ./drawn {
   Spot, cell, chart_of, curves, expect_even_ticks, expect_labels_at, force_scale, is_marked_changed,
-  marks, retyped, speed_scale, text_of, texts,
+  marks, retyped, speed_scale, table_sections, text_of, texts,
 }
 import ./model { Model, Top }
 import ./printed {
-  change_words, expect_reads, gear_names, setup_rows, shift_words, speed_figure, speed_words,
-  top_speed_words,
+  change_words, expect_reads, figure, gear_names, hold_words, peak_pull_words, rpm_change_words,
+  top_gear_words, setup_rows, shift_words, speed_figure, speed_words, top_speed_words,
 }
 import ./sheet
 import ./sections
@@ -111,7 +111,70 @@ fn expect_setup(svg: Str, role: Str, model: Model, present: Model) {
   }
 }
 
-// Returns what the table says of the top speeds and shifts.
+fn expect_cruise_lines(svg: Str, model: Model, speeds: [F64]) {
+  (end, top) = (speed_scale(svg).end, force_scale(svg).end)
+  drawn = speeds.filter(speed => model.shown(speed - 0.005, 0.0).speed <= end)
+  feet = drawn.map(speed => model.shown(speed, 0.0))
+  expect_same(
+    svg,
+    curves(svg, "cruise").join([]),
+    feet.flat_map(foot => [Spot { ..foot, force: top }, foot]),
+  )
+  expect_reads(
+    texts(svg, "label cruise").join(" "),
+    drawn.map(speed => "cruise {speed_words(model, speed)}").join(" "),
+  )
+}
+
+// Checks one setup's column of the sections that come from `cruise`, and returns its cells.
+fn expect_cruising(
+  svg: Str,
+  order: Order,
+  role: Str,
+  model: Model,
+  present: Model,
+  tops: [Top?],
+) -> List<Text> {
+  speeds = order.cruise.km_per_hour()
+  parts = table_sections(svg)
+  var cells = List<Text>()
+  for i, speed in speeds {
+    part = parts[1 + i]
+    expect_reads(texts(svg, "heading")[1 + i], "Cruising at {speed_words(model, speed)}")
+    top_gear = cell(part, "Top gear", role)
+    change = if role == "proposed" {
+      rpm_change_words(cell(part, "Top gear", "present"), top_gear)
+    } else {
+      ""
+    }
+
+    expect_reads(top_gear, top_gear_words(model, speed, change))
+    shown = model.speedometer(present, order.cruise.is_from_gearbox, speed)
+    expect_reads(cell(part, "Speedometer", role), "shows {speed_words(model, shown)}")
+    for hill, (grade, name) in order.grades() {
+      expect_reads(cell(part, "On {name}", role), hold_words(model, grade, tops[hill], speed))
+    }
+
+    cells += texts(part, "row").map(label => cell(part, label, role))
+  }
+
+  if not speeds.is_empty() and order.proposal is not :missing {
+    expect texts(svg, "heading")[1 + speeds.size] == "Gearing"
+    expect_reads(
+      cell(svg, "Peak pull", role),
+      peak_pull_words(model, if role == "proposed" { present } else { none }),
+    )
+    expect_reads(
+      cell(svg, "Final drive to match", role),
+      figure(model.final_drive_to_match(present), 2),
+    )
+    cells.push(cell(svg, "Peak pull", role))
+  }
+
+  cells
+}
+
+// Returns what the table says of the top speeds, cruising and shifts.
 fn expect_chart(order: Order) -> List<Text> {
   written = order.write()
 
@@ -128,11 +191,20 @@ fn expect_chart(order: Order) -> List<Text> {
   hill_rows = order.grades().map(((_, name)) => "On {name}")
   shift_rows = List.filled_by(most_gears - 1, i => "{gear_names[i]} to {gear_names[i + 1]}")
   (present, last) = (written.setups[0].1, written.setups[written.setups.size - 1].1)
-  expect texts(svg, "row") == hill_rows + shift_rows + setup_rows(present).map(row => row.label)
+  var cruise_rows = List<Text>()
+  for _ in order.cruise.km_per_hour() { cruise_rows += ["Top gear", "Speedometer"] + hill_rows }
+  if not cruise_rows.is_empty() and written.setups.size == 2 {
+    cruise_rows += ["Peak pull", "Final drive to match"]
+  }
+
+  expect texts(svg, "row")
+    == hill_rows + cruise_rows + shift_rows + setup_rows(present).map(row => row.label)
+  expect_cruise_lines(svg, present, order.cruise.km_per_hour())
   var cells = List<Text>()
   for (role, model) in written.setups {
     cells += (hill_rows + shift_rows).map(row => cell(svg, row, role))
     tops = order.grades().map(((grade, _)) => model.top_speed(grade))
+    cells += expect_cruising(svg, order, role, model, present, tops)
     expect_setup(svg, role, model, present)
     expect_curves(svg, role, model)
     expect_shifts(svg, role, model)
@@ -185,6 +257,36 @@ test "sixty fixed cars match it, and get every remark between them" {
     "rpm, at the last reading",
     "rd, at the rev limit",
     "rd, at the last reading",
+    "of its pull",
+    "Out of reach",
+    "No gear holds it",
+    "rpm, below the first reading",
+    "), below the first reading",
+    ", above the rev limit",
+    ", above the last reading",
+    "rpm (+",
+    "rpm (−",
+    "%)",
   ]
   for remark in remarks { expect cells.count(text => text.contains(remark)) >= 3 }
+}
+
+// The lines of the plot, but for those that belong to a cruising speed.
+fn plot_of(svg: Str) -> List<Text> {
+  svg.cut_text("<text class=\"heading\"").0
+    .lines()[1..]
+    .filter(line => not line.contains("cruise\""))
+    .map(line => Text(line))
+}
+
+test "cruising speeds change nothing else in the plot or the table" (seed: u64) {
+  set_time_limit(120s)
+  order = typical_order(seed)
+  (with_cruise, without) = (order.write().sheet, Order { ..order, cruise: Cruise {} }.write().sheet)
+  _ = sheet.read(without) catch _ { return }
+  expect plot_of(chart_of(with_cruise)) == plot_of(chart_of(without))
+  others = text_of(with_cruise)
+    .split_text("\n\n")
+    .filter(part => not part.starts_with("Cruising at ") and not part.starts_with("Gearing\n"))
+  expect others.join("\n\n") == text_of(without)
 }

@@ -166,3 +166,42 @@ pub fn Model.is_at_limit(self, top: Top) -> Bool {
 pub fn Model.is_above(self, top: Top, gear: F64, rpm: F64) -> Bool {
   (top.speed + 0.01) / @speed(gear, 1.0) <= rpm + margin
 }
+
+pub fn Model.rpm(self, gear: Size, speed: F64) -> F64 { speed / @speed(@gears[gear], 1.0) }
+
+pub fn Model.is_below_curve(self, rpm: F64) -> Bool { rpm < @lowest() - margin }
+pub fn Model.is_above_curve(self, rpm: F64) -> Bool { rpm > @highest() + margin }
+
+// The gears' positions, with a smaller ratio first, and the later of two that are equal.
+pub fn Model.tallest_first(self) -> List<Int> {
+  List.filled_by(@gears.size, i => i).sorted_by(i => (@gears[i], -i))
+}
+
+// The percentage of its pull that a gear needs at this speed, or none if it can't hold it.
+pub fn Model.pull_used(self, gear: Size, grade: F64, speed: F64) -> F64? {
+  if not @holds(@gears[gear], grade, speed) { return none }
+  100.0 * @resistance(grade, speed) / (try @force(@gears[gear], @rpm(gear, speed)))
+}
+
+// The speedometer counts the turns of one shaft, so it shows the present speed for that many turns.
+pub fn Model.speedometer(self, present: Model, is_from_gearbox: Bool, speed: F64) -> F64 {
+  if is_from_gearbox { return present.speed(1.0, speed / @speed(1.0, 1.0)) }
+  speed / @radius() * present.radius()
+}
+
+// In the chart's units.
+pub fn Model.peak_pull(self) -> F64 {
+  var peak = 0.0
+  for gear in @gears {
+    peak = max(peak, @curve_end(gear).force)
+    for (rpm, _) in @readings {
+      if rpm < @highest() { peak = max(peak, @spot(gear, rpm).force) }
+    }
+  }
+
+  peak
+}
+
+pub fn Model.final_drive_to_match(self, present: Model) -> F64 {
+  @final_drive * present.rpm(present.tallest_first()[0], 100.0) / @rpm(@tallest_first()[0], 100.0)
+}

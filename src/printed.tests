@@ -2,7 +2,7 @@
 import ./model { Model, Top }
 
 // A figure that's halfway between two roundings may be printed as either, as in "60.0|60.1".
-fn figure(value: F64, places: Int) -> Text {
+pub fn figure(value: F64, places: Int) -> Text {
   [value - 1e-7, value + 1e-7].map(near => near.to_fixed(places)).join("|")
 }
 
@@ -79,6 +79,53 @@ pub fn shift_words(model: Model, level: Top?, position: Size) -> Text {
   if model.catches_up(gear, next, rpm) { text.add(" (but {name} catches up again later)") }
   if level is some(top) and model.is_above(top, gear, rpm) { text.add(" (above the top speed)") }
   text
+}
+
+// The rpm that's printed in a cell such as "5th at 1,392 rpm".
+fn rpm_in(cell: Str) -> F64 {
+  cell.words().list()[2].replace(",", "").to_float() else panic("no rpm in {cell}")
+}
+
+fn signed_words(change: F64, suffix: Str) -> Text {
+  if change.abs() < 0.5 - 1e-7 { return "(no change)" }
+  sign = if change > 0.0 { "+" } else { "−" }
+
+  // A halfway change goes away from zero, and a huge one is only as exact as a float.
+  slack = change.abs() * 1e-14
+  [change.abs() - slack, change.abs() + slack]
+    .map(near => "({sign}{(near + 1e-9).to_fixed(0).with_commas()}{suffix})")
+    .join("|")
+}
+
+pub fn rpm_change_words(present_cell: Str, proposed_cell: Str) -> Text {
+  signed_words(rpm_in(proposed_cell) - rpm_in(present_cell), "")
+}
+
+pub fn top_gear_words(model: Model, speed: F64, change: Str) -> Text {
+  gear = model.tallest_first()[0]
+  rpm = model.rpm(gear, speed)
+  start = "{gear_names[gear]} at {rpm_figure(rpm)} rpm {change}"
+  if model.is_below_curve(rpm) { return "{start.trim()}, below the first reading" }
+  if model.is_above_curve(rpm) { return "{start.trim()}, above {limit_words(model)}" }
+  start
+}
+
+pub fn hold_words(model: Model, grade: F64, top: Top?, speed: F64) -> Text {
+  if not (top is some(reached) and speed <= reached.speed) { return "Out of reach" }
+  for gear in model.tallest_first() {
+    used = model.pull_used(gear, grade, speed) else continue
+    return "{gear_names[gear]} at {rpm_figure(model.rpm(gear, speed))} rpm, using {used.ceil()}% of its pull"
+  }
+
+  "No gear holds it"
+}
+
+// `before` is the setup that a proposal is compared with.
+pub fn peak_pull_words(model: Model, before: Model?) -> Text {
+  force = "{amount(model.peak_pull(), 0)} {if model.is_us { "lbf" } else { "N" }}"
+  present = before?.peak_pull() else return force
+  if present == 0.0 { return force }
+  "{force} {signed_words(100.0 * (model.peak_pull() - present) / present, "%")}"
 }
 
 fn amount(value: F64, places: Int) -> Text {
