@@ -46,6 +46,11 @@ fn row_of(label: Str, layers: [Layer], explain: fn(Layer) -> Text) -> Row {
 }
 
 fn explain_top_gear(present: Setup, layer: Layer, speed: Speed) -> Text {
+  claim result.starts_with(gear_name(top_gear(layer.setup)) + " at ")
+  claim result.ends_with(
+    off_curve_remark(layer.setup, layer.setup.revs(layer.setup.gears[top_gear(layer.setup)], speed))
+  )
+
   revs = top_gear_revs(layer.setup, speed)
   var text = "{gear_name(top_gear(layer.setup))} at {rpm_text(revs)}"
   if layer.role is :proposed {

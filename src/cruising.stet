@@ -33,7 +33,11 @@ pub fn top_gear(car: Setup) -> Size {
   last_gear_with(car, car.gears.min() else panic("there's at least one gear"))
 }
 
-pub fn top_ratio(car: Setup) -> Ratio { car.gears[top_gear(car)] }
+pub fn top_ratio(car: Setup) -> Ratio {
+  claim car.gears.has(result) and every gear in car.gears { result <= gear }
+
+  car.gears[top_gear(car)]
+}
 
 // The final drive, in hundredths, that would give `car` the present rpm in top gear at any speed.
 pub fn matching_final_drive(present: Setup, car: Setup) -> Int {

@@ -55,8 +55,12 @@ pub data ExactTorque { numerator: i128, denominator: i128 }
 
 pub fn ExactTorque.rounded_down(self) -> Torque { Int(@numerator / @denominator) }
 
+// The prover can't follow a number of over 64 bits into a float, so the numerator goes in two
+// halves. Each converts exactly, so their sum is the same float as the whole would give.
 pub fn ExactTorque.measured_torque(self) -> F64 {
-  F64(@numerator) / F64(@denominator) / F64(torque_scale)
+  half = 1 << 40
+  numerator = F64(Int(@numerator / half)) * F64(half) + F64(Int(@numerator % half))
+  numerator / F64(Int(@denominator)) / F64(torque_scale)
 }
 
 // Whether the engine is measured and within its rev limit at this speed.

@@ -25,3 +25,12 @@ test "the largest readings don't overflow" {
   expect engine.torque_at(thousandths(each(0, 1, max_rpm * 500, max_rpm * 1000))).rounded_down()
     == max_newton_meters * torque_scale
 }
+
+test "a fraction converts as it would in one piece" (high: u32, low: u64, denominator: u32) {
+  torque = ExactTorque {
+    numerator: (i128(high) << 54) + i128(low),
+    denominator: i128(denominator) + 1,
+  }
+
+  expect torque.measured_torque() == F64(torque.numerator) / F64(torque.denominator) / 1e6
+}

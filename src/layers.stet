@@ -1,5 +1,6 @@
 // What the chart shows of each setup, worked out once for the plot and the table.
-import ./setup { Setup, km_per_hour, road_speed_agrees_with_revs, speed_error }
+import ./cruising { Speedometer }
+import ./setup { Setup, Speed, km_per_hour, road_speed_agrees_with_revs, speed_error }
 import ./sheet { Job }
 import ./shifts { Advice, Ratio }
 import ./top_speed { TopSpeed }
@@ -55,6 +56,13 @@ pub fn of_job(job: Job) -> List<Layer> {
 // The present figures are the same with any proposal, or with none.
 pub proof fn proposal_leaves_present_alone(job: Job, proposed: Setup?) {
   claim identical(of_job(Job { ..job, proposed })[0], of_job(job)[0])
+}
+
+// Nor do the curves, shifts and top speeds depend on the cruising entries.
+pub proof fn cruising_leaves_layers_alone(job: Job, cruise: List<Speed>, speedometer: Speedometer) {
+  spec changed = of_job(Job { ..job, cruise, speedometer })
+  claim changed.size == of_job(job).size
+  claim every i in 0..changed.size { identical(changed[i], of_job(job)[i]) }
 }
 
 fn Layer.new(role: Role, setup: Setup, grades: [F64]) -> Layer {

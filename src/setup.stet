@@ -2,7 +2,7 @@
 part proofs/setup
 
 import math { tau }
-import ./engine { Engine, Reading, Revs, Rpm }
+import ./engine { Engine, ExactTorque, Reading, Revs, Rpm, Torque }
 import ./shifts { Ratio, ratio_scale }
 
 const gravity = 9.80665    // m/s²
@@ -14,6 +14,7 @@ pub type Speed = Int where it >= 0
 // The distance that the car goes in one turn of its wheels, in micrometers.
 pub type Circumference = Int where 100_000 <= it <= 20_000_000
 
+// The sheet keeps within these bounds on the floats, which the proofs about rounding need.
 pub data Setup {
   engine: Engine,
   torque_unit: F64,  // the newton meters in one unit of the engine's readings
@@ -26,7 +27,11 @@ pub data Setup {
   drag_coefficient: F64,
   frontal_area: F64,  // m²
   rolling_resistance: F64,
-} where not gears.is_empty()
+}
+  where not gears.is_empty(),
+    1.0 <= torque_unit <= 2.0 and 0.0 <= efficiency <= 1.0 and 0.0 <= kilograms <= 1e6,
+    0.0 <= drag_coefficient <= 5.0 and 0.0 <= frontal_area <= 100.0,
+    0.0 <= rolling_resistance <= 0.5
 
 pub fn km_per_hour(speed: Speed) -> F64 { F64(speed) / 100.0 }
 
@@ -102,7 +107,8 @@ pub fn Setup.slipping_force_at(self, gear: Ratio, speed: Speed, reading: Reading
 // The force in newtons from the slope, the tires and the air. A grade is the rise over the run.
 pub fn Setup.resistance(self, grade: F64, speed_in_km_per_hour: F64) -> F64 {
   ground = @kilograms * gravity * (grade + @rolling_resistance) / (1.0 + grade * grade).sqrt()
-  ground + @drag_factor() * (speed_in_km_per_hour / 3.6).powi(2)
+  meters_per_second = speed_in_km_per_hour / 3.6
+  ground + @drag_factor() * (meters_per_second * meters_per_second)
 }
 
 // Different entries can have the same product, which floats would round differently. Two speeds are

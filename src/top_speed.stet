@@ -1,6 +1,11 @@
 // Finds the speed that a car can accelerate to, in whichever gear.
+part proofs/top_speed
+
 import ./engine { Reading, Rpm }
-import ./setup { Setup, Speed, km_per_hour, road_speed_agrees_with_revs, speed_error }
+import ./setup {
+  Setup, Speed, force_is_within_peak, km_per_hour, resistance_rises, road_speed_agrees_with_revs,
+  speed_error,
+}
 import ./shifts { Ratio }
 
 // `gear` is a position in the setup's gears, from 0.
@@ -118,6 +123,8 @@ pub fn is_any_speed_held(setup: Setup, grade: F64) -> Bool {
 
 // A very tall gear has millions of speeds, so this stops once the resistance is beyond its peak.
 fn first_speed_held(setup: Setup, grade: F64, gear: Ratio) -> Speed? {
+  require 0.0 <= grade <= 1.0
+
   claim match result {
     some(speed) => holds(setup, grade, gear, speed)
     none => every speed: Speed { not holds(setup, grade, gear, speed) }
@@ -132,6 +139,12 @@ fn first_speed_held(setup: Setup, grade: F64, gear: Ratio) -> Speed? {
     revs = setup.revs(gear, speed)
     resistance = setup.resistance(grade, km_per_hour(speed))
     if revs.turns > setup.engine.highest_rpm() * revs.minutes or resistance > ceiling {
+      prove every faster: Speed {
+        if faster >= speed { not holds(setup, grade, gear, faster) }
+      } by {
+        nothing_is_held_beyond(setup, grade, gear, speed, faster)
+      }
+
       return none
     }
 
