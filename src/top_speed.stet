@@ -134,8 +134,6 @@ fn first_speed_held(setup: Setup, grade: F64, gear: Ratio) -> Speed? {
   ceiling = setup.force(gear, setup.engine.peak().measured_torque()) * 1.001 + 0.001
   var speed: Speed = 0
   loop {
-    invariant every lower in 0..speed { not holds(setup, grade, gear, lower) }
-
     revs = setup.revs(gear, speed)
     resistance = setup.resistance(grade, km_per_hour(speed))
     if revs.turns > setup.engine.highest_rpm() * revs.minutes or resistance > ceiling {

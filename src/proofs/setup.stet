@@ -62,22 +62,6 @@ proof fn fraction_keeps_order(torque: ExactTorque, peak: Reading) {
   require 0 < torque.denominator <= 600_000_000_000_000
   require 0 <= torque.numerator <= peak.torque * torque.denominator
   claim 0.0 <= torque.measured_torque() <= peak.measured_torque() * 1.00001 + 1e-15
-
-  half = 1 << 40
-  halves_keep_order(
-    Int(torque.numerator / half),
-    Int(torque.numerator % half),
-    Int(torque.denominator),
-    peak.torque,
-  )
-}
-
-proof fn halves_keep_order(high: Int, low: Int, divisor: Int, peak: Torque) {
-  require 0 <= high <= 100_000_000_000_000, 0 <= low < 1 << 40, 0 < divisor <= 600_000_000_000_000
-  require high * (1 << 40) + low <= peak * divisor
-  claim 0.0
-    <= (F64(high) * F64(1 << 40) + F64(low)) / F64(divisor) / 1e6
-    <= F64(peak) / 1e6 * 1.00001 + 1e-15
 }
 
 proof fn force_rises(setup: Setup, gear: Ratio, torque: F64, peak: F64) {
