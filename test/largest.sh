@@ -25,8 +25,17 @@ for role in present proposed; do
   test "$(grep -c "class=\"mark top-speed $role\"" chart.svg)" = 1
 done
 
-# These gears span hundreds of millions of steps of speed, and hold none of them.
+# These gears span about a hundred million steps of speed, and hold none of them.
 sed -e '/^[0-9]/s/ .*/ 1/' -e 's/^final drive.*/final drive: 0.1/' -e 's/^gears.*/gears: 0.2 0.1/' \
   truck.txt > stuck.txt
 timeout 20 "$PROGRAM" stuck.txt --text > stuck.out
 test "$(grep -c 'No gear can hold any speed' stuck.out)" = 8
+
+# Every cruising speed at once, in the chart and as text.
+{ echo "cruise: $(seq -s ' ' 500) km/h"; cat truck.txt; } > cruise.txt
+"$PROGRAM" cruise.txt -o cruise.svg
+"$PROGRAM" cruise.txt --text > cruise.out
+test "$(grep -c '>Cruising at ' cruise.svg)" = 500
+test "$(grep -c '^Cruising at ' cruise.out)" = 500
+test "$(grep -c 'class="cruise"' cruise.svg)" = 500
+test "$(grep -c 'class="label cruise"' cruise.svg)" = 500
