@@ -3,7 +3,9 @@
 Shows a customer what different tires or gearing would do to their car. From a job sheet, it draws
 an SVG of the force at the wheels against road speed in every gear, over the resistance on level
 ground and hills. It marks the shifts and the top speed, lays the proposed setup over the present
-one, and lists the figures for both below the plot.
+one, and lists the figures for both below the plot. For each cruising speed, it also gives the top
+gear's rpm, what the speedometer shows, and the tallest gear that holds the speed on each hill. With
+a proposal, it then compares the peak pull, and gives the final drive that puts the rpm back.
 
     stet build -o tmp/pulling-force
     tmp/pulling-force examples/roadster.txt -o tmp/roadster.svg
@@ -22,6 +24,7 @@ still exits with 0.
     title: Hatchback: larger wheels
     units: metric
     hills: 5% 10% 20%
+    cruise: 100 130 km/h
 
     [present]
     torque: Nm
@@ -47,6 +50,8 @@ still exits with 0.
 | title | any text | a general title |
 | units | `metric` (km/h, N) or `us` (mph, lbf), for the chart | metric |
 | hills | grades, as rise over run, or `none` | 5% 10% 20% |
+| cruise | true speeds, as whole numbers from 1 to 500, and then `mph` or `km/h`, whatever the chart's units | no cruising or gearing figures |
+| speedometer | `wheels` or `gearbox`, for where it's driven from. It's right on the present setup. Tires affect both kinds, and the final drive only `gearbox` | wheels |
 | torque | `Nm` or `lb-ft`, and below it a line of rpm and torque for each reading, in rising rpm | required |
 | rev limit | rpm | required |
 | gears | the ratios, from first gear up | required |
@@ -75,18 +80,26 @@ at sea level, and leaves out wheelspin, rotating mass and the time that a shift 
 - **Top speeds.** Given the forces and the resistance, at steps of 0.01 km/h: the top speed is the
   highest that a gear holds and that the car can get to from a standstill, without losing to the
   resistance on the way. The clutch may slip on the way, as NOTES.md says. "No gear can hold any
-  speed" means that there's no such speed. That goes for each hill too.
+  speed" is said exactly when no gear holds any, and "Out of reach" when one does but the car can get
+  to none. That goes for each hill too.
+- **Cruising.** Given the same forces and resistance: a gear is named for a cruising speed exactly when
+  the car can get to that speed and a gear holds it, within the measured engine speeds and the rev
+  limit. The named gear holds it, and no taller one does. Otherwise it's "Out of reach" if it's above
+  the top speed or there's none, and "No gear holds it" if not. The top gear is the tallest, and if
+  it's off the curve, its cell says on which side. The final drive to match is within half a hundredth
+  of the exact one.
 - **Road speeds.** The engine speed follows exactly from the road speed, the ratios and the tire's
   circumference. Curves and shifts are placed at road speeds that agree with that, to a millionth of
   a km/h, so a top speed is never past either end of its gear's curve.
 - **The two setups.** Each one's curves, shifts and top speeds are worked out from its own entries.
-  The present ones are the same with any proposal, or with none.
+  The present ones are the same with any proposal, or with none. Neither setup's depend on the
+  cruising entries.
 - **The table's remarks.** "At the rev limit" and "at the last reading" name whichever comes first. A
   top speed gets one of those if another 0.01 km/h would pass that limit, and otherwise "where the
   force runs out", and then no gear holds the higher speed. A shift gets "catches up again later" and
   "above the top speed" exactly when NOTES.md's rules for them apply.
-- **The chart.** None is written unless the sheet was accepted, and it's drawn from that sheet's
-  figures.
+- **The chart and the text.** Neither is written unless the sheet was accepted, and each is made from
+  that sheet's figures.
 
 The proofs start once the sheet's text has been turned into numbers, and stop before anything is put
 on the page.
@@ -98,16 +111,21 @@ on the page.
 - That a higher rev limit, more torque, a lighter load or a gentler hill never lowers a top speed.
 - Converting and rounding the printed figures, naming the gears, the change in top speed, and the
   wording of warnings.
+- The speedometer, the share of a gear's pull that's used, peak pull, and the changes in rpm and pull.
+- That each cruising row is for the speed and the grade that it's listed under, and that cruising
+  speeds change nothing else that's printed.
+- That the text and the chart's table say the same.
 - All of the drawing. That includes putting the proved results in the right places in the plot and
   the table, and both setups on the same scales.
-- That the search for a top speed ends.
+- That the searches for a top speed, and for any speed that's held, end.
 - That saving writes the chart as it was drawn, replaces an older one whole or not at all, and never
   replaces the sheet.
 
-The tests generate sheets in both kinds of units, with hills, and with proposals that change any of
-the entries. They read each SVG back by its axes, and compare its curves, marks and labels, and every
-cell of its table, with a separate model. Those cars have up to five gears and seven readings. Larger
-ones, and the extremes of the ranges, get only a few fixed cases.
+The tests generate sheets in both kinds of units, with hills, cruising speeds, and proposals that
+change any of the entries. They read each SVG back by its axes, and compare its curves, marks and
+labels, and every cell of its table, with a separate model and with the text. Those cars have up to five
+gears and seven readings. Larger ones, and the extremes of the ranges, get only a few fixed cases.
 
-**Checked at run time:** that arithmetic doesn't overflow, that indexes are in range, and that an
-engine's readings are in rising order and start below its rev limit.
+**Checked at run time:** that arithmetic doesn't overflow, that indexes are in range, that an
+engine's readings are in rising order and start below its rev limit, and that the weight, drag, losses
+and grade are within the bounds that the proofs assume.
