@@ -1,13 +1,18 @@
 # Notes
 
 ## Open questions
-None.
+1. The tachometer's nearest mark can break rule 4: on a dial of 250, a shift at a rev limit of 6,400
+   would be given at 6,500. The rule wins, so that shift is given at 6,250. Where no mark keeps the
+   rule, the cell has the exact rpm from "Shifts". Would you rather it said that no mark will do?
+2. A mark above the last reading is passed over even if it's within the rev limit, since no shift
+   under "Shifts" goes there either. Should it be allowed?
 
 ## Rules that must always hold
 1. No curve goes below or above the engine speeds that were measured, or past the rev limit.
 2. A shift is marked where the next gear begins to pull harder, or at the limit if it never does.
 3. Each neighboring pair of gears gets exactly one shift or one warning.
 4. Following a shift never over-revs the engine, or drops it below the speeds that were measured.
+   That goes for a shift by the tachometer too.
 5. The top speed is one that the car can reach and hold, and it can't accelerate past it. A higher rev
    limit, more torque, a lighter load or a gentler hill never lowers it.
 6. The proposed setup is drawn on the same scales as the present one, and never changes its figures.
@@ -16,6 +21,7 @@ None.
    measured engine speeds and the rev limit. No taller gear than the one named holds it.
 9. The text and the chart's table say the same.
 10. Cruising speeds change no other figure.
+11. The tachometer adds its section, and changes no other figure.
 
 ## Other rules
 - "The limit" is the rev limit, or the last reading if that's lower. The table says which.
@@ -28,6 +34,9 @@ None.
   the limit.
 - Each pair is judged by itself, so skipping a gear isn't suggested. A shift above the top speed is
   still marked, and the table says so if it's at least 0.01 km/h above the one on level ground.
+- A shift by the tachometer is at the nearest safe mark, and of two that are as near, the lower. A mark
+  is safe if it's within the limit, and the next gear's unrounded rpm is at least the first reading.
+  If no mark is safe, the shift keeps its exact rpm, in the same words.
 - A higher speed that a gear could hold, but that the car can't get to, isn't the top speed.
 - "No gear can hold any speed" means just that, at steps of 0.01 km/h. Where a gear holds a speed but
   the car can get to none, the top speed is "Out of reach".
