@@ -9,6 +9,7 @@ pub table Key        | label: Str           | is_about_setup: Bool {
   units              | "units"              | false
   cruise             | "cruise"             | false
   speedometer        | "speedometer"        | false
+  tachometer         | "tachometer"         | false
   torque             | "torque"             | true
   rev_limit          | "rev limit"          | true
   gears              | "gears"              | true

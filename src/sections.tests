@@ -27,6 +27,9 @@ expect mistake_in("[present]\n[proposed]\n[proposed]").starts_with("3: the secti
 expect mistake_in("[present]\ntire: a\ntire: b") == "3: tire was already given on line 2"
 expect mistake_in("tire: a") == "1: tire belongs below [present]"
 expect mistake_in("[present]\ntitle: a") == "2: title belongs above [present]"
-expect mistake_in("name: a") == "1: \"name\" isn't one of: title, hills, units, cruise, speedometer"
+
+expect mistake_in("name: a")
+  == "1: \"name\" isn't one of: title, hills, units, cruise, speedometer, tachometer"
+
 expect mistake_in("[present]\ntire: a\n1000 90").starts_with("3: expected a name and a value")
 expect mistake_in("[present]\ntorque: Nm\n[proposed]\n1000 90").starts_with("4: expected a name")

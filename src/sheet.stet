@@ -6,6 +6,7 @@ import ./quantities { Invalid, Unit, in_range, measure, number, percentage }
 import ./sections { Field, Key, Mistake }
 import ./setup { Setup, Speed }
 import ./shifts { Ratio, ratio_scale }
+import ./tachometer { Spacing, max_spacing, min_spacing }
 import ./units { Units }
 
 // In whichever unit it's entered.
@@ -17,6 +18,7 @@ pub data Job {
   hills: List<F64>,     // the grades to draw besides level ground, from the gentlest up
   cruise: List<Speed>,  // from the slowest up
   speedometer: Speedometer,
+  tachometer: Spacing?,
   present: Setup,
   proposed: Setup?,
 }
@@ -36,13 +38,23 @@ pub fn read(sheet: Str) -> Job {
   hills = optional(parts.heading, :hills, read_hills) else [0.05, 0.1, 0.2]
   cruise = optional(parts.heading, :cruise, read_cruise) else []
   speedometer = optional(parts.heading, :speedometer, read_speedometer) else Speedometer.wheels
+  spacing = optional(parts.heading, :tachometer, read_spacing)
   present = read_setup(parts.present)
 
   // The first field with a key is the one that's read, so the changes hide what they replace.
   var proposed: Setup? = none
   if parts.proposed is some(changes) { proposed = read_setup(changes + parts.present) }
 
-  Job { title, units: chosen_units, hills, cruise, speedometer, present, proposed }
+  Job {
+    title,
+    units: chosen_units,
+    hills,
+    cruise,
+    speedometer,
+    tachometer: spacing,
+    present,
+    proposed,
+  }
 }
 
 fn read_setup(fields: [Field]) -> Setup {
@@ -138,8 +150,10 @@ fn read_rpm(text: Str) -> Rpm {
   fail Invalid { message: "expected a whole number of rpm up to {max_rpm}, but found \"{text}\"" }
 }
 
+fn without_rpm(text: Str) -> Text { text.lower_ascii().trim_suffix("rpm").trim() }
+
 fn read_rev_limit(text: Str, lowest: Rpm) -> Rpm {
-  limit = read_rpm(text.lower_ascii().trim_suffix("rpm").trim())
+  limit = read_rpm(without_rpm(text))
   if limit <= lowest {
     fail Invalid { message: "must be above the first torque reading, which is at {lowest} rpm" }
   }
@@ -185,6 +199,16 @@ fn read_speed(text: Str, unit: Unit) -> Speed {
 fn read_speedometer(text: Str) -> Speedometer {
   Speedometer.from_name(text.lower_ascii())
     else fail Invalid { message: "must be wheels or gearbox" }
+}
+
+fn read_spacing(text: Str) -> Spacing {
+  if without_rpm(text).parse_digits(10) is some(digits) and Spacing.of(digits) is some(spacing) {
+    return spacing
+  }
+
+  fail Invalid {
+    message: "expected a whole number of rpm from {min_spacing} to {max_spacing}, but found \"{text}\"",
+  }
 }
 
 fn read_units(text: Str) -> Units {

@@ -8,6 +8,7 @@ expect read(simple_sheet) == Job {
   hills: [0.05, 0.1, 0.2],
   cruise: [],
   speedometer: :wheels,
+  tachometer: none,
   present: car,
   proposed: none,
 }
@@ -159,6 +160,42 @@ test "other mistakes in the cruising entries are named too" {
   expect mistake_in("{simple_sheet}\ncruise: 55 mph") == "14: cruise belongs above [present]"
   expect mistake_in("speedometer: gps\n{simple_sheet}")
     == "1: speedometer: must be wheels or gearbox"
+}
+
+test "the tachometer's marks are 10 to 1,000 rpm apart, with or without the unit" {
+  spacing = each(10, 333, 1000)
+  expect read("tachometer: {spacing}{each("", " rpm", "RPM")}\n{simple_sheet}").tachometer
+    == spacing
+}
+
+test "any other tachometer is a mistake" {
+  value = each(
+    "0",
+    "9",
+    "1001",
+    "250.5",
+    "250.0",
+    "-250",
+    "+250",
+    "1,000",
+    "250 500",
+    "rpm",
+    "rpm 250",
+    "250 rpm rpm",
+    "250 mph",
+    "none",
+    "99999999999999999999",
+  )
+  expect mistake_in("tachometer: {value}\n{simple_sheet}")
+    == "1: tachometer: expected a whole number of rpm from 10 to 1000, but found \"{value}\""
+}
+
+test "the tachometer is given once, for both setups" {
+  expect mistake_in("tachometer:\n{simple_sheet}") == "1: tachometer is blank"
+  expect mistake_in("tachometer: 250\ntachometer: 500\n{simple_sheet}")
+    == "2: tachometer was already given on line 1"
+  expect mistake_in("{simple_sheet}\n{each("", "[proposed]")}\ntachometer: 250")
+    == "15: tachometer belongs above [present]"
 }
 
 test "a required entry that's left out is named, even if the proposal has it" {
