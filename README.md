@@ -7,6 +7,10 @@ one, and lists the figures for both below the plot. For each cruising speed, it 
 gear's rpm, what the speedometer shows, and the tallest gear that holds the speed on each hill. With
 a proposal, it then compares the peak pull, and gives the final drive that puts the rpm back.
 
+With `tachometer`, it also gives each shift at the nearest mark on the dial. It passes over a mark
+that's above the rev limit or the last reading, or that would drop the next gear below the first
+reading. If that leaves no mark, the shift keeps its exact rpm, so don't round that one by hand.
+
     stet build -o tmp/pulling-force
     tmp/pulling-force examples/roadster.txt -o tmp/roadster.svg
     tmp/pulling-force < examples/pickup.txt > tmp/pickup.svg
@@ -25,6 +29,7 @@ still exits with 0.
     units: metric
     hills: 5% 10% 20%
     cruise: 100 130 km/h
+    tachometer: 250
 
     [present]
     torque: Nm
@@ -52,6 +57,7 @@ still exits with 0.
 | hills | grades, as rise over run, or `none` | 5% 10% 20% |
 | cruise | true speeds, as whole numbers from 1 to 500, and then `mph` or `km/h`, whatever the chart's units | no cruising or gearing figures |
 | speedometer | `wheels` or `gearbox`, for where it's driven from. It's right on the present setup. Tires affect both kinds, and the final drive only `gearbox` | wheels |
+| tachometer | the rpm between the dial's marks, which start at 0, as a whole number from 10 to 1000. `rpm` may follow it. Both setups use the same dial | no "By the tachometer" section |
 | torque | `Nm` or `lb-ft`, and below it a line of rpm and torque for each reading, in rising rpm | required |
 | rev limit | rpm | required |
 | gears | the ratios, from first gear up | required |

@@ -6,6 +6,7 @@ import ./layers { Layer }
 import ./setup { Setup, Speed, km_per_hour }
 import ./sheet { Job }
 import ./shifts { Shift, Warning }
+import ./tachometer { Spacing }
 import ./top_speed { TopSpeed, is_attainable, is_held }
 import ./units { Units }
 import ./words { gear_name, grade_label, pair_name }
@@ -20,6 +21,13 @@ pub fn sections(job: Job, layers: [Layer]) -> List<Section> {
   var all: List<Section> = [Section { title: "Top speed", rows: top_speed_rows(job, layers) }]
   all += cruise_summary.sections(job, layers)
   all.push(Section { title: "Shifts", rows: shift_rows(job.units, layers) })
+  if job.tachometer is some(spacing) {
+    all.push(Section {
+      title: "By the tachometer",
+      rows: tachometer_rows(job.units, spacing, layers),
+    })
+  }
+
   all.push(inputs.section(job.units, layers))
   all.filter(section => not section.rows.is_empty())
 }
@@ -100,19 +108,49 @@ fn change_in_speed(units: Units, before: TopSpeed, after: TopSpeed) -> Text {
   "{if change > 0.0 { "+" } else { "−" }}{change.abs().to_fixed(1)}"
 }
 
-fn shift_rows(units: Units, layers: [Layer]) -> List<Row> {
+// A row for each neighboring pair of gears that either setup has.
+fn pair_rows(layers: [Layer], cell_for: fn(Layer, Size) -> Cell) -> List<Row> {
   pairs = layers.map(layer => layer.advice.size).max() else 0
   List.filled_by(pairs, position => Row {
     label: "{gear_name(position)} to {gear_name(position + 1)}",
-    cells: layers.map(layer => match layer.advice.get(position) {
-      some(:shift(shift)) => Cell { text: explain_shift(units, layer, position, shift) }
-      some(:warning(warning)) => Cell {
-        text: "Warning: {explain_warning(layer.setup, position, warning)}",
-        style: :alert,
-      }
-      none => Cell { text: "There's no {gear_name(position + 1)} gear" }
+    cells: layers.map(layer => if position < layer.advice.size {
+      cell_for(layer, position)
+    } else {
+      Cell { text: "There's no {gear_name(position + 1)} gear" }
     }),
   })
+}
+
+fn shift_rows(units: Units, layers: [Layer]) -> List<Row> {
+  pair_rows(layers, (layer, position) => match layer.advice[position] {
+    :shift(shift) => Cell { text: explain_shift(units, layer, position, shift) }
+    :warning(warning) => Cell {
+      text: "Warning: {explain_warning(layer.setup, position, warning)}",
+      style: :alert,
+    }
+  })
+}
+
+fn tachometer_rows(units: Units, spacing: Spacing, layers: [Layer]) -> List<Row> {
+  pair_rows(layers, (layer, position) => match layer.advice[position] {
+    :shift(shift) => Cell { text: explain_mark(units, spacing, layer, position, shift) }
+    :warning(_) => Cell { text: "No shift", style: :alert }
+  })
+}
+
+fn explain_mark(
+  units: Units,
+  spacing: Spacing,
+  layer: Layer,
+  position: Size,
+  shift: Shift,
+) -> Text {
+  car = layer.setup
+  (gear, next) = (car.gears[position], car.gears[position + 1])
+  rpm = tachometer.shift_rpm(spacing, car.engine, gear, next, shift)
+  speed = units.speed_text(car.road_speed(gear, rpm))
+  after = rpm_text(shifts.revs_after_shift(gear, next, rpm))
+  "Shift at {rpm.with_commas()} rpm ({speed}), dropping to {after}"
 }
 
 fn explain_shift(units: Units, layer: Layer, position: Size, shift: Shift) -> Text {

@@ -69,3 +69,31 @@ test "a speed that's held but can't be reached isn't called no speed" {
   expect rows_of("hills: 100%\n{text.replace("1000 kg", "4000 kg")}", "Top speed")
     == ["On level ground | Out of reach", "On 100% hill | No gear can hold any speed"]
 }
+
+test "the tachometer has the same rows, with the figures for shifting at the mark" {
+  text = "tachometer: 700\n{simple_sheet}\n[proposed]\ngears: 2 1 1"
+  expect rows_of(text, "By the tachometer") == [
+    "1st to 2nd | Shift at 5,600 rpm (56.0 km/h), dropping to 1,867 rpm | Shift at 5,600 rpm (84.0 km/h), dropping to 2,800 rpm",
+    "2nd to 3rd | There's no 3rd gear | No shift",
+  ]
+
+  expect rows_of("units: us\n{text}", "By the tachometer")[0].contains("5,600 rpm (34.8 mph)")
+}
+
+test "a shift with no safe mark keeps its exact figures" {
+  // The mark at 5,600 rpm would drop the engine to 966, and the one at 6,300 is past the limit.
+  expect rows_of("tachometer: 700\n{simple_sheet.replace("3 1.0", "5.8 1")}", "By the tachometer")
+    == ["1st to 2nd | Shift at 6,000 rpm (31.0 km/h), dropping to 1,034 rpm"]
+}
+
+fn titles_of(text: Str) -> List<Text> {
+  job = sheet.read(text)
+  sections(job, layers.of_job(job)).map(section => section.title)
+}
+
+test "the tachometer's section follows the shifts, and is left out with them" {
+  text = "tachometer: 250\n{simple_sheet}"
+  expect titles_of(text) == ["Top speed", "Shifts", "By the tachometer", "Setup"]
+  expect titles_of(text.replace("3 1.0", "1")) == ["Top speed", "Setup"]
+  expect titles_of(simple_sheet) == ["Top speed", "Shifts", "Setup"]
+}
