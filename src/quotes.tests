@@ -581,3 +581,491 @@ test "a cruising speed above 500 is refused" with scenarios {
     """
   expect_run("", sheet, CommandResult { exit_code: 1, stderr })
 }
+
+test "a roadster's shifts go to the nearest marks, in both setups" with scenarios {
+  sheet = """
+    title: Roadster
+    hills: none
+    tachometer: 250
+    [present]
+    torque: Nm
+    1500 116
+    2000 132
+    2500 143
+    3000 151
+    3500 157
+    4000 162
+    4500 164
+    5000 161
+    5500 153
+    6000 141
+    6500 124
+    7000 103
+    7400 85
+    rev limit: 7200
+    gears: 3.76 2.27 1.65 1.26 1.00 0.84
+    final drive: 3.63
+    tire: 195/50R15
+    weight: 1180 kg
+    drag coefficient: 0.38
+    frontal area: 1.75 m2
+    [proposed]
+    final drive: 4.78
+
+    """
+  stdout = """
+    Roadster
+
+    Top speed
+    On level ground
+      Present: 197.6 km/h in 6th at 5,550 rpm, where the force runs out
+      Proposed: 187.8 km/h (−9.8) in 6th at 6,946 rpm, where the force runs out
+
+    Shifts
+    1st to 2nd
+      Present: 56.5 km/h, from 7,101 to 4,287 rpm, as 2nd pulls harder
+      Proposed: 42.9 km/h, from 7,101 to 4,287 rpm, as 2nd pulls harder
+    2nd to 3rd
+      Present: 87.6 km/h, from 6,649 to 4,833 rpm, as 3rd pulls harder
+      Proposed: 66.5 km/h, from 6,649 to 4,833 rpm, as 3rd pulls harder
+    3rd to 4th
+      Present: 118.3 km/h, from 6,524 to 4,982 rpm, as 4th pulls harder
+      Proposed: 89.8 km/h, from 6,524 to 4,982 rpm, as 4th pulls harder
+    4th to 5th
+      Present: 152.6 km/h, from 6,427 to 5,101 rpm, as 5th pulls harder
+      Proposed: 115.9 km/h, from 6,427 to 5,101 rpm, as 5th pulls harder
+    5th to 6th
+      Present: 187.8 km/h, from 6,278 to 5,274 rpm, as 6th pulls harder
+      Proposed: 142.6 km/h, from 6,278 to 5,274 rpm, as 6th pulls harder
+
+    By the tachometer
+    1st to 2nd
+      Present: Shift at 7,000 rpm (55.7 km/h), dropping to 4,226 rpm
+      Proposed: Shift at 7,000 rpm (42.3 km/h), dropping to 4,226 rpm
+    2nd to 3rd
+      Present: Shift at 6,750 rpm (88.9 km/h), dropping to 4,906 rpm
+      Proposed: Shift at 6,750 rpm (67.5 km/h), dropping to 4,906 rpm
+    3rd to 4th
+      Present: Shift at 6,500 rpm (117.8 km/h), dropping to 4,964 rpm
+      Proposed: Shift at 6,500 rpm (89.5 km/h), dropping to 4,964 rpm
+    4th to 5th
+      Present: Shift at 6,500 rpm (154.3 km/h), dropping to 5,159 rpm
+      Proposed: Shift at 6,500 rpm (117.2 km/h), dropping to 5,159 rpm
+    5th to 6th
+      Present: Shift at 6,250 rpm (186.9 km/h), dropping to 5,250 rpm
+      Proposed: Shift at 6,250 rpm (142.0 km/h), dropping to 5,250 rpm
+
+    Setup
+    Torque
+      Present: peak 164 Nm at 4,500 rpm, measured from 1,500 to 7,400 rpm
+      Proposed: peak 164 Nm at 4,500 rpm, measured from 1,500 to 7,400 rpm
+    Rev limit
+      Present: 7,200 rpm
+      Proposed: 7,200 rpm
+    Gears
+      Present: 3.76, 2.27, 1.65, 1.26, 1, 0.84
+      Proposed: 3.76, 2.27, 1.65, 1.26, 1, 0.84
+    Final drive
+      Present: 3.63
+      Proposed: 4.78
+    Tire
+      Present: 195/50R15, diameter 576 mm
+      Proposed: 195/50R15, diameter 576 mm
+    Weight
+      Present: 1,180 kg
+      Proposed: 1,180 kg
+    Drag
+      Present: coefficient 0.38, frontal area 1.75 m²
+      Proposed: coefficient 0.38, frontal area 1.75 m²
+    Losses
+      Present: driveline efficiency 85%, rolling resistance 0.012
+      Proposed: driveline efficiency 85%, rolling resistance 0.012
+
+    """
+  expect_run("car.txt --text", sheet, CommandResult { stdout })
+}
+
+test "a pickup's shifts by the tachometer are in mph, and its warning is printed once"
+    with scenarios {
+  sheet = """
+    title: Pickup
+    units: us
+    hills: none
+    tachometer: 100 rpm
+    [present]
+    torque: lb-ft
+    1700 410
+    1900 450
+    2100 460
+    2400 440
+    2700 395
+    2900 340
+    3050 240
+    rev limit: 3200
+    gears: 5.63 2.94 1.94 1.31 1.00 0.73
+    final drive: 3.73
+    tire: LT265/70R17
+    weight: 6800 lb
+    drag coefficient: 0.48
+    frontal area: 36 ft2
+
+    """
+  stdout = """
+    Pickup
+
+    Top speed
+    On level ground
+      Present: 101.8 mph in 6th at 2,949 rpm, where the force runs out
+
+    Shifts
+    1st to 2nd
+      Present: Warning: even from the last reading, 2nd drops the engine to 1,592 rpm, below the first reading at 1,700
+    2nd to 3rd
+      Present: 25.4 mph, from 2,962 to 1,955 rpm, as 3rd pulls harder
+    3rd to 4th
+      Present: 38.3 mph, from 2,950 to 1,992 rpm, as 4th pulls harder
+    4th to 5th
+      Present: 55.4 mph, from 2,878 to 2,197 rpm, as 5th pulls harder
+    5th to 6th
+      Present: 73.3 mph, from 2,908 to 2,123 rpm, as 6th pulls harder
+
+    By the tachometer
+    1st to 2nd
+      Present: No shift
+    2nd to 3rd
+      Present: Shift at 3,000 rpm (25.7 mph), dropping to 1,980 rpm
+    3rd to 4th
+      Present: Shift at 2,900 rpm (37.7 mph), dropping to 1,958 rpm
+    4th to 5th
+      Present: Shift at 2,900 rpm (55.8 mph), dropping to 2,214 rpm
+    5th to 6th
+      Present: Shift at 2,900 rpm (73.1 mph), dropping to 2,117 rpm
+
+    Setup
+    Torque
+      Present: peak 460 lb-ft at 2,100 rpm, measured from 1,700 to 3,050 rpm
+    Rev limit
+      Present: 3,200 rpm
+    Gears
+      Present: 5.63, 2.94, 1.94, 1.31, 1, 0.73
+    Final drive
+      Present: 3.73
+    Tire
+      Present: LT265/70R17, diameter 31.6 in
+    Weight
+      Present: 6,800 lb
+    Drag
+      Present: coefficient 0.48, frontal area 36 ft²
+    Losses
+      Present: driveline efficiency 85%, rolling resistance 0.012
+
+    """
+  stderr = """
+    pulling-force: warning: present 1→2: even from the last reading, 2nd drops the engine to 1,592 rpm, below the first reading at 1,700
+
+    """
+  expect_run("--text", sheet, CommandResult { stdout, stderr })
+}
+
+test "a sixth gear gets a row by the tachometer, without its remark" with scenarios {
+  sheet = """
+    title: Hatchback: a sixth gear
+    hills: none
+    cruise: 130 km/h
+    tachometer: 200
+    [present]
+    torque: Nm
+    1500 120
+    3000 155
+    4500 160
+    6500 115
+    rev limit: 6400
+    gears: 3.55 1.95 1.30 1.03 0.82
+    final drive: 4.06
+    tire: 195/65R15
+    weight: 1250 kg
+    drag coefficient: 0.32
+    frontal area: 2.2 m2
+    [proposed]
+    gears: 3.55 1.95 1.30 1.03 0.82 0.68
+
+    """
+  stdout = """
+    Hatchback: a sixth gear
+
+    Top speed
+    On level ground
+      Present: 185.6 km/h in 5th at 5,167 rpm, where the force runs out
+      Proposed: 185.6 km/h (no change) in 5th at 5,167 rpm, where the force runs out
+
+    Cruising at 130.0 km/h
+    Top gear
+      Present: 5th at 3,619 rpm
+      Proposed: 6th at 3,001 rpm (−618)
+    Speedometer
+      Present: shows 130.0 km/h
+      Proposed: shows 130.0 km/h
+    On level ground
+      Present: 5th at 3,619 rpm, using 51% of its pull
+      Proposed: 6th at 3,001 rpm, using 62% of its pull
+
+    Gearing
+    Peak pull
+      Present: 6,179 N
+      Proposed: 6,179 N (no change)
+    Final drive to match
+      Present: 4.06
+      Proposed: 4.90
+
+    Shifts
+    1st to 2nd
+      Present: 53.1 km/h, from 6,400 to 3,515 rpm, at the rev limit
+      Proposed: 53.1 km/h, from 6,400 to 3,515 rpm, at the rev limit
+    2nd to 3rd
+      Present: 96.7 km/h, from 6,400 to 4,267 rpm, at the rev limit
+      Proposed: 96.7 km/h, from 6,400 to 4,267 rpm, at the rev limit
+    3rd to 4th
+      Present: 145.0 km/h, from 6,400 to 5,071 rpm, at the rev limit
+      Proposed: 145.0 km/h, from 6,400 to 5,071 rpm, at the rev limit
+    4th to 5th
+      Present: 183.0 km/h, from 6,400 to 5,095 rpm, at the rev limit
+      Proposed: 183.0 km/h, from 6,400 to 5,095 rpm, at the rev limit
+    5th to 6th
+      Present: There's no 6th gear
+      Proposed: 228.0 km/h, from 6,348 to 5,264 rpm, as 6th pulls harder (above the top speed)
+
+    By the tachometer
+    1st to 2nd
+      Present: Shift at 6,400 rpm (53.1 km/h), dropping to 3,515 rpm
+      Proposed: Shift at 6,400 rpm (53.1 km/h), dropping to 3,515 rpm
+    2nd to 3rd
+      Present: Shift at 6,400 rpm (96.7 km/h), dropping to 4,267 rpm
+      Proposed: Shift at 6,400 rpm (96.7 km/h), dropping to 4,267 rpm
+    3rd to 4th
+      Present: Shift at 6,400 rpm (145.0 km/h), dropping to 5,071 rpm
+      Proposed: Shift at 6,400 rpm (145.0 km/h), dropping to 5,071 rpm
+    4th to 5th
+      Present: Shift at 6,400 rpm (183.0 km/h), dropping to 5,095 rpm
+      Proposed: Shift at 6,400 rpm (183.0 km/h), dropping to 5,095 rpm
+    5th to 6th
+      Present: There's no 6th gear
+      Proposed: Shift at 6,400 rpm (229.9 km/h), dropping to 5,307 rpm
+
+    Setup
+    Torque
+      Present: peak 160 Nm at 4,500 rpm, measured from 1,500 to 6,500 rpm
+      Proposed: peak 160 Nm at 4,500 rpm, measured from 1,500 to 6,500 rpm
+    Rev limit
+      Present: 6,400 rpm
+      Proposed: 6,400 rpm
+    Gears
+      Present: 3.55, 1.95, 1.3, 1.03, 0.82
+      Proposed: 3.55, 1.95, 1.3, 1.03, 0.82, 0.68
+    Final drive
+      Present: 4.06
+      Proposed: 4.06
+    Tire
+      Present: 195/65R15, diameter 634.5 mm
+      Proposed: 195/65R15, diameter 634.5 mm
+    Weight
+      Present: 1,250 kg
+      Proposed: 1,250 kg
+    Drag
+      Present: coefficient 0.32, frontal area 2.2 m²
+      Proposed: coefficient 0.32, frontal area 2.2 m²
+    Losses
+      Present: driveline efficiency 85%, rolling resistance 0.012
+      Proposed: driveline efficiency 85%, rolling resistance 0.012
+
+    """
+  expect_run("--text", sheet, CommandResult { stdout })
+}
+
+test "a ratio that's entered twice gets no shift by the tachometer" with scenarios {
+  sheet = """
+    title: A ratio entered twice
+    hills: none
+    tachometer: 1000
+    [present]
+    torque: Nm
+    1500 120
+    3000 155
+    4500 160
+    6500 115
+    rev limit: 6400
+    gears: 3.55 1.95 1.95
+    final drive: 4.06
+    tire: 195/65R15
+    weight: 1250 kg
+    drag coefficient: 0.32
+    frontal area: 2.2 m2
+
+    """
+  stdout = """
+    A ratio entered twice
+
+    Top speed
+    On level ground
+      Present: 96.7 km/h in 2nd, at the rev limit
+
+    Shifts
+    1st to 2nd
+      Present: 53.1 km/h, from 6,400 to 3,515 rpm, at the rev limit
+    2nd to 3rd
+      Present: Warning: 3rd is no taller than 2nd, so check the ratios and their order
+
+    By the tachometer
+    1st to 2nd
+      Present: Shift at 6,000 rpm (49.8 km/h), dropping to 3,296 rpm
+    2nd to 3rd
+      Present: No shift
+
+    Setup
+    Torque
+      Present: peak 160 Nm at 4,500 rpm, measured from 1,500 to 6,500 rpm
+    Rev limit
+      Present: 6,400 rpm
+    Gears
+      Present: 3.55, 1.95, 1.95
+    Final drive
+      Present: 4.06
+    Tire
+      Present: 195/65R15, diameter 634.5 mm
+    Weight
+      Present: 1,250 kg
+    Drag
+      Present: coefficient 0.32, frontal area 2.2 m²
+    Losses
+      Present: driveline efficiency 85%, rolling resistance 0.012
+
+    """
+  stderr = """
+    pulling-force: warning: present 2→3: 3rd is no taller than 2nd, so check the ratios and their order
+
+    """
+  expect_run("--text", sheet, CommandResult { stdout, stderr })
+}
+
+test "one gear gets no section for the tachometer" with scenarios {
+  sheet = """
+    title: One gear
+    hills: none
+    tachometer: 10
+    [present]
+    torque: Nm
+    1500 120
+    3000 155
+    4500 160
+    6500 115
+    rev limit: 6400
+    gears: 1.30
+    final drive: 4.06
+    tire: 195/65R15
+    weight: 1250 kg
+    drag coefficient: 0.32
+    frontal area: 2.2 m2
+
+    """
+  stdout = """
+    One gear
+
+    Top speed
+    On level ground
+      Present: 145.0 km/h in 1st, at the rev limit
+
+    Setup
+    Torque
+      Present: peak 160 Nm at 4,500 rpm, measured from 1,500 to 6,500 rpm
+    Rev limit
+      Present: 6,400 rpm
+    Gears
+      Present: 1.3
+    Final drive
+      Present: 4.06
+    Tire
+      Present: 195/65R15, diameter 634.5 mm
+    Weight
+      Present: 1,250 kg
+    Drag
+      Present: coefficient 0.32, frontal area 2.2 m²
+    Losses
+      Present: driveline efficiency 85%, rolling resistance 0.012
+
+    """
+  expect_run("--text", sheet, CommandResult { stdout })
+}
+
+test "marks that are 9 rpm apart are refused" with scenarios {
+  sheet = """
+    tachometer: 9
+    [present]
+    torque: Nm
+    1500 120
+    3000 155
+    4500 160
+    6500 115
+    rev limit: 6400
+    gears: 3.55 1.95 1.30 1.03 0.82
+    final drive: 4.06
+    tire: 195/65R15
+    weight: 1250 kg
+    drag coefficient: 0.32
+    frontal area: 2.2 m2
+
+    """
+  stderr = """
+    pulling-force: line 1: tachometer: expected a whole number of rpm from 10 to 1000, but found "9"
+
+    """
+  expect_run("--text", sheet, CommandResult { exit_code: 1, stderr })
+}
+
+test "marks that are 1,001 rpm apart are refused" with scenarios {
+  sheet = """
+    tachometer: 1001
+    [present]
+    torque: Nm
+    1500 120
+    3000 155
+    4500 160
+    6500 115
+    rev limit: 6400
+    gears: 3.55 1.95 1.30 1.03 0.82
+    final drive: 4.06
+    tire: 195/65R15
+    weight: 1250 kg
+    drag coefficient: 0.32
+    frontal area: 2.2 m2
+
+    """
+  stderr = """
+    pulling-force: line 1: tachometer: expected a whole number of rpm from 10 to 1000, but found "1001"
+
+    """
+  expect_run("", sheet, CommandResult { exit_code: 1, stderr })
+}
+
+test "marks that aren't a whole number apart are refused" with scenarios {
+  sheet = """
+    tachometer: 250.5
+    [present]
+    torque: Nm
+    1500 120
+    3000 155
+    4500 160
+    6500 115
+    rev limit: 6400
+    gears: 3.55 1.95 1.30 1.03 0.82
+    final drive: 4.06
+    tire: 195/65R15
+    weight: 1250 kg
+    drag coefficient: 0.32
+    frontal area: 2.2 m2
+
+    """
+  stderr = """
+    pulling-force: line 1: tachometer: expected a whole number of rpm from 10 to 1000, but found "250.5"
+
+    """
+  expect_run("--text", sheet, CommandResult { exit_code: 1, stderr })
+}
