@@ -83,6 +83,8 @@ fn Cruise.lines(self) -> Text {
   "{kind}cruise: {@speeds.map(speed => "{speed}").join(" ")} {if @is_in_mph { "mph" } else { "km/h" }}\n"
 }
 
+type Dial = Int where 10 <= it <= 1000  // the rpm between its marks
+
 pub data Order {
   is_us: Bool,
   hills: Hills,
@@ -90,6 +92,7 @@ pub data Order {
   proposal: Proposal,
   second: Car,
   cruise: Cruise,
+  tachometer: Dial?,
 }
 
 // `setups` has each setup's name in the chart, and its model.
@@ -104,6 +107,7 @@ pub fn Order.write(self) -> Written {
   }
 
   var sheet = "units: {if @is_us { "us" } else { "metric" }}\nhills: {hills}\n"
+  if @tachometer is some(dial) { sheet.add("tachometer: {dial}\n") }
   sheet.add("{@cruise.lines()}[present]\n")
   for entry in Entry.all { sheet.add(enter(edit model, @present, entry)) }
   var setups: List<(Text, Model)> = [("present", model)]
@@ -217,6 +221,7 @@ pub fn typical_order(seed: u64) -> Order {
       is_in_mph: rng.below(2) == 0,
       is_from_gearbox: rng.below(2) == 0,
     },
+    tachometer: if rng.below(4) == 0 { none } else { 10 + rng.below(991) },
   }
 }
 

@@ -1,13 +1,14 @@
 // Checks finished charts of generated cars against the plain model.
 import ./cars { Cruise, Order, typical_order }
 import ./drawn {
-  Spot, cell, chart_of, curves, expect_even_ticks, expect_labels_at, force_scale, is_marked_changed,
-  marks, retyped, speed_scale, table_sections, text_of, texts,
+  Spot, cell, chart_of, curves, elements, expect_even_ticks, expect_labels_at, force_scale,
+  is_marked_changed, marks, retyped, speed_scale, table_sections, text_of, texts,
 }
 import ./model { Model, Top }
 import ./printed {
   change_words, expect_reads, figure, gear_names, hold_words, peak_pull_words, rpm_change_words,
-  top_gear_words, setup_rows, shift_words, speed_figure, speed_words, top_speed_words,
+  top_gear_words, setup_rows, shift_words, speed_figure, speed_words, tachometer_words,
+  top_speed_words,
 }
 import ./sheet
 import ./sections
@@ -174,6 +175,21 @@ fn expect_cruising(
   cells
 }
 
+// Checks one setup's column of the section that comes from `tachometer`, and returns its cells.
+fn expect_tachometer(svg: Str, dial: Int, role: Str, model: Model) -> List<Text> {
+  headings = texts(svg, "heading")
+  shifts_at = headings.find("Shifts") else {
+    expect not headings.has("By the tachometer")
+    return []
+  }
+
+  expect headings[shifts_at + 1] == "By the tachometer"
+  part = table_sections(svg)[shifts_at + 1]
+  cells = texts(part, "row").map(label => cell(part, label, role))
+  for i, found in cells { expect_reads(found, tachometer_words(model, dial, i)) }
+  cells
+}
+
 // Returns what the table says of the top speeds, cruising and shifts.
 fn expect_chart(order: Order) -> List<Text> {
   written = order.write()
@@ -197,14 +213,20 @@ fn expect_chart(order: Order) -> List<Text> {
     cruise_rows += ["Peak pull", "Final drive to match"]
   }
 
+  tachometer_rows = if order.tachometer is none { List<Text>() } else { shift_rows }
   expect texts(svg, "row")
-    == hill_rows + cruise_rows + shift_rows + setup_rows(present).map(row => row.label)
+    == hill_rows
+      + cruise_rows
+      + shift_rows
+      + tachometer_rows
+      + setup_rows(present).map(row => row.label)
   expect_cruise_lines(svg, present, order.cruise.km_per_hour())
   var cells = List<Text>()
   for (role, model) in written.setups {
     cells += (hill_rows + shift_rows).map(row => cell(svg, row, role))
     tops = order.grades().map(((grade, _)) => model.top_speed(grade))
     cells += expect_cruising(svg, order, role, model, present, tops)
+    if order.tachometer is some(dial) { cells += expect_tachometer(svg, dial, role, model) }
     expect_setup(svg, role, model, present)
     expect_curves(svg, role, model)
     expect_shifts(svg, role, model)
@@ -267,6 +289,8 @@ test "sixty fixed cars match it, and get every remark between them" {
     "rpm (+",
     "rpm (−",
     "%)",
+    "Shift at",
+    "No shift",
   ]
   for remark in remarks { expect cells.count(text => text.contains(remark)) >= 3 }
 }
@@ -288,5 +312,21 @@ test "cruising speeds change nothing else in the plot or the table" (seed: u64) 
   others = text_of(with_cruise)
     .split_text("\n\n")
     .filter(part => not part.starts_with("Cruising at ") and not part.starts_with("Gearing\n"))
+  expect others.join("\n\n") == text_of(without)
+}
+
+test "the tachometer changes nothing else in the plot or the table" (seed: u64) {
+  set_time_limit(120s)
+  order = typical_order(seed)
+  without = Order { ..order, tachometer: none }.write().sheet
+  with_dial = "tachometer: {order.tachometer else 250}\n{without}"
+  _ = sheet.read(without) catch _ { return }
+  (before, after) = (chart_of(without), chart_of(with_dial))
+  expect plot_of(after) == plot_of(before)
+  expect elements(after, "cruise") == elements(before, "cruise")
+  expect elements(after, "label cruise") == elements(before, "label cruise")
+  others = text_of(with_dial)
+    .split_text("\n\n")
+    .filter(part => not part.starts_with("By the tachometer\n"))
   expect others.join("\n\n") == text_of(without)
 }

@@ -100,6 +100,17 @@ pub fn Model.shift(self, gear: F64, next: F64) -> F64? {
   rpm
 }
 
+// Tries every mark up to the limit, and is none if the next gear is out of range from all of them.
+pub fn Model.nearest_safe_mark(self, gear: F64, next: F64, shift: F64, dial: F64) -> F64? {
+  var safe = List<F64>(), mark = 0.0
+  while mark <= @highest() {
+    if @force(next, mark * next / gear) is not none { safe.push(mark) }
+    mark += dial
+  }
+
+  safe.min_by(rpm => ((rpm - shift).abs(), rpm))
+}
+
 pub fn Model.catches_up(self, gear: F64, next: F64, shift: F64) -> Bool {
   var rpm = shift + 1.0
   while rpm <= @highest() and @next_leads(gear, next, rpm) { rpm += 1.0 }

@@ -39,3 +39,10 @@ test "$(grep -c '>Cruising at ' cruise.svg)" = 500
 test "$(grep -c '^Cruising at ' cruise.out)" = 500
 test "$(grep -c 'class="cruise"' cruise.svg)" = 500
 test "$(grep -c 'class="label cruise"' cruise.svg)" = 500
+
+# The finest dial, on top of all that.
+{ echo 'tachometer: 10'; cat cruise.txt; } > dial.txt
+"$PROGRAM" dial.txt -o dial.svg
+"$PROGRAM" dial.txt --text > dial.out
+test "$(grep -c '>Shift at [0-9,]*0 rpm ' dial.svg)" = 34
+test "$(grep -c ': Shift at [0-9,]*0 rpm ' dial.out)" = 34
