@@ -83,6 +83,9 @@ at sea level, and leaves out wheelspin, rotating mass and the time that a shift 
   the next gear is no taller, or would land below the first reading even from the limit. A shift is
   at the first whole rpm at which the next gear pulls harder, or at the limit if there's none. It
   never over-revs the engine, or lands below the first reading.
+- **By the tachometer.** The rpm that's given never over-revs the engine or passes the last reading, and
+  never lands below the first reading. It's the nearest mark that's safe in those ways, and the lower
+  of two that are as near. If no mark is safe, it's the shift's exact rpm.
 - **Top speeds.** Given the forces and the resistance, at steps of 0.01 km/h: the top speed is the
   highest that a gear holds and that the car can get to from a standstill, without losing to the
   resistance on the way. The clutch may slip on the way, as NOTES.md says. "No gear can hold any
@@ -99,7 +102,7 @@ at sea level, and leaves out wheelspin, rotating mass and the time that a shift 
   a km/h, so a top speed is never past either end of its gear's curve.
 - **The two setups.** Each one's curves, shifts and top speeds are worked out from its own entries.
   The present ones are the same with any proposal, or with none. Neither setup's depend on the
-  cruising entries.
+  cruising entries or the tachometer.
 - **The table's remarks.** "At the rev limit" and "at the last reading" name whichever comes first. A
   top speed gets one of those if another 0.01 km/h would pass that limit, and otherwise "where the
   force runs out", and then no gear holds the higher speed. A shift gets "catches up again later" and
@@ -120,6 +123,8 @@ on the page.
 - The speedometer, the share of a gear's pull that's used, peak pull, and the changes in rpm and pull.
 - That each cruising row is for the speed and the grade that it's listed under, and that cruising
   speeds change nothing else that's printed.
+- The rows under "By the tachometer", their road speeds and the rpm that they drop to, and that the
+  entry changes nothing else that's printed.
 - That the text and the chart's table say the same.
 - All of the drawing. That includes putting the proved results in the right places in the plot and
   the table, and both setups on the same scales.
@@ -127,10 +132,11 @@ on the page.
 - That saving writes the chart as it was drawn, replaces an older one whole or not at all, and never
   replaces the sheet.
 
-The tests generate sheets in both kinds of units, with hills, cruising speeds, and proposals that
-change any of the entries. They read each SVG back by its axes, and compare its curves, marks and
-labels, and every cell of its table, with a separate model and with the text. Those cars have up to five
-gears and seven readings. Larger ones, and the extremes of the ranges, get only a few fixed cases.
+The tests generate sheets in both kinds of units, with hills, cruising speeds, tachometers, and
+proposals that change any of the entries. They read each SVG back by its axes, and compare its curves,
+marks and labels, and every cell of its table, with a separate model and with the text. Those cars have
+up to five gears and seven readings. Larger ones, and the extremes of the ranges, get only a few fixed
+cases.
 
 **Checked at run time:** that arithmetic doesn't overflow, that indexes are in range, that an
 engine's readings are in rising order and start below its rev limit, and that the weight, drag, losses

@@ -3,6 +3,7 @@ import ./cruising { Speedometer }
 import ./setup { Setup, Speed, km_per_hour, road_speed_agrees_with_revs, speed_error }
 import ./sheet { Job }
 import ./shifts { Advice, Ratio }
+import ./tachometer { Spacing }
 import ./top_speed { TopSpeed }
 
 pub table Role | title: Str {
@@ -61,6 +62,13 @@ pub proof fn proposal_leaves_present_alone(job: Job, proposed: Setup?) {
 // Nor do the curves, shifts and top speeds depend on the cruising entries.
 pub proof fn cruising_leaves_layers_alone(job: Job, cruise: List<Speed>, speedometer: Speedometer) {
   spec changed = of_job(Job { ..job, cruise, speedometer })
+  claim changed.size == of_job(job).size
+  claim every i in 0..changed.size { identical(changed[i], of_job(job)[i]) }
+}
+
+// Or on the tachometer.
+pub proof fn tachometer_leaves_layers_alone(job: Job, spacing: Spacing?) {
+  spec changed = of_job(Job { ..job, tachometer: spacing })
   claim changed.size == of_job(job).size
   claim every i in 0..changed.size { identical(changed[i], of_job(job)[i]) }
 }

@@ -145,6 +145,13 @@ fn explain_mark(
   position: Size,
   shift: Shift,
 ) -> Text {
+  proved require position < layer.advice.size and layer.advice[position] == :shift(shift)
+  claim {
+    (engine, gears) = (layer.setup.engine, layer.setup.gears)
+    mark = tachometer.shift_rpm(spacing, engine, gears[position], gears[position + 1], shift)
+    result.starts_with("Shift at " + mark.with_commas() + " rpm (")
+  }
+
   car = layer.setup
   (gear, next) = (car.gears[position], car.gears[position + 1])
   rpm = tachometer.shift_rpm(spacing, car.engine, gear, next, shift)

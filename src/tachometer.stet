@@ -7,11 +7,39 @@ pub type Spacing = Int where min_spacing <= it <= max_spacing
 pub const min_spacing = 10
 pub const max_spacing = 1000
 
+// Shifting here doesn't over-rev the engine, and both gears are at speeds that were measured.
+spec fn is_harmless(engine: Engine, gear: Ratio, next: Ratio, rpm: Int) -> Bool {
+  (first, last) = (engine.readings[0].rpm, engine.readings[engine.readings.size - 1].rpm)
+  rpm <= min(engine.rev_limit, last) and first * gear <= rpm * next <= rpm * gear
+}
+
+// Of two that are as near, the lower counts as the nearer.
+spec fn is_at_least_as_near(rpm: Int, other: Int, exact: Int) -> Bool {
+  (distance, other_distance) = ((rpm - exact).abs(), (other - exact).abs())
+  distance < other_distance or (distance == other_distance and rpm <= other)
+}
+
 // The nearest mark at which it's safe to shift, or the shift's own rpm if there's none.
 pub fn shift_rpm(spacing: Spacing, engine: Engine, gear: Ratio, next: Ratio, shift: Shift) -> Rpm {
+  proved require shifts.is_right(:shift(shift), engine, gear, next)
+
+  // Whatever the dial, following it does no harm.
+  claim is_harmless(engine, gear, next, result)
+
+  // If any mark is safe, this is a mark, and no safe one is nearer.
+  claim every count: Int {
+    if is_harmless(engine, gear, next, count * spacing) {
+      result % spacing == 0 and is_at_least_as_near(result, count * spacing, shift.rpm)
+    }
+  }
+
+  claim result % spacing == 0 or result == shift.rpm
+
   // The safe speeds are one range, with the shift in it, so only the marks on either side matter.
   below = shift.rpm / spacing * spacing
   above = below + spacing
+  prove below % spacing == 0 and above % spacing == 0 and below <= shift.rpm < above
+  prove every count: Int { count * spacing <= below or count * spacing >= above }
   (nearer, farther) = if shift.rpm - below <= above - shift.rpm {
     (below, above)
   } else {
