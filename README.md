@@ -75,47 +75,50 @@ at sea level, and leaves out wheelspin, rotating mass and the time that a shift 
 
 ## How sure it is
 
+The proofs start once the sheet has been read into numbers for each setup, and stop before the figures
+are rounded and put on the page. They take the formulas for force and resistance as given. Below, "the
+limit" is the rev limit, or the last reading if that's lower. A gear "holds" a speed if it pulls at
+least as hard as the resistance, with the engine between the first reading and the limit.
+
 **Proved,** for every run that finishes:
-- **Curves.** The torque curve is the readings below the limit, in order, and then one corner at the
-  limit, on the line between the readings around it. So it stays within the measured engine speeds
-  and the rev limit. Each gear's curve has a point for each corner.
+- **Curves.** Each gear's curve has a point for each reading below the limit, in order, and ends at the
+  limit. The torque there is on the line between the readings around it. So no curve goes beyond the
+  measured engine speeds or the rev limit.
 - **Shifts.** Each neighboring pair of gears gets exactly one shift or warning. It's a warning only if
-  the next gear is no taller, or would land below the first reading even from the limit. A shift is
-  at the first whole rpm at which the next gear pulls harder, or at the limit if there's none. It
-  never over-revs the engine, or lands below the first reading.
-- **By the tachometer.** The rpm that's given never over-revs the engine or passes the last reading, and
-  never lands below the first reading. It's the nearest mark that's safe in those ways, and the lower
-  of two that are as near. If no mark is safe, it's the shift's exact rpm.
-- **Top speeds.** Given the forces and the resistance, at steps of 0.01 km/h: the top speed is the
-  highest that a gear holds and that the car can get to from a standstill, without losing to the
-  resistance on the way. The clutch may slip on the way, as NOTES.md says. "No gear can hold any
-  speed" is said exactly when no gear holds any, and "Out of reach" when one does but the car can get
-  to none. That goes for each hill too.
-- **Cruising.** Given the same forces and resistance: a gear is named for a cruising speed exactly when
-  the car can get to that speed and a gear holds it, within the measured engine speeds and the rev
-  limit. The named gear holds it, and no taller one does. Otherwise it's "Out of reach" if it's above
-  the top speed or there's none, and "No gear holds it" if not. The top gear is the tallest, and if
-  it's off the curve, its cell says on which side. The final drive to match is within half a hundredth
-  of the exact one.
+  the next gear is no taller, or would land below the first reading even from the limit. A shift never
+  passes the limit, or lands below the first reading. Within those bounds, it's at the first whole rpm
+  at which the next gear pulls harder, or at the limit if there's none.
+- **By the tachometer.** A shift is at the nearest mark that keeps within those same bounds, and at the
+  lower of two that are as near. If no mark does, it keeps its exact rpm. Nothing checks that the car
+  has the force to reach the mark.
+- **Top speeds.** On level ground and each hill, the top speed is the highest that a gear holds and that
+  the car can get to from a standstill, in steps of 0.01 km/h. The clutch may slip on the way, as
+  NOTES.md says. "No gear can hold any speed" means just that. "Out of reach" means that a gear holds
+  some speed, but the car can't get to any such speed.
+- **Cruising.** A gear is named for a cruising speed exactly when the car can get to that speed and a
+  gear holds it. The one that's named is the tallest that holds it. A speed is "Out of reach" if it's
+  above the top speed, or there's no top speed. Any other speed gets "No gear holds it".
+- **The top gear.** It's the tallest. If a cruising speed puts it below the first reading or above the
+  limit, its cell says which. The final drive to match is within 0.005 of the exact one.
 - **Road speeds.** The engine speed follows exactly from the road speed, the ratios and the tire's
-  circumference. Curves and shifts are placed at road speeds that agree with that, to a millionth of
-  a km/h, so a top speed is never past either end of its gear's curve.
-- **The two setups.** Each one's curves, shifts and top speeds are worked out from its own entries.
-  The present ones are the same with any proposal, or with none. Neither setup's depend on the
-  cruising entries or the tachometer.
-- **The table's remarks.** "At the rev limit" and "at the last reading" name whichever comes first. A
-  top speed gets one of those if another 0.01 km/h would pass that limit, and otherwise "where the
-  force runs out", and then no gear holds the higher speed. A shift gets "catches up again later" and
-  "above the top speed" exactly when NOTES.md's rules for them apply.
+  circumference. The road speeds of the curves, and those under "Shifts", agree with that to a
+  millionth of a km/h. So a top speed is never past either end of its gear's curve.
+- **The two setups.** Each one's curves, shifts and top speeds come from its own numbers, and don't
+  depend on `cruise`, `speedometer` or `tachometer`. The present ones are the same with any proposal,
+  or with none.
+- **Remarks on top speeds.** A top speed is "at the rev limit" or "at the last reading", whichever is
+  the limit, if another 0.01 km/h in that gear would pass it. Otherwise it's "where the force runs
+  out", and no gear holds another 0.01 km/h.
+- **Remarks under "Shifts".** A shift at the limit says which limit that is. A shift gets "catches up
+  again later" and "above the top speed" exactly when NOTES.md's rules for them apply. A shift by the
+  tachometer gets no remarks, even if its mark is above the top speed and the exact shift isn't.
 - **The chart and the text.** Neither is written unless the sheet was accepted, and each is made from
   that sheet's figures.
-
-The proofs start once the sheet's text has been turned into numbers, and stop before anything is put
-on the page.
 
 **Only tested:**
 - Splitting the sheet into its sections, reading its numbers and units, and finding its mistakes.
   Both ends of each range are tried.
+- That the proposed setup takes each entry under `[proposed]`, and the rest from `[present]`.
 - The formulas for force and resistance, with the clutch slipping or not, and the tire's circumference.
 - That a higher rev limit, more torque, a lighter load or a gentler hill never lowers a top speed.
 - Converting and rounding the printed figures, naming the gears, the change in top speed, and the
