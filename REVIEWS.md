@@ -45,3 +45,43 @@ is the present setup in examples/roadster.txt.
 I also tried two named gaps that seem harmless. "Shift at 0 rpm" takes an engine that's measured from
 0 rpm, with a shift below the first mark. A top speed that needs a slipping clutch gets no remark, as
 you chose.
+
+## 2027-01-09, at 58c6b6f: one small bug, and no wrong figure
+
+### The bug: a long title in capitals is cut off
+- **Input.** Give examples/roadster.txt this title, and draw the chart:
+
+      title: WOODWARD MOTOR WORKS: MAZDA ROADSTER, NEW WHEELS AND CROWN WHEEL CHANGED TO 4.78
+
+- **The right answer.** The whole title is on the chart, on two lines if need be. README.md allows "any
+  text", other long titles are wrapped, and `--text` gives all of this one.
+- **What it did.** It exited with 0, and the title runs off the right edge. In Chromium, with Liberation
+  Sans, it ends "CHANGED TO 4.7", so the customer reads the wrong ratio. The line ends at 1,218 px on a
+  page of 1,200. Three other English titles in capitals and one in Russian ran off too, as did one with
+  a long web address. It takes a nearly full line of wide letters, and most titles in capitals fit.
+
+### What I tried
+The last review checked the table's figures, so I looked mostly at the picture.
+- 400 charts of cars, motorcycles and trucks with 4 to 18 gears and two setups. Every curve, shift,
+  warning and top speed is within 0.05 px of a model of my own. Measured in Chromium, no text in their
+  plots or tables overlaps other text or leaves the page. I looked at four charts by eye.
+- Titles with markup, control characters, joiners and direction marks. Each SVG was well formed.
+- Saving over a sheet with a byte order mark, or through /dev/stdin and /dev/stdout. Two runs saving at
+  once, a write that fails partway, closed streams, dangling links, and very long or non-UTF-8 names.
+  No sheet or older chart was damaged.
+- A mechanic's slips, such as a load index after the tire, `3.63:1`, a third column of readings, a missing
+  colon, and reverse listed as a gear. Each of those got a message or a warning.
+- Time, with a reading at every rpm, 1,000 hills or 200 gears. A five-speed with 6,001 readings and 30
+  hills takes 0.4 s, and a single gear 6 s. One sheet took 167 s: a single gear, 30 hills, and 50,001
+  readings that rise steeply to the end. No real car has that, so I didn't count it.
+- Titles in Japanese are still unchecked, since there's no font for them here.
+
+### For the owner to decide
+The six cases above are still open. Here's one more.
+
+7. **A point between the thousands makes a truck 1,000 times lighter, with no warning.** A comma is
+   refused, but `weight: 40.000 kg` is read as 40 kg. Take readings of `1000 1900`, `1400 2100` and
+   `1900 1700` in Nm, a rev limit of 1900, gears `11.7 7.1 4.35 2.7 1.63 1`, a final drive of 2.85,
+   315/80R22.5 tires, a drag coefficient of 0.6 and 10 m2. It's said to climb a 20% hill at 135.2 km/h,
+   where 40000 kg gives 11.6. A torque of `2.100` is likewise 2.1 Nm. The "Setup" section does show
+   what was read. Should a weight with exactly three decimals be refused?
