@@ -348,7 +348,7 @@ test "a short run, with a gap and two equal gears" with scenarios {
 
     Top speed
     On level ground
-      Present: 114.4 km/h in 2nd, at the last reading
+      Present: At least 114.4 km/h in 2nd, but the readings stop short of the rev limit
 
     Cruising at 50.0 km/h
     Top gear
@@ -372,7 +372,7 @@ test "a short run, with a gap and two equal gears" with scenarios {
     Speedometer
       Present: shows 140.0 km/h
     On level ground
-      Present: Out of reach
+      Present: Not known from these readings
 
     Shifts
     1st to 2nd
@@ -1068,4 +1068,223 @@ test "marks that aren't a whole number apart are refused" with scenarios {
 
     """
   expect_run("--text", sheet, CommandResult { exit_code: 1, stderr })
+}
+
+test "a run that stops early gives lower bounds, and no change between them" with scenarios {
+  sheet = """
+    title: Hatchback: larger wheels
+    hills: 5%
+    cruise: 150 km/h
+    [present]
+    torque: Nm
+    1500 120
+    3000 155
+    4500 160
+    rev limit: 6400
+    gears: 3.55 1.95 1.30 1.03 0.82
+    final drive: 4.06
+    tire: 195/65R15
+    weight: 1250 kg
+    drag coefficient: 0.32
+    frontal area: 2.2 m2
+    [proposed]
+    tire: 225/55R17
+
+    """
+  stdout = """
+    Hatchback: larger wheels
+
+    Top speed
+    On level ground
+      Present: At least 161.7 km/h in 5th, but the readings stop short of the rev limit
+      Proposed: At least 173.1 km/h in 5th, but the readings stop short of the rev limit
+    On 5% hill
+      Present: At least 139.8 km/h in 5th, but the readings stop short of the rev limit
+      Proposed: At least 137.8 km/h in 4th, but the readings stop short of the rev limit
+
+    Cruising at 150.0 km/h
+    Top gear
+      Present: 5th at 4,175 rpm
+      Proposed: 5th at 3,900 rpm (−275)
+    Speedometer
+      Present: shows 150.0 km/h
+      Proposed: shows 140.1 km/h
+    On level ground
+      Present: 5th at 4,175 rpm, using 64% of its pull
+      Proposed: 5th at 3,900 rpm, using 69% of its pull
+    On 5% hill
+      Present: Not known from these readings
+      Proposed: Not known from these readings
+
+    Gearing
+    Peak pull
+      Present: 6,179 N
+      Proposed: 5,771 N (−7%)
+    Final drive to match
+      Present: 4.06
+      Proposed: 4.35
+
+    Shifts
+    1st to 2nd
+      Present: 37.3 km/h, from 4,500 to 2,472 rpm, at the last reading
+      Proposed: 40.0 km/h, from 4,500 to 2,472 rpm, at the last reading
+    2nd to 3rd
+      Present: 68.0 km/h, from 4,500 to 3,000 rpm, at the last reading
+      Proposed: 72.8 km/h, from 4,500 to 3,000 rpm, at the last reading
+    3rd to 4th
+      Present: 102.0 km/h, from 4,500 to 3,565 rpm, at the last reading
+      Proposed: 109.2 km/h, from 4,500 to 3,565 rpm, at the last reading
+    4th to 5th
+      Present: 128.7 km/h, from 4,500 to 3,583 rpm, at the last reading
+      Proposed: 137.8 km/h, from 4,500 to 3,583 rpm, at the last reading
+
+    Setup
+    Torque
+      Present: peak 160 Nm at 4,500 rpm, measured from 1,500 to 4,500 rpm
+      Proposed: peak 160 Nm at 4,500 rpm, measured from 1,500 to 4,500 rpm
+    Rev limit
+      Present: 6,400 rpm
+      Proposed: 6,400 rpm
+    Gears
+      Present: 3.55, 1.95, 1.3, 1.03, 0.82
+      Proposed: 3.55, 1.95, 1.3, 1.03, 0.82
+    Final drive
+      Present: 4.06
+      Proposed: 4.06
+    Tire
+      Present: 195/65R15, diameter 634.5 mm
+      Proposed: 225/55R17, diameter 679.3 mm
+    Weight
+      Present: 1,250 kg
+      Proposed: 1,250 kg
+    Drag
+      Present: coefficient 0.32, frontal area 2.2 m²
+      Proposed: coefficient 0.32, frontal area 2.2 m²
+    Losses
+      Present: driveline efficiency 85%, rolling resistance 0.012
+      Proposed: driveline efficiency 85%, rolling resistance 0.012
+
+    """
+  expect_run("--text", sheet, CommandResult { stdout })
+}
+
+test "each grade's top speed is a lower bound or not, in each setup" with scenarios {
+  sheet = """
+    title: Roadster: measured to 6,000 rpm
+    units: us
+    hills: 4% 12% 14%
+    cruise: 110 mph
+    [present]
+    torque: Nm
+    1500 116
+    2000 132
+    2500 143
+    3000 151
+    3500 157
+    4000 162
+    4500 164
+    5000 161
+    5500 153
+    6000 141
+    rev limit: 7200
+    gears: 3.76 2.27 1.65 1.26 1.00 0.84
+    final drive: 3.63
+    tire: 195/50R15
+    weight: 1180 kg
+    drag coefficient: 0.38
+    frontal area: 1.75 m2
+    [proposed]
+    final drive: 3.91
+
+    """
+  stdout = """
+    Roadster: measured to 6,000 rpm
+
+    Top speed
+    On level ground
+      Present: At least 122.8 mph in 6th, but the readings stop short of the rev limit
+      Proposed: At least 123.0 mph in 6th, but the readings stop short of the rev limit
+    On 4% hill
+      Present: 108.3 mph in 5th at 5,825 rpm, where the force runs out
+      Proposed: At least 106.8 mph in 6th, but the readings stop short of the rev limit
+    On 12% hill
+      Present: 81.5 mph in 4th at 5,525 rpm, where the force runs out
+      Proposed: 81.7 mph (+0.2) in 4th at 5,970 rpm, where the force runs out
+    On 14% hill
+      Present: At least 73.1 mph in 4th, but the readings stop short of the rev limit
+      Proposed: 75.9 mph in 4th at 5,540 rpm, where the force runs out
+
+    Cruising at 110.0 mph
+    Top gear
+      Present: 6th at 4,972 rpm
+      Proposed: 6th at 5,355 rpm (+383)
+    Speedometer
+      Present: shows 110.0 mph
+      Proposed: shows 110.0 mph
+    On level ground
+      Present: 6th at 4,972 rpm, using 78% of its pull
+      Proposed: 6th at 5,355 rpm, using 75% of its pull
+    On 4% hill
+      Present: Out of reach
+      Proposed: Not known from these readings
+    On 12% hill
+      Present: Out of reach
+      Proposed: Out of reach
+    On 14% hill
+      Present: Not known from these readings
+      Proposed: Out of reach
+
+    Gearing
+    Peak pull
+      Present: 1,485 lbf
+      Proposed: 1,600 lbf (+8%)
+    Final drive to match
+      Present: 3.63
+      Proposed: 3.63
+
+    Shifts
+    1st to 2nd
+      Present: 29.7 mph, from 6,000 to 3,622 rpm, at the last reading
+      Proposed: 27.5 mph, from 6,000 to 3,622 rpm, at the last reading
+    2nd to 3rd
+      Present: 49.1 mph, from 6,000 to 4,361 rpm, at the last reading
+      Proposed: 45.6 mph, from 6,000 to 4,361 rpm, at the last reading
+    3rd to 4th
+      Present: 67.6 mph, from 6,000 to 4,582 rpm, at the last reading
+      Proposed: 62.7 mph, from 6,000 to 4,582 rpm, at the last reading
+    4th to 5th
+      Present: 88.5 mph, from 6,000 to 4,762 rpm, at the last reading
+      Proposed: 82.2 mph, from 6,000 to 4,762 rpm, at the last reading
+    5th to 6th
+      Present: 111.5 mph, from 6,000 to 5,040 rpm, at the last reading
+      Proposed: 103.5 mph, from 6,000 to 5,040 rpm, at the last reading
+
+    Setup
+    Torque
+      Present: peak 121 lb-ft at 4,500 rpm, measured from 1,500 to 6,000 rpm
+      Proposed: peak 121 lb-ft at 4,500 rpm, measured from 1,500 to 6,000 rpm
+    Rev limit
+      Present: 7,200 rpm
+      Proposed: 7,200 rpm
+    Gears
+      Present: 3.76, 2.27, 1.65, 1.26, 1, 0.84
+      Proposed: 3.76, 2.27, 1.65, 1.26, 1, 0.84
+    Final drive
+      Present: 3.63
+      Proposed: 3.91
+    Tire
+      Present: 195/50R15, diameter 22.7 in
+      Proposed: 195/50R15, diameter 22.7 in
+    Weight
+      Present: 2,601.5 lb
+      Proposed: 2,601.5 lb
+    Drag
+      Present: coefficient 0.38, frontal area 18.84 ft²
+      Proposed: coefficient 0.38, frontal area 18.84 ft²
+    Losses
+      Present: driveline efficiency 85%, rolling resistance 0.012
+      Proposed: driveline efficiency 85%, rolling resistance 0.012
+
+    """
+  expect_run("--text", sheet, CommandResult { stdout })
 }
