@@ -1,9 +1,10 @@
 // Checks finished charts of generated cars against the plain model.
-import ./cars { Cruise, Order, typical_order }
+import ./cars { Car, Cruise, Order, typical_order }
 import ./drawn {
   Spot, cell, chart_of, curves, elements, expect_even_ticks, expect_labels_at, force_scale,
   is_marked_changed, marks, retyped, speed_scale, table_sections, text_of, texts,
 }
+import ./layers
 import ./model { Model, Top }
 import ./printed {
   change_words, expect_reads, figure, gear_names, hold_words, peak_pull_words, rpm_change_words,
@@ -329,4 +330,48 @@ test "the tachometer changes nothing else in the plot or the table" (seed: u64) 
     .split_text("\n\n")
     .filter(part => not part.starts_with("By the tachometer\n"))
   expect others.join("\n\n") == text_of(without)
+}
+
+// The present setup's readings stop at or before the rev limit. The proposal is the same car
+// measured in full, and its torque stays as it was over the last two of those readings.
+fn short_and_full_run(order: Order, reach: Int) -> Text {
+  var steps = copy order.present.steps
+  last_torque = steps[steps.size - 2].1
+  steps[steps.size - 1].1 = last_torque
+  short = Order {
+    ..order,
+    present: Car { ..order.present, steps, reach },
+    proposal: :missing,
+  }.write().sheet
+
+  torque = short.cut_text("[present]\n").1 else panic("it has a setup")
+  "{short}[proposed]\n{torque.cut_text("rev limit").0}50000 {last_torque}"
+}
+
+type Reach = Int where 100 <= it <= 130
+
+test "a short run says nothing of the top speed that the full run shows to be false" (
+  seed: u64,
+  reach: Reach,
+) {
+  set_time_limit(120s)
+  order = typical_order(seed)
+  text = short_and_full_run(order, reach)
+  [short, full] = layers.of_job(sheet.read(text)) else panic("it has two setups")
+  svg = chart_of(text)
+  for hill, (_, name) in order.grades() {
+    row = "On {name}"
+    is_faster = (full.top_speeds[hill]?.speed else -1) > (short.top_speeds[hill]?.speed else -1)
+    expect cell(svg, row, "present").starts_with("At least ") == is_faster
+    if is_faster { expect not cell(svg, row, "proposed").contains("(") }
+    if hill == 0 {
+      expect texts(svg, "label top-speed present").join(" ").contains("at least") == is_faster
+    }
+
+    for part in table_sections(svg)[1..1 + order.cruise.km_per_hour().size] {
+      if cell(part, row, "present") == "Out of reach" {
+        expect cell(part, row, "proposed") == "Out of reach"
+      }
+    }
+  }
 }
