@@ -6,6 +6,9 @@
    rule, the cell has the exact rpm from "Shifts". Would you rather it said that no mark will do?
 2. A mark above the last reading is passed over even if it's within the rev limit, since no shift
    under "Shifts" goes there either. Should it be allowed?
+3. A lower bound is never to be compared as if it were the top speed, but "Shifts" is to stay as it
+   is. So a shift above a lower bound still says "(above the top speed)", though the car may get
+   there. Should that remark be left out, or reworded, where the top speed is a lower bound?
 
 ## Rules that must always hold
 1. No curve goes below or above the engine speeds that were measured, or past the rev limit.
@@ -13,8 +16,8 @@
 3. Each neighboring pair of gears gets exactly one shift or one warning.
 4. Following a shift never over-revs the engine, or drops it below the speeds that were measured.
    That goes for a shift by the tachometer too.
-5. The top speed is one that the car can reach and hold, and it can't accelerate past it. A higher rev
-   limit, more torque, a lighter load or a gentler hill never lowers it.
+5. The top speed is one that the car can reach and hold, and it can't accelerate past it on the torque
+   that was measured. A higher rev limit, more torque, a lighter load or a gentler hill never lowers it.
 6. The proposed setup is drawn on the same scales as the present one, and never changes its figures.
 7. If something that I enter is missing, unreadable or out of range, I'm told what, and get no chart.
 8. A cruising speed is shown as held exactly when the car can get to it and a gear holds it within the
@@ -22,6 +25,8 @@
 9. The text and the chart's table say the same.
 10. Cruising speeds change no other figure.
 11. The tachometer adds its section, and changes no other figure.
+12. No curve or speed comes from torque that wasn't measured, and a lower bound is never compared as if
+    it were the top speed.
 
 ## Other rules
 - "The limit" is the rev limit, or the last reading if that's lower. The table says which.
@@ -46,8 +51,8 @@
   strongly enough. It slips for as long as it's needed, and that gets no remark.
 - The plot marks the top speed on level ground, and the table also gives it for each hill.
 - A cruising speed is taken at the nearest 0.01 km/h. It's "Out of reach" above that grade's top speed,
-  or if there's none, even if a gear could hold it. Otherwise it gets the tallest gear that holds it
-  without slipping, or "No gear holds it".
+  unless that's a lower bound, or if there's none, even if a gear could hold it. Up to the top speed, it
+  gets the tallest gear that holds it without slipping, or "No gear holds it".
 - A smaller ratio is taller, and of equal ratios, the later gear. The top gear is the tallest.
 - The share of a gear's pull that's used is rounded up. The other cruising and gearing figures round to
   the nearest.

@@ -7,6 +7,12 @@ one, and lists the figures for both below the plot. For each cruising speed, it 
 gear's rpm, what the speedometer shows, and the tallest gear that holds the speed on each hill. With
 a proposal, it then compares the peak pull, and gives the final drive that puts the rpm back.
 
+If the readings stop short of the rev limit, a top speed may be only a lower bound. It's one if, at
+0.01 km/h more, some gear would put the engine above the last reading but within the rev limit, and
+would hold that speed with the last reading's torque. The table and the plot then say "at least", its
+row gives no change between the setups, and a cruising speed above it is "Not known from these
+readings". Other top speeds may be low too, if the torque rises after the last reading.
+
 With `tachometer`, it also gives each shift at the nearest mark on the dial. It passes over a mark
 that's above the rev limit or the last reading, or that would drop the next gear below the first
 reading. If that leaves no mark, the shift keeps its exact rpm, so don't round that one by hand.
@@ -96,8 +102,9 @@ least as hard as the resistance, with the engine between the first reading and t
   NOTES.md says. "No gear can hold any speed" means just that. "Out of reach" means that a gear holds
   some speed, but the car can't get to any such speed.
 - **Cruising.** A gear is named for a cruising speed exactly when the car can get to that speed and a
-  gear holds it. The one that's named is the tallest that holds it. A speed is "Out of reach" if it's
-  above the top speed, or there's no top speed. Any other speed gets "No gear holds it".
+  gear holds it. The one that's named is the tallest that holds it. A speed above a top speed that's
+  given as a lower bound is "Not known from these readings". It's "Out of reach" if it's above any other
+  top speed, or there's none. Any other speed gets "No gear holds it".
 - **The top gear.** It's the tallest. If a cruising speed puts it below the first reading or above the
   limit, its cell says which. The final drive to match is within 0.005 of the exact one.
 - **Road speeds.** The engine speed follows exactly from the road speed, the ratios and the tire's
@@ -106,9 +113,10 @@ least as hard as the resistance, with the engine between the first reading and t
 - **The two setups.** Each one's curves, shifts and top speeds come from its own numbers, and don't
   depend on `cruise`, `speedometer` or `tachometer`. The present ones are the same with any proposal,
   or with none.
-- **Remarks on top speeds.** A top speed is "at the rev limit" or "at the last reading", whichever is
-  the limit, if another 0.01 km/h in that gear would pass it. Otherwise it's "where the force runs
-  out", and no gear holds another 0.01 km/h.
+- **Remarks on top speeds.** A top speed is only given as a lower bound if the readings do stop short of
+  the rev limit, and its own cell then has no change in brackets. Any other is "at the rev limit" or "at
+  the last reading", whichever is the limit, if another 0.01 km/h in that gear would pass it. Otherwise
+  it's "where the force runs out", and no gear holds another 0.01 km/h.
 - **Remarks under "Shifts".** A shift at the limit says which limit that is. A shift gets "catches up
   again later" and "above the top speed" exactly when NOTES.md's rules for them apply. A shift by the
   tachometer gets no remarks, even if its mark is above the top speed and the exact shift isn't.
@@ -121,6 +129,8 @@ least as hard as the resistance, with the engine between the first reading and t
 - That the proposed setup takes each entry under `[proposed]`, and the rest from `[present]`.
 - The formulas for force and resistance, with the clutch slipping or not, and the tire's circumference.
 - That a higher rev limit, more torque, a lighter load or a gentler hill never lowers a top speed.
+- Which top speeds are lower bounds, and that the other setup isn't compared with one. Short runs of
+  generated cars are also checked against the same cars measured in full.
 - Converting and rounding the printed figures, naming the gears, the change in top speed, and the
   wording of warnings.
 - The speedometer, the share of a gear's pull that's used, peak pull, and the changes in rpm and pull.

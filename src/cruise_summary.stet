@@ -88,6 +88,8 @@ fn explain_hold(layer: Layer, hill: Size, speed: Speed) -> Text {
     }
   } else if layer.top_speeds[hill] is some(top) and speed <= top.speed {
     result == "No gear holds it" and not is_held(layer.setup, layer.grades[hill], speed)
+  } else if layer.has_lower_bound(hill) {
+    result == "Not known from these readings"
   } else {
     result == "Out of reach"
   }
@@ -96,6 +98,7 @@ fn explain_hold(layer: Layer, hill: Size, speed: Speed) -> Text {
     :in_gear(gear) => explain_gear(layer.setup, layer.grades[hill], speed, gear)
     :no_gear => "No gear holds it"
     :out_of_reach => "Out of reach"
+    :not_known => "Not known from these readings"
   }
 }
 

@@ -64,8 +64,11 @@ pub fn peak_pull(layer: Layer) -> F64 {
   peak
 }
 
-// `in_gear` has a position in the setup's gears.
-pub type Hold = in_gear(Size) | out_of_reach | no_gear
+pub type Hold =
+  | in_gear(Size)  // This is a position in the setup's gears.
+  | out_of_reach
+  | not_known  // It's above a top speed that's only a lower bound.
+  | no_gear
 
 // `hill` is a position in the layer's grades.
 pub fn hold(layer: Layer, hill: Size, speed: Speed) -> Hold {
@@ -75,8 +78,12 @@ pub fn hold(layer: Layer, hill: Size, speed: Speed) -> Hold {
   spec grade = layer.grades[hill]
   claim (result is :in_gear(_)) == is_attainable(car, grade, speed)
   claim if result is :in_gear(gear) { is_tallest_to_hold(car, grade, speed, gear) }
-  claim (result is :out_of_reach)
+  claim (result is :out_of_reach | :not_known)
     == not (layer.top_speeds[hill] is some(top) and speed <= top.speed)
+  claim if result is :out_of_reach | :not_known {
+    (result is :not_known) == layer.has_lower_bound(hill)
+  }
+
   claim if result is :no_gear { not is_held(car, grade, speed) }
 
   // Whatever the rule, the gear that's named doesn't over-rev the engine, or use a speed that
@@ -88,7 +95,10 @@ pub fn hold(layer: Layer, hill: Size, speed: Speed) -> Hold {
   }
 
   top = layer.top_speeds[hill] else return :out_of_reach
-  if speed > top.speed { return :out_of_reach }
+  if speed > top.speed {
+    return if layer.has_lower_bound(hill) { :not_known } else { :out_of_reach }
+  }
+
   :in_gear(tallest_to_hold(layer.setup, layer.grades[hill], speed) else return :no_gear)
 }
 

@@ -34,8 +34,10 @@ proof fn all_pairs_rise(readings: [Reading]) {
 
 pub fn Engine.lowest_rpm(self) -> Rpm { @readings[0].rpm }
 
+pub fn Engine.last_reading(self) -> Reading { @readings[@readings.size - 1] }
+
 // The rev limit, or the last reading if the measurements stop short of it.
-pub fn Engine.highest_rpm(self) -> Rpm { min(@rev_limit, @readings[@readings.size - 1].rpm) }
+pub fn Engine.highest_rpm(self) -> Rpm { min(@rev_limit, @last_reading().rpm) }
 
 // The first reading that has the most torque. It may be past the rev limit.
 pub fn Engine.peak(self) -> Reading {

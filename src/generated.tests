@@ -73,7 +73,7 @@ fn expect_top_speed(svg: Str, role: Str, model: Model, level: Top?) {
   expect_same(svg, found, [spot])
   expect_reads(
     texts(svg, "label top-speed {role}").join(" "),
-    "top speed {speed_words(model, top.speed)}",
+    "top speed {if top.is_lower_bound { "at least" } else { "" }} {speed_words(model, top.speed)}",
   )
   expect_same(svg, curves(svg, "plumb {role}").join([]), [spot, Spot { ..spot, force: 0.0 }])
 }
@@ -279,9 +279,10 @@ test "sixty fixed cars match it, and get every remark between them" {
     "rpm, at the rev limit",
     "rpm, at the last reading",
     "rd, at the rev limit",
-    "rd, at the last reading",
+    "but the readings stop short",
     "of its pull",
     "Out of reach",
+    "Not known from these readings",
     "No gear holds it",
     "rpm, below the first reading",
     "), below the first reading",

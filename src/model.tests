@@ -118,7 +118,7 @@ pub fn Model.catches_up(self, gear: F64, next: F64, shift: F64) -> Bool {
 }
 
 // `gear` is the position of the first gear that holds the speed, and `rpm` is its engine speed.
-pub data Top { speed: F64, gear: Size, rpm: F64 }
+pub data Top { speed: F64, gear: Size, rpm: F64, is_lower_bound: Bool = false }
 
 // The most force at this road speed with the clutch slipping, or -1 if it can't slip.
 fn Model.most_by_slipping(self, speed: F64) -> F64 {
@@ -151,6 +151,14 @@ fn Model.holds(self, gear: F64, grade: F64, speed: F64) -> Bool {
   @force(gear, speed / @speed(gear, 1.0)) is some(force) and force >= @resistance(grade, speed)
 }
 
+// The engine is above the last reading but within the rev limit, and that torque would be enough.
+fn Model.might_hold(self, gear: F64, grade: F64, speed: F64) -> Bool {
+  last = @readings[@readings.size - 1].0
+  last + margin < speed / @speed(gear, 1.0) <= @rev_limit + margin
+    and @force(gear, last) is some(force)
+    and force >= @resistance(grade, speed)
+}
+
 pub fn Model.holds_any_speed(self, grade: F64) -> Bool {
   any step in 0..@last_step() + 1 { @gears.any(gear => @holds(gear, grade, F64(step) / 100.0)) }
 }
@@ -166,7 +174,8 @@ pub fn Model.top_speed(self, grade: F64) -> Top? {
     }
   }
 
-  reached
+  top = try reached
+  Top { ..top, is_lower_bound: @gears.any(gear => @might_hold(gear, grade, top.speed + 0.01)) }
 }
 
 // Whether one more step of speed would take the engine past its limit.

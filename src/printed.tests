@@ -35,6 +35,7 @@ fn limit_words(model: Model) -> Text {
 }
 
 // The change from the present top speed is the difference between the figures in the two cells.
+// There's none unless both start with a figure, which a lower bound doesn't.
 pub fn change_words(present_cell: Str, proposed_cell: Str) -> Text {
   before = present_cell.cut(' ').0.to_float() else return ""
   after = proposed_cell.cut(' ').0.to_float() else return ""
@@ -46,6 +47,10 @@ pub fn change_words(present_cell: Str, proposed_cell: Str) -> Text {
 pub fn top_speed_words(model: Model, grade: F64, found: Top?, change: Str) -> Text {
   top = found else {
     return if model.holds_any_speed(grade) { "Out of reach" } else { "No gear can hold any speed" }
+  }
+
+  if top.is_lower_bound {
+    return "At least {speed_words(model, top.speed)} in {gear_names[top.gear]}, but the readings stop short of the rev limit"
   }
 
   start = "{speed_words(model, top.speed)} {change} in {gear_names[top.gear]}"
@@ -120,7 +125,11 @@ pub fn top_gear_words(model: Model, speed: F64, change: Str) -> Text {
 }
 
 pub fn hold_words(model: Model, grade: F64, top: Top?, speed: F64) -> Text {
-  if not (top is some(reached) and speed <= reached.speed) { return "Out of reach" }
+  reached = top else return "Out of reach"
+  if speed > reached.speed {
+    return if reached.is_lower_bound { "Not known from these readings" } else { "Out of reach" }
+  }
+
   for gear in model.tallest_first() {
     used = model.pull_used(gear, grade, speed) else continue
     return "{gear_names[gear]} at {rpm_figure(model.rpm(gear, speed))} rpm, using {used.ceil()}% of its pull"

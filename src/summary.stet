@@ -50,7 +50,8 @@ fn top_speed_rows(job: Job, layers: [Layer]) -> List<Row> {
   var rows = List<Row>()
   for i, grade in job.grades() {
     cells = layers.map(layer => {
-      compared = if layer.role is :proposed { layers[0].top_speeds[i] } else { none }
+      is_compared = layer.role is :proposed and not layers[0].has_lower_bound(i)
+      compared = if is_compared { layers[0].top_speeds[i] } else { none }
       Cell { text: explain_top_speed(job.units, layer, i, compared) }
     })
 
@@ -71,11 +72,20 @@ fn explain_top_speed(units: Units, layer: Layer, hill: Size, compared: TopSpeed?
     } else {
       result == "No gear can hold any speed"
     }
-    some(top) => result.starts_with(units.speed_text(km_per_hour(top.speed)))
+    some(top) => if layer.has_lower_bound(hill) {
+      result
+        == "At least "
+          + units.speed_text(km_per_hour(top.speed))
+          + " in "
+          + gear_name(top.gear)
+          + ", but the readings stop short of the rev limit"
+    } else {
+      result.starts_with(units.speed_text(km_per_hour(top.speed)))
+    }
   }
 
   // What's said to stop the car is what happens one unit of speed higher, in the same gear.
-  claim if layer.top_speeds[hill] is some(top) {
+  claim if layer.top_speeds[hill] is some(top) and not layer.has_lower_bound(hill) {
     engine = layer.setup.engine
     faster = layer.setup.revs(layer.setup.gears[top.gear], top.speed + 1)
     if faster.turns > engine.highest_rpm() * faster.minutes {
@@ -94,6 +104,10 @@ fn explain_top_speed(units: Units, layer: Layer, hill: Size, compared: TopSpeed?
   }
 
   var text = units.speed_text(km_per_hour(top.speed))
+  if layer.has_lower_bound(hill) {
+    return "At least {text} in {gear_name(top.gear)}, but the readings stop short of the rev limit"
+  }
+
   if compared is some(before) { text.add(" ({change_in_speed(units, before, top)})") }
   text.add(" in {gear_name(top.gear)}")
   if top.is_at_limit(car) { return "{text}, at {limit_name(car)}" }

@@ -18,9 +18,28 @@ test "top speeds say what sets them, and how the proposal compares" {
 
 test "a limit that comes from the measurements isn't called the rev limit" {
   text = "units: us\nhills: none\n{simple_sheet}\n[proposed]\ntorque: Nm\n1000 200\n5000 200"
-  expect rows_of(text, "Top speed")[0].ends_with("| 93.2 mph (−18.6) in 2nd, at the last reading")
+  expect rows_of(text, "Top speed")[0]
+    .ends_with("| At least 93.2 mph in 2nd, but the readings stop short of the rev limit")
   expect rows_of(text, "Shifts")[0]
     .ends_with("| 31.1 mph, from 5,000 to 1,667 rpm, at the last reading")
+}
+
+test "a top speed at the last reading is a lower bound only if the car could go 0.01 km/h faster" {
+  (ratio, rev_limit, kilograms, wanted) = each(
+    // The last kilogram leaves too little force for 180.01 km/h.
+    ("1", 7000, 13_695, "At least 180.0 km/h in 1st, but the readings stop short of the rev limit"),
+    ("1", 7000, 13_696, "180.0 km/h in 1st, at the last reading"),
+
+    // In this gear, 0.01 km/h is exactly 2 rpm.
+    ("6", 6002, 1000, "At least 30.0 km/h in 1st, but the readings stop short of the rev limit"),
+    ("6", 6001, 1000, "30.0 km/h in 1st, at the last reading"),
+  )
+  text = simple_sheet
+    .replace("6000", "{rev_limit}")
+    .replace("7000 200", "6000 200")
+    .replace("3 1.0", ratio)
+    .replace("1000 kg", "{kilograms} kg")
+  expect rows_of("hills: none\n{text}", "Top speed") == ["On level ground | {wanted}"]
 }
 
 test "each pair has a row, with its shift or its warning" {

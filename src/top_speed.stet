@@ -156,6 +156,24 @@ pub fn TopSpeed.is_at_limit(self, setup: Setup) -> Bool {
   setup.force_at(setup.gears[@gear], @speed + 1) is none
 }
 
+// Whether it may be the readings that end here, and not the car's speed: some gear has revs to
+// spare that weren't measured, and would hold one more unit of speed with the last reading's
+// torque.
+pub fn TopSpeed.is_lower_bound(self, setup: Setup, grade: F64) -> Bool {
+  // The readings are only blamed if they do stop short.
+  claim if result {
+    setup.engine.readings[setup.engine.readings.size - 1].rpm < setup.engine.rev_limit
+  }
+
+  last = setup.engine.last_reading()
+  resistance = setup.resistance(grade, km_per_hour(@speed + 1))
+  setup.gears.any(gear => {
+    revs = setup.revs(gear, @speed + 1)
+    last.rpm * revs.minutes < revs.turns <= setup.engine.rev_limit * revs.minutes
+      and setup.force(gear, last.measured_torque()) >= resistance
+  })
+}
+
 // Whether the car tops out before it gets to `rpm` in `gear`. A top speed is rounded down, so that
 // takes a whole unit of speed above it.
 pub fn TopSpeed.falls_short_of(self, setup: Setup, gear: Ratio, rpm: Rpm) -> Bool {
