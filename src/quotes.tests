@@ -767,7 +767,7 @@ test "a pickup's shifts by the tachometer are in mph, and its warning is printed
   expect_run("--text", sheet, CommandResult { stdout, stderr })
 }
 
-test "a sixth gear gets a row by the tachometer, without its remark" with scenarios {
+test "a sixth gear gets a row by the tachometer, which is above the top speed too" with scenarios {
   sheet = """
     title: Hatchback: a sixth gear
     hills: none
@@ -849,7 +849,7 @@ test "a sixth gear gets a row by the tachometer, without its remark" with scenar
       Proposed: Shift at 6,400 rpm (183.0 km/h), dropping to 5,095 rpm
     5th to 6th
       Present: There's no 6th gear
-      Proposed: Shift at 6,400 rpm (229.9 km/h), dropping to 5,307 rpm
+      Proposed: Shift at 6,200 rpm (222.7 km/h), dropping to 5,141 rpm (above the top speed)
 
     Setup
     Torque
@@ -1284,6 +1284,157 @@ test "each grade's top speed is a lower bound or not, in each setup" with scenar
     Losses
       Present: driveline efficiency 85%, rolling resistance 0.012
       Proposed: driveline efficiency 85%, rolling resistance 0.012
+
+    """
+  expect_run("--text", sheet, CommandResult { stdout })
+}
+
+test "a shift isn't moved up to a mark that its gear can't reach" with scenarios {
+  sheet = """
+    title: Roadster
+    hills: none
+    tachometer: 500
+    [present]
+    torque: Nm
+    1500 116
+    2000 132
+    2500 143
+    3000 151
+    3500 157
+    4000 162
+    4500 164
+    5000 161
+    5500 153
+    6000 141
+    6500 124
+    7000 103
+    7400 85
+    rev limit: 7200
+    gears: 3.76 2.27 1.65 1.26 1.00 0.84
+    final drive: 3.63
+    tire: 195/50R15
+    weight: 1180 kg
+    drag coefficient: 0.40
+    frontal area: 1.75 m2
+
+    """
+  stdout = """
+    Roadster
+
+    Top speed
+    On level ground
+      Present: 194.0 km/h in 6th at 5,449 rpm, where the force runs out
+
+    Shifts
+    1st to 2nd
+      Present: 56.5 km/h, from 7,101 to 4,287 rpm, as 2nd pulls harder
+    2nd to 3rd
+      Present: 87.6 km/h, from 6,649 to 4,833 rpm, as 3rd pulls harder
+    3rd to 4th
+      Present: 118.3 km/h, from 6,524 to 4,982 rpm, as 4th pulls harder
+    4th to 5th
+      Present: 152.6 km/h, from 6,427 to 5,101 rpm, as 5th pulls harder
+    5th to 6th
+      Present: 187.8 km/h, from 6,278 to 5,274 rpm, as 6th pulls harder
+
+    By the tachometer
+    1st to 2nd
+      Present: Shift at 7,000 rpm (55.7 km/h), dropping to 4,226 rpm
+    2nd to 3rd
+      Present: Shift at 6,500 rpm (85.6 km/h), dropping to 4,725 rpm
+    3rd to 4th
+      Present: Shift at 6,500 rpm (117.8 km/h), dropping to 4,964 rpm
+    4th to 5th
+      Present: Shift at 6,500 rpm (154.3 km/h), dropping to 5,159 rpm
+    5th to 6th
+      Present: Shift at 6,000 rpm (179.5 km/h), dropping to 5,040 rpm
+
+    Setup
+    Torque
+      Present: peak 164 Nm at 4,500 rpm, measured from 1,500 to 7,400 rpm
+    Rev limit
+      Present: 7,200 rpm
+    Gears
+      Present: 3.76, 2.27, 1.65, 1.26, 1, 0.84
+    Final drive
+      Present: 3.63
+    Tire
+      Present: 195/50R15, diameter 576 mm
+    Weight
+      Present: 1,180 kg
+    Drag
+      Present: coefficient 0.4, frontal area 1.75 m²
+    Losses
+      Present: driveline efficiency 85%, rolling resistance 0.012
+
+    """
+  expect_run("--text", sheet, CommandResult { stdout })
+}
+
+test "a governed diesel isn't shifted at the mark where it has no torque" with scenarios {
+  sheet = """
+    title: Governed diesel
+    hills: none
+    tachometer: 500
+    [present]
+    torque: Nm
+    1000 900
+    1400 1100
+    1800 950
+    2000 0
+    rev limit: 2100
+    gears: 6 3.5 2 1.4 1
+    final drive: 4.1
+    tire: 265/70R19.5
+    weight: 7500 kg
+    drag coefficient: 0.6
+    frontal area: 6 m2
+
+    """
+  stdout = """
+    Governed diesel
+
+    Top speed
+    On level ground
+      Present: 77.7 km/h in 5th at 1,950 rpm, where the force runs out
+
+    Shifts
+    1st to 2nd
+      Present: 12.5 km/h, from 1,884 to 1,099 rpm, as 2nd pulls harder
+    2nd to 3rd
+      Present: 21.5 km/h, from 1,888 to 1,079 rpm, as 3rd pulls harder
+    3rd to 4th
+      Present: 36.8 km/h, from 1,846 to 1,292 rpm, as 4th pulls harder
+    4th to 5th
+      Present: 52.4 km/h, from 1,841 to 1,315 rpm, as 5th pulls harder
+
+    By the tachometer
+    1st to 2nd
+      Present: Shift at 1,884 rpm (12.5 km/h), dropping to 1,099 rpm
+    2nd to 3rd
+      Present: Shift at 1,888 rpm (21.5 km/h), dropping to 1,079 rpm
+    3rd to 4th
+      Present: Shift at 1,500 rpm (29.9 km/h), dropping to 1,050 rpm
+    4th to 5th
+      Present: Shift at 1,500 rpm (42.7 km/h), dropping to 1,071 rpm
+
+    Setup
+    Torque
+      Present: peak 1,100 Nm at 1,400 rpm, measured from 1,000 to 2,000 rpm
+    Rev limit
+      Present: 2,100 rpm
+    Gears
+      Present: 6, 3.5, 2, 1.4, 1
+    Final drive
+      Present: 4.1
+    Tire
+      Present: 265/70R19.5, diameter 866.3 mm
+    Weight
+      Present: 7,500 kg
+    Drag
+      Present: coefficient 0.6, frontal area 6 m²
+    Losses
+      Present: driveline efficiency 85%, rolling resistance 0.012
 
     """
   expect_run("--text", sheet, CommandResult { stdout })
