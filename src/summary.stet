@@ -164,6 +164,7 @@ fn explain_mark(
     (engine, gears) = (layer.setup.engine, layer.setup.gears)
     mark = tachometer.shift_rpm(spacing, engine, gears[position], gears[position + 1], shift)
     result.starts_with("Shift at " + mark.with_commas() + " rpm (")
+      and (mark <= shift.rpm or tachometer.is_held_on_level(layer.setup, gears[position], mark))
   }
 
   car = layer.setup

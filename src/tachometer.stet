@@ -1,5 +1,6 @@
 // Moves a shift to where a driver can read it on the tachometer.
-import ./engine { Engine, Rpm }
+import ./engine { Engine, Revs, Rpm }
+import ./setup { Setup }
 import ./shifts { Ratio, Shift }
 
 // The rpm between the dial's marks, which start at 0.
@@ -11,6 +12,12 @@ pub const max_spacing = 1000
 spec fn is_harmless(engine: Engine, gear: Ratio, next: Ratio, rpm: Int) -> Bool {
   (first, last) = (engine.readings[0].rpm, engine.readings[engine.readings.size - 1].rpm)
   rpm <= min(engine.rev_limit, last) and first * gear <= rpm * next <= rpm * gear
+}
+
+// At this engine speed, the gear pulls at least as hard as the resistance on level ground.
+pub fn is_held_on_level(car: Setup, gear: Ratio, rpm: Rpm) -> Bool {
+  car.force_at_revs(gear, Revs.at(rpm)) is some(force)
+    and force >= car.resistance(0.0, car.road_speed(gear, rpm))
 }
 
 // Of two that are as near, the lower counts as the nearer.
