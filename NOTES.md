@@ -1,14 +1,9 @@
 # Notes
 
 ## Open questions
-1. The tachometer's nearest mark can break rule 4: on a dial of 250, a shift at a rev limit of 6,400
-   would be given at 6,500. The rule wins, so that shift is given at 6,250. Where no mark keeps the
-   rule, the cell has the exact rpm from "Shifts". Would you rather it said that no mark will do?
-2. A mark above the last reading is passed over even if it's within the rev limit, since no shift
-   under "Shifts" goes there either. Should it be allowed?
-3. A lower bound is never to be compared as if it were the top speed, but "Shifts" is to stay as it
-   is. So a shift above a lower bound still says "(above the top speed)", though the car may get
-   there. Should that remark be left out, or reworded, where the top speed is a lower bound?
+1. A lower bound is never to be compared as if it were the top speed, but "Shifts" is to stay as it
+   is. So a shift above a lower bound still says "(above the top speed)", there and by the tachometer,
+   though the car may get to it. Should that remark be left out, or reworded, for a lower bound?
 
 ## Rules that must always hold
 1. No curve goes below or above the engine speeds that were measured, or past the rev limit.
@@ -27,6 +22,7 @@
 11. The tachometer adds its section, and changes no other figure.
 12. No curve or speed comes from torque that wasn't measured, and a lower bound is never compared as if
     it were the top speed.
+13. A shift is never moved up to a mark that the gear can't hold on level ground.
 
 ## Other rules
 - "The limit" is the rev limit, or the last reading if that's lower. The table says which.
@@ -41,7 +37,8 @@
   still marked, and the table says so if it's at least 0.01 km/h above the one on level ground.
 - A shift by the tachometer is at the nearest safe mark, and of two that are as near, the lower. A mark
   is safe if it's within the limit, and the next gear's unrounded rpm is at least the first reading.
-  If no mark is safe, the shift keeps its exact rpm, in the same words.
+  Only the marks are tried for force, so a dip between the exact shift and its mark isn't noticed. If
+  no mark will do, the shift keeps its exact rpm, in the same words.
 - A higher speed that a gear could hold, but that the car can't get to, isn't the top speed.
 - "No gear can hold any speed" means just that, at steps of 0.01 km/h. Where a gear holds a speed but
   the car can get to none, the top speed is "Out of reach".

@@ -15,7 +15,9 @@ readings". Other top speeds may be low too, if the torque rises after the last r
 
 With `tachometer`, it also gives each shift at the nearest mark on the dial. It passes over a mark
 that's above the rev limit or the last reading, or that would drop the next gear below the first
-reading. If that leaves no mark, the shift keeps its exact rpm, so don't round that one by hand.
+reading. It also passes over a mark above the exact shift, and every higher mark, if the gear pulls
+less there than the resistance on level ground. If that leaves no mark, the shift keeps its exact rpm,
+so don't round that one by hand.
 
     stet build -o tmp/pulling-force
     tmp/pulling-force examples/roadster.txt -o tmp/roadster.svg
@@ -95,8 +97,8 @@ least as hard as the resistance, with the engine between the first reading and t
   passes the limit, or lands below the first reading. Within those bounds, it's at the first whole rpm
   at which the next gear pulls harder, or at the limit if there's none.
 - **By the tachometer.** A shift is at the nearest mark that keeps within those same bounds, and at the
-  lower of two that are as near. If no mark does, it keeps its exact rpm. Nothing checks that the car
-  has the force to reach the mark.
+  lower of two that are as near. A mark above the exact shift only counts if the gear holds it on level
+  ground, and every mark in between. If no mark will do, the shift keeps its exact rpm.
 - **Top speeds.** On level ground and each hill, the top speed is the highest that a gear holds and that
   the car can get to from a standstill, in steps of 0.01 km/h. The clutch may slip on the way, as
   NOTES.md says. "No gear can hold any speed" means just that. "Out of reach" means that a gear holds
@@ -119,7 +121,7 @@ least as hard as the resistance, with the engine between the first reading and t
   it's "where the force runs out", and no gear holds another 0.01 km/h.
 - **Remarks under "Shifts".** A shift at the limit says which limit that is. A shift gets "catches up
   again later" and "above the top speed" exactly when NOTES.md's rules for them apply. A shift by the
-  tachometer gets no remarks, even if its mark is above the top speed and the exact shift isn't.
+  tachometer gets "above the top speed" by the same rule, at its own rpm.
 - **The chart and the text.** Neither is written unless the sheet was accepted, and each is made from
   that sheet's figures.
 

@@ -177,7 +177,7 @@ fn expect_cruising(
 }
 
 // Checks one setup's column of the section that comes from `tachometer`, and returns its cells.
-fn expect_tachometer(svg: Str, dial: Int, role: Str, model: Model) -> List<Text> {
+fn expect_tachometer(svg: Str, dial: Int, role: Str, model: Model, level: Top?) -> List<Text> {
   headings = texts(svg, "heading")
   shifts_at = headings.find("Shifts") else {
     expect not headings.has("By the tachometer")
@@ -187,7 +187,7 @@ fn expect_tachometer(svg: Str, dial: Int, role: Str, model: Model) -> List<Text>
   expect headings[shifts_at + 1] == "By the tachometer"
   part = table_sections(svg)[shifts_at + 1]
   cells = texts(part, "row").map(label => cell(part, label, role))
-  for i, found in cells { expect_reads(found, tachometer_words(model, dial, i)) }
+  for i, found in cells { expect_reads(found, tachometer_words(model, level, dial, i)) }
   cells
 }
 
@@ -227,7 +227,10 @@ fn expect_chart(order: Order) -> List<Text> {
     cells += (hill_rows + shift_rows).map(row => cell(svg, row, role))
     tops = order.grades().map(((grade, _)) => model.top_speed(grade))
     cells += expect_cruising(svg, order, role, model, present, tops)
-    if order.tachometer is some(dial) { cells += expect_tachometer(svg, dial, role, model) }
+    if order.tachometer is some(dial) {
+      cells += expect_tachometer(svg, dial, role, model, tops[0])
+    }
+
     expect_setup(svg, role, model, present)
     expect_curves(svg, role, model)
     expect_shifts(svg, role, model)
@@ -292,6 +295,7 @@ test "sixty fixed cars match it, and get every remark between them" {
     "rpm (−",
     "%)",
     "Shift at",
+    "rpm (above the top speed)",
     "No shift",
   ]
   for remark in remarks { expect cells.count(text => text.contains(remark)) >= 3 }

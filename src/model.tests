@@ -100,10 +100,12 @@ pub fn Model.shift(self, gear: F64, next: F64) -> F64? {
   rpm
 }
 
-// Tries every mark up to the limit, and is none if the next gear is out of range from all of them.
+// Tries every mark up to the limit, or until one above the shift is too much for the gear on level
+// ground. It's none if the next gear is out of range from all of them.
 pub fn Model.nearest_safe_mark(self, gear: F64, next: F64, shift: F64, dial: F64) -> F64? {
   var safe = List<F64>(), mark = 0.0
   while mark <= @highest() {
+    if mark > shift and not @holds(gear, 0.0, @speed(gear, mark)) { break }
     if @force(next, mark * next / gear) is not none { safe.push(mark) }
     mark += dial
   }

@@ -86,13 +86,19 @@ pub fn shift_words(model: Model, level: Top?, position: Size) -> Text {
   text
 }
 
-pub fn tachometer_words(model: Model, dial: Int, position: Size) -> Text {
+pub fn tachometer_words(model: Model, level: Top?, dial: Int, position: Size) -> Text {
   next = model.gears.get(position + 1) else return "There's no {gear_names[position + 1]} gear"
   gear = model.gears[position]
   exact = model.shift(gear, next) else return "No shift"
   rpm = model.nearest_safe_mark(gear, next, exact, F64(dial)) else exact
   speed = speed_figure(model, model.speed(gear, rpm)).split('|').map(near => "({near}").join("|")
-  "Shift at {rpm_figure(rpm)} rpm {speed} {if model.is_us { "mph" } else { "km/h" }}), dropping to {rpm_figure(rpm * next / gear)} rpm"
+  remark = if level is some(top) and model.is_above(top, gear, rpm) {
+    "(above the top speed)"
+  } else {
+    ""
+  }
+
+  "Shift at {rpm_figure(rpm)} rpm {speed} {if model.is_us { "mph" } else { "km/h" }}), dropping to {rpm_figure(rpm * next / gear)} rpm {remark}"
 }
 
 // The rpm that's printed in a cell such as "5th at 1,392 rpm".

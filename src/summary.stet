@@ -1,6 +1,6 @@
 // Puts the results into words, as rows with a cell for each setup.
 import ./cruise_summary
-import ./engine { Engine, Revs }
+import ./engine { Engine, Revs, Rpm }
 import ./inputs
 import ./layers { Layer }
 import ./setup { Setup, Speed, km_per_hour }
@@ -161,18 +161,21 @@ fn explain_mark(
 ) -> Text {
   proved require position < layer.advice.size and layer.advice[position] == :shift(shift)
   claim {
-    (engine, gears) = (layer.setup.engine, layer.setup.gears)
-    mark = tachometer.shift_rpm(spacing, engine, gears[position], gears[position + 1], shift)
+    gears = layer.setup.gears
+    mark = tachometer.shift_rpm(spacing, layer.setup, gears[position], gears[position + 1], shift)
     result.starts_with("Shift at " + mark.with_commas() + " rpm (")
       and (mark <= shift.rpm or tachometer.is_held_on_level(layer.setup, gears[position], mark))
+      and result.ends_with(
+        if is_out_of_reach(layer, position, mark) { " (above the top speed)" } else { " rpm" }
+      )
   }
 
   car = layer.setup
   (gear, next) = (car.gears[position], car.gears[position + 1])
-  rpm = tachometer.shift_rpm(spacing, car.engine, gear, next, shift)
+  rpm = tachometer.shift_rpm(spacing, car, gear, next, shift)
   speed = units.speed_text(car.road_speed(gear, rpm))
   after = rpm_text(shifts.revs_after_shift(gear, next, rpm))
-  "Shift at {rpm.with_commas()} rpm ({speed}), dropping to {after}"
+  "Shift at {rpm.with_commas()} rpm ({speed}), dropping to {after}{reach_remark(layer, position, rpm)}"
 }
 
 fn explain_shift(units: Units, layer: Layer, position: Size, shift: Shift) -> Text {
@@ -189,11 +192,17 @@ fn explain_shift(units: Units, layer: Layer, position: Size, shift: Shift) -> Te
   "{speed}, from {shift.rpm.with_commas()} to {after}, {shift_remarks(layer, position, shift)}"
 }
 
-// The car's top speed on level ground is at least a unit of speed short of this shift.
-spec fn is_out_of_reach(layer: Layer, position: Size, shift: Shift) -> Bool {
+// The car's top speed on level ground is at least a unit of speed short of `rpm` in this gear.
+spec fn is_out_of_reach(layer: Layer, position: Size, rpm: Rpm) -> Bool {
   some(some(top)) = layer.top_speeds.first() else return false
   beyond = layer.setup.revs(layer.setup.gears[position], top.speed + 1)
-  beyond.turns <= shift.rpm * beyond.minutes
+  beyond.turns <= rpm * beyond.minutes
+}
+
+fn reach_remark(layer: Layer, position: Size, rpm: Rpm) -> Text {
+  car = layer.setup
+  is_above = layer.top_speeds[0] is some(top) and top.falls_short_of(car, car.gears[position], rpm)
+  if is_above { " (above the top speed)" } else { "" }
 }
 
 // Why the shift is where it is, and what else the customer should know of it.
@@ -213,7 +222,7 @@ fn shift_remarks(layer: Layer, position: Size, shift: Shift) -> Text {
       ""
     }
 
-    reach = if is_out_of_reach(layer, position, shift) { " (above the top speed)" } else { "" }
+    reach = if is_out_of_reach(layer, position, shift.rpm) { " (above the top speed)" } else { "" }
     result == why + lead + reach
   }
 
@@ -228,11 +237,7 @@ fn shift_remarks(layer: Layer, position: Size, shift: Shift) -> Text {
     text.add(" (but {gear_name(position)} catches up again later)")
   }
 
-  if layer.top_speeds[0] is some(top) and top.falls_short_of(car, gear, shift.rpm) {
-    text.add(" (above the top speed)")
-  }
-
-  text
+  text + reach_remark(layer, position, shift.rpm)
 }
 
 fn explain_warning(car: Setup, position: Size, warning: Warning) -> Text {

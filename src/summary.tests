@@ -105,6 +105,15 @@ test "a shift with no safe mark keeps its exact figures" {
     == ["1st to 2nd | Shift at 6,000 rpm (31.0 km/h), dropping to 1,034 rpm"]
 }
 
+test "a shift by the tachometer is above the top speed by its own road speed" {
+  // The top speed is 179.99 km/h, and the exact shift is at 180.
+  text = simple_sheet.replace("3 1.0", "1 0.5").replace("1000 kg", "13697 kg")
+  expect rows_of("tachometer: 1000\n{text}", "By the tachometer")
+    == ["1st to 2nd | Shift at 6,000 rpm (180.0 km/h), dropping to 3,000 rpm (above the top speed)"]
+  expect rows_of("tachometer: 700\n{text}", "By the tachometer")
+    == ["1st to 2nd | Shift at 5,600 rpm (168.0 km/h), dropping to 2,800 rpm"]
+}
+
 fn titles_of(text: Str) -> List<Text> {
   job = sheet.read(text)
   sections(job, layers.of_job(job)).map(section => section.title)

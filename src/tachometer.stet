@@ -20,42 +20,52 @@ pub fn is_held_on_level(car: Setup, gear: Ratio, rpm: Rpm) -> Bool {
     and force >= car.resistance(0.0, car.road_speed(gear, rpm))
 }
 
+// The gear holds each mark on the way up from the exact shift to `rpm`, if there are any.
+spec fn is_in_reach(spacing: Spacing, car: Setup, gear: Ratio, exact: Int, rpm: Int) -> Bool {
+  every mark: Rpm {
+    if exact < mark <= rpm and mark % spacing == 0 { is_held_on_level(car, gear, mark) }
+  }
+}
+
 // Of two that are as near, the lower counts as the nearer.
 spec fn is_at_least_as_near(rpm: Int, other: Int, exact: Int) -> Bool {
   (distance, other_distance) = ((rpm - exact).abs(), (other - exact).abs())
   distance < other_distance or (distance == other_distance and rpm <= other)
 }
 
-// The nearest mark at which it's safe to shift, or the shift's own rpm if there's none.
-pub fn shift_rpm(spacing: Spacing, engine: Engine, gear: Ratio, next: Ratio, shift: Shift) -> Rpm {
-  proved require shifts.is_right(:shift(shift), engine, gear, next)
+// The nearest mark that's safe and in reach, or the shift's own rpm if there's none.
+pub fn shift_rpm(spacing: Spacing, car: Setup, gear: Ratio, next: Ratio, shift: Shift) -> Rpm {
+  proved require shifts.is_right(:shift(shift), car.engine, gear, next)
 
-  // Whatever the dial, following it does no harm.
-  claim is_harmless(engine, gear, next, result)
+  // Whatever the dial, following it does no harm, and isn't a wait for more than the gear can hold.
+  claim is_harmless(car.engine, gear, next, result)
+  claim result <= shift.rpm or is_held_on_level(car, gear, result)
 
-  // If any mark is safe, this is a mark, and no safe one is nearer.
+  // If any mark will do, this is such a mark, and none of them is nearer.
+  claim is_in_reach(spacing, car, gear, shift.rpm, result)
   claim every count: Int {
-    if is_harmless(engine, gear, next, count * spacing) {
+    if is_harmless(car.engine, gear, next, count * spacing)
+        and is_in_reach(spacing, car, gear, shift.rpm, count * spacing) {
       result % spacing == 0 and is_at_least_as_near(result, count * spacing, shift.rpm)
     }
   }
 
   claim result % spacing == 0 or result == shift.rpm
 
-  // The safe speeds are one range, with the shift in it, so only the marks on either side matter.
+  // The speeds that will do are one range, with the shift in it, so only the marks on either side
+  // matter.
   below = shift.rpm / spacing * spacing
   above = below + spacing
   prove below % spacing == 0 and above % spacing == 0 and below <= shift.rpm < above
   prove every count: Int { count * spacing <= below or count * spacing >= above }
-  (nearer, farther) = if shift.rpm - below <= above - shift.rpm {
-    (below, above)
-  } else {
-    (above, below)
+  prove every mark: Rpm {
+    if mark % spacing == 0 { mark <= below or mark >= above }
   }
 
-  if is_safe(engine, gear, next, nearer) { return nearer }
-  if is_safe(engine, gear, next, farther) { return farther }
-  shift.rpm
+  can_go_down = is_safe(car.engine, gear, next, below)
+  can_go_up = is_safe(car.engine, gear, next, above) and is_held_on_level(car, gear, above)
+  if can_go_down and (shift.rpm - below <= above - shift.rpm or not can_go_up) { return below }
+  if can_go_up { above } else { shift.rpm }
 }
 
 fn is_safe(engine: Engine, gear: Ratio, next: Ratio, mark: Int) -> Bool {

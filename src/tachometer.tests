@@ -1,10 +1,10 @@
-import ./samples { engine_of }
+import ./samples { engine_of, simple_car }
 
 // Moves the shift between ratios of 2 and 1, which halves the engine's speed.
 fn moved(spacing: Spacing, readings: [(Int, Int)], rev_limit: Rpm) -> (Rpm, Rpm) {
-  engine = engine_of(readings, rev_limit)
-  [:shift(shift)] = shifts.advise_all(engine, [20_000, 10_000]) else panic("it has no shift")
-  (shift.rpm, shift_rpm(spacing, engine, 20_000, 10_000, shift))
+  car = Setup { ..simple_car([20_000, 10_000]), engine: engine_of(readings, rev_limit) }
+  [:shift(shift)] = shifts.advise_all(car.engine, car.gears) else panic("it has no shift")
+  (shift.rpm, shift_rpm(spacing, car, 20_000, 10_000, shift))
 }
 
 // The next gear is the stronger as soon as it's measured, so the shift is at twice `first`.
@@ -44,6 +44,13 @@ test "a mark may land on the first reading, but not below it" {
 test "a shift keeps its own rpm if no mark is safe" {
   expect moved(250, falling_from(2001), 4249) == (4002, 4002)
   expect moved(1000, [(100, 200), (900, 200)], 900) == (900, 900)
+}
+
+test "a mark above the shift is passed over if the gear can't hold it, and so is every higher one" {
+  // At 4,250 rpm, the resistance takes 9.4 Nm. The mark below is unsafe, and 4,500 could be held.
+  (torque, wanted) = each((10, 4250), (9, 4002))
+  dipped = [(2001, 300), (2101, 10), (4200, 10), (4250, torque), (4300, 200), (9000, 200)]
+  expect moved(250, dipped, 9000) == (4002, wanted)
 }
 
 test "the marks start at 0" { expect moved(1000, [(0, 200), (900, 200)], 900) == (900, 0) }
