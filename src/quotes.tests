@@ -1,5 +1,5 @@
 // Whole sheets from the garage, with all that the command has to print for them.
-import server/scenarios { CommandResult, run_command }
+import server/scenarios { CommandResult, read_file, run_command }
 import ./main
 
 fn expect_run(args: Str, sheet: Str, wanted: CommandResult) {
@@ -1438,4 +1438,60 @@ test "a governed diesel isn't shifted at the mark where it has no torque" with s
 
     """
   expect_run("--text", sheet, CommandResult { stdout })
+}
+
+const one_gear_sheet = """
+  title: One gear
+  hills: none
+  [present]
+  torque: Nm
+  1500 120
+  3000 155
+  4500 160
+  6500 115
+  rev limit: 6400
+  gears: 1.30
+  final drive: 4.06
+  tire: 195/65R15
+  weight: 1250 kg
+  drag coefficient: 0.32
+  frontal area: 2.2 m2
+
+  """
+
+const one_gear_quote = """
+  One gear
+
+  Top speed
+  On level ground
+    Present: 145.0 km/h in 1st, at the rev limit
+
+  Setup
+  Torque
+    Present: peak 160 Nm at 4,500 rpm, measured from 1,500 to 6,500 rpm
+  Rev limit
+    Present: 6,400 rpm
+  Gears
+    Present: 1.3
+  Final drive
+    Present: 4.06
+  Tire
+    Present: 195/65R15, diameter 634.5 mm
+  Weight
+    Present: 1,250 kg
+  Drag
+    Present: coefficient 0.32, frontal area 2.2 m²
+  Losses
+    Present: driveline efficiency 85%, rolling resistance 0.012
+
+  """
+
+test "a sheet that's changed on its way through a pipe isn't overwritten" with scenarios {
+  scenarios.run(main.main, autostart: false, files: [("car.txt", one_gear_sheet)], () => {
+    stderr = "pulling-force: \"car.txt\" is a job sheet, and saving would overwrite it\n"
+    expect run_command("--text -o car.txt", input: "tachometer: 250\n{one_gear_sheet}")
+      == CommandResult { exit_code: 2, stderr }
+    expect read_file("car.txt") == one_gear_sheet
+    expect run_command("car.txt --text") == CommandResult { stdout: one_gear_quote }
+  })
 }
