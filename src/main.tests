@@ -1,5 +1,7 @@
 // These tests run the real main on a simulated machine.
-import server/scenarios { CommandResult, check_all_or_nothing, read_file, run_command, write_file }
+import server/scenarios {
+  CommandResult, check_all_or_nothing, read_file, read_file_bytes, run_command, write_file,
+}
 import ./drawn { text_of }
 import ./samples { simple_sheet }
 
@@ -46,6 +48,60 @@ test "a sheet that came from standard input isn't overwritten" with scenarios {
     expect run_command("-o car", input: simple_sheet)
       == refusal(2, "the chart would overwrite the sheet")
     expect read_file("car") == simple_sheet
+  })
+}
+
+type Blank = space | tab | form_feed | carriage_return
+type Encoding = utf8 | utf16_little | utf16_big
+type Marks = Int where 0 <= it <= 2
+
+// A file with a [present] line. The lines around it are any bytes at all.
+data SheetFile {
+  byte_order_marks: Marks,
+  above: List<List<u8>>,
+  indent: List<Blank>,
+  capitals: [Bool; 9],
+  trailing: List<Blank>,
+  below: List<List<u8>>,
+  encoding: Encoding,
+}
+
+fn blanks(kinds: [Blank]) -> List<u8> { kinds.map(kind => " \t\u{c}\r"[Int(kind)]) }
+
+fn SheetFile.bytes(self) -> List<u8> {
+  name = List.filled_by(9, i => (if @capitals[i] { "[PRESENT]" } else { "[present]" })[i])
+  line = blanks(@indent) + name + blanks(@trailing)
+  text = (@above + [line] + @below).join("\n")
+  if @encoding is :utf8 { return concat(["\u{feff}".repeat(@byte_order_marks), text]) }
+
+  units = List.filled(@byte_order_marks, u16(0xfeff)) + text.map(byte => u16(byte))
+  units.flat_map(unit => if @encoding is :utf16_big { unit.be_bytes() } else { unit.le_bytes() })
+}
+
+test "no file with a [present] line is replaced" (file: SheetFile, is_text: Bool) with scenarios {
+  with_tool(() => {
+    write_file("other", file.bytes())
+    result = run_command("car -o other{if is_text { " --text" } else { "" }}")
+    expect read_file_bytes("other") == file.bytes()
+    expect result == refusal(2, "\"other\" is a job sheet, and saving would overwrite it")
+  })
+}
+
+test "any other file is replaced, even if it mentions [present]" with scenarios {
+  with_tool(() => {
+    line = each(
+      "",
+      "# [present]",
+      "title: [present]",
+      "[present] x",
+      "[ present ]",
+      "é[present]",
+      "present",
+      "[proposed]",
+    )
+    write_file("other", concat([simple_sheet.replace("[present]", line), [u8(0xe9)]]))
+    expect run_command("car --text -o other") == CommandResult {}
+    expect read_file("other") == text_of(simple_sheet)
   })
 }
 
