@@ -23,6 +23,7 @@
 12. No curve or speed comes from torque that wasn't measured, and a lower bound is never compared as if
     it were the top speed.
 13. A shift is never moved up to a mark that the gear can't hold on level ground.
+14. Saving never replaces a job sheet.
 
 ## Other rules
 - "The limit" is the rev limit, or the last reading if that's lower. The table says which.
@@ -68,5 +69,6 @@
 - A size such as 205/55R16 has a width of 80 to 1,500 mm and a profile of 15 to 110. One such as
   33x12.5R15 has a diameter of 5 to 80 in, which is more than its rim and its width of 1 to 60 in.
   Rims are 4 to 63 in. Any other tire is entered by its diameter.
-- `-o` replaces an older chart whole or not at all, and refuses a file that holds the very sheet
-  that was read, however it came in. Any other file is replaced.
+- `-o` replaces an older chart whole or not at all. The `[present]` line that makes a file a sheet may be
+  in any case, with blanks or a byte order mark around it, and in UTF-16 too. A file that can't be read
+  might be a sheet, so it's left alone, and the exit code is 3.

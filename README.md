@@ -26,6 +26,9 @@ so don't round that one by hand.
 
 `--text` writes the whole table as plain text in place of the SVG, to paste into a quote.
 
+`-o` refuses to replace a job sheet, which is any file with a `[present]` line, even if it has mistakes.
+Other files are replaced.
+
 It exits with 1 for a mistake in the sheet, 2 for a wrong option or a sheet that it can't open or would
 overwrite, and 3 if it can't save the chart. Warnings go on the chart and to standard error, and it
 still exits with 0.
@@ -145,7 +148,7 @@ least as hard as the resistance, with the engine between the first reading and t
   the table, and both setups on the same scales.
 - That the searches for a top speed, and for any speed that's held, end.
 - That saving writes the chart as it was drawn, replaces an older one whole or not at all, and never
-  replaces the sheet.
+  replaces a job sheet.
 
 The tests generate sheets in both kinds of units, with hills, cruising speeds, tachometers, and
 proposals that change any of the entries. They read each SVG back by its axes, and compare its curves,

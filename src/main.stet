@@ -45,7 +45,7 @@ claim before plain_text.write(job, shown) {
   }
 }
 
-claim before save(options, _, output) {
+claim before save(options, output) {
   if options.text {
     any plain_text.write(_, _) returned written { output == written }
   } else {
@@ -68,19 +68,25 @@ fn describe(mistake: Mistake) -> Text {
   if mistake.line is some(line) { "line {line}: {mistake.message}" } else { mistake.message }
 }
 
-// This goes by what's in the file, since a sheet that was piped in has no name to compare.
-fn holds_sheet(path: Path, text: Str) -> Bool {
+// Any sheet counts, and not just the one that was read, which may have been changed on its way in.
+fn holds_sheet(path: Path) -> Bool {
   claim never uses files except [files.read]
 
-  io.stat(path) is some(found)
-    and found.kind is :file
-    and found.size == text.size
-    and io.read(path) == text.bytes
+  if io.stat(path)?.kind != :file { return false }
+  var is_sheet = false
+  io.open(path).each_line(line => {
+    if sections.is_present_line(line) { is_sheet = true }
+  })
+
+  is_sheet
 }
 
-fn save(options: Options, text: Str, output: Str) {
-  if options.out is some(out) and holds_sheet(out.path(), text) {
-    fail Failure { exit_code: cannot_start, message: "the chart would overwrite the sheet" }
+fn save(options: Options, output: Str) {
+  if options.out is some(out) and holds_sheet(out.path()) {
+    fail Failure {
+      exit_code: cannot_start,
+      message: "\"{out.path().display()}\" is a job sheet, and saving would overwrite it",
+    }
   }
 
   io.save_or_print(options.out?.path(), add => add(output))
@@ -94,7 +100,7 @@ fn run(options: Options) {
 
   shown = layers.of_job(job)
   output = if options.text { plain_text.write(job, shown) } else { chart.draw(job, shown) }
-  save(options, text, output) catch io.Error(e) {
+  save(options, output) catch io.Error(e) {
     fail Failure { exit_code: cannot_save, message: "{e}" }
   }
 

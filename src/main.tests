@@ -13,6 +13,10 @@ fn refusal(exit_code: u8, message: Str) -> CommandResult {
   CommandResult { exit_code, stderr: "pulling-force: {message}\n" }
 }
 
+fn refusal_to_replace(name: Str) -> CommandResult {
+  refusal(2, "\"{name}\" is a job sheet, and saving would overwrite it")
+}
+
 test "the same chart is printed or saved, from a file or standard input" with scenarios {
   with_tool(() => {
     printed = run_command("car")
@@ -38,15 +42,14 @@ test "files that can't be used are reported" with scenarios {
   with_tool(() => {
     expect run_command("x") == refusal(2, "\"x\": no such file or folder")
     expect run_command("car -o x/y") == refusal(3, "\"x/y\": no such file or folder")
-    expect run_command("car -o ./car") == refusal(2, "the chart would overwrite the sheet")
+    expect run_command("car -o ./car") == refusal_to_replace("./car")
     expect read_file("car") == simple_sheet
   })
 }
 
 test "a sheet that came from standard input isn't overwritten" with scenarios {
   with_tool(() => {
-    expect run_command("-o car", input: simple_sheet)
-      == refusal(2, "the chart would overwrite the sheet")
+    expect run_command("-o car", input: simple_sheet) == refusal_to_replace("car")
     expect read_file("car") == simple_sheet
   })
 }
@@ -83,7 +86,7 @@ test "no file with a [present] line is replaced" (file: SheetFile, is_text: Bool
     write_file("other", file.bytes())
     result = run_command("car -o other{if is_text { " --text" } else { "" }}")
     expect read_file_bytes("other") == file.bytes()
-    expect result == refusal(2, "\"other\" is a job sheet, and saving would overwrite it")
+    expect result == refusal_to_replace("other")
   })
 }
 
@@ -142,7 +145,7 @@ test "the text is printed, saved and refused as a chart is" with scenarios {
     expect run_command("car --text -o old.svg") == CommandResult {}
     expect run_command("--text -o old.svg", input: "") == refusal(1, "there's no [present] section")
     expect read_file("old.svg") == text
-    expect run_command("car --text -o car") == refusal(2, "the chart would overwrite the sheet")
+    expect run_command("car --text -o car") == refusal_to_replace("car")
     expect run_command("car --text -o x/y") == refusal(3, "\"x/y\": no such file or folder")
 
     input = simple_sheet.replace("3 1.0", "1 3")

@@ -53,6 +53,18 @@ pub fn split(sheet: Str) -> Sections {
   Sections { heading: sections[0], present, proposed: sections.get(2) }
 }
 
+// Whether a line of any file is [present], in any way that `split` takes it. The file may be a
+// sheet with mistakes, so a byte order mark can be anywhere, and the bytes that UTF-16 adds are
+// ignored.
+pub fn is_present_line(line: [u8]) -> Bool {
+  line.has('[')
+    and line
+      .filter(byte => byte is not 0 | 0xfe | 0xff)
+      .replace("\u{feff}", "")
+      .trim()
+      .equals_no_case_ascii("[present]")
+}
+
 fn add_line(edit fields: List<Field>, is_in_setup: Bool, line: Int, text: Str) {
   (label, some(value)) = text.cut(':') else {
     if fields.last()?.key != Key.torque {

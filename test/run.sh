@@ -50,16 +50,23 @@ for way in named redirected piped; do
   for sheet in car.txt soft.txt hard.txt; do
     for chart in car.txt ./car.txt soft.txt hard.txt; do
       expect_exit 2 "$way" "$sheet" "$chart"
-      expect_text err 'would overwrite the sheet'
+      expect_text err 'is a job sheet'
       cmp original.txt "$chart"
     done
   done
 
-  # Another file is replaced, even if it's as long as the sheet, and a pipe is written to.
-  tr 3 4 < car.txt > other.txt
+  # Nor is any other sheet.
+  tr 3 4 < car.txt > second.txt
+  expect_exit 2 "$way" car.txt second.txt
+  tr 3 4 < car.txt | cmp - second.txt
+
+  # A file that's no sheet is replaced, even if it's as long as one, and a pipe is written to.
+  tr '[' '(' < car.txt > other.txt
   expect_exit 0 "$way" car.txt other.txt
   cmp chart.svg other.txt
   "$way" car.txt /dev/stdout | cmp chart.svg -
+  expect_exit 0 "$way" car.txt /dev/stdout
+  cmp chart.svg out
 done
 
 expect_exit 2 "$PROGRAM" missing
