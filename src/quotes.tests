@@ -1495,3 +1495,36 @@ test "a sheet that's changed on its way through a pipe isn't overwritten" with s
     expect run_command("car.txt --text") == CommandResult { stdout: one_gear_quote }
   })
 }
+
+test "a weight with a point between the thousands is refused" with scenarios {
+  sheet = """
+    title: Truck
+    hills: 20%
+    [present]
+    torque: Nm
+    1000 1900
+    1400 2100
+    1900 1700
+    rev limit: 1900
+    gears: 11.7 7.1 4.35 2.7 1.63 1
+    final drive: 2.85
+    tire: 315/80R22.5
+    weight: 40.000 kg
+    drag coefficient: 0.6
+    frontal area: 10 m2
+
+    """
+  stderr = """
+    pulling-force: line 12: weight: put no mark between the thousands, since "40.000" could be read in two ways
+
+    """
+  expect_run("--text", sheet, CommandResult { exit_code: 1, stderr })
+}
+
+test "other numbers may have three decimals, and an older quote is replaced" with scenarios {
+  sheet = one_gear_sheet.replace("3000 155", "3000 155.125").replace("1250 kg", "1250.500 kg")
+  scenarios.run(main.main, autostart: false, files: [("quote.txt", one_gear_quote)], () => {
+    expect run_command("--text -o quote.txt", input: sheet) == CommandResult {}
+    expect read_file("quote.txt") == one_gear_quote.replace("1,250 kg", "1,250.5 kg")
+  })
+}
