@@ -127,6 +127,26 @@ test "each range is accepted to its ends, and a value that's past them or unread
   }
 }
 
+type Heavy = Int where 1000 <= it <= 1_000_000
+
+test "a weight with its thousands marked is never read as another weight" (weight: Heavy) {
+  written = weight.with_commas().replace(",", each(".", ",", " ", "'", "\u{a0}"))
+  entry = "weight: {written}{each(" kg", "kg", "  LB")}"
+  text = sheet_with(entry, each(false, true))
+  expect mistake_in(text).starts_with("{text.lines().size}: weight: ")
+}
+
+test "only one to three digits, a point and three more are taken for thousands" {
+  (before, after) = (each(0..8), each(0..6))
+  written = "{"0000025"[7 - before..]}.{"50000"[..after]}"
+  mistake = mistake_in(sheet_with("weight: {written} kg", false))
+  expect mistake.contains("put no mark between the thousands") == (1 <= before <= 3 and after == 3)
+  if before >= 2 and not (before <= 3 and after == 3) {
+    expect read(sheet_with("weight: {written} kg", false)).present.kilograms
+      == if after == 0 { 25.0 } else { 25.5 }
+  }
+}
+
 test "hills are accepted from 0.1% to 100%" {
   expect read("hills: 100% 0.1%\n{simple_sheet}").hills == [0.001, 1.0]
   expect mistake_in("hills: 5% {each("0.09", "100.1")}%\n{simple_sheet}")
