@@ -80,6 +80,10 @@ still exits with 0.
 | efficiency | the share of the torque that reaches the wheels. Use `100%` if the readings already include the losses | 85% |
 | rolling resistance | the coefficient | 0.012 |
 
+Put no mark between the thousands. A weight of one to three digits, a point and exactly three more, such
+as `40.000 kg`, is a mistake in the sheet. A point in any other number is a decimal point, so a torque
+of `2.100` is 2.1.
+
 A tire size gives the nominal diameter. A loaded tire rolls a few percent less far, so for closer
 speeds, measure one turn on the ground and divide by π. The chart is for steady speed in still air
 at sea level, and leaves out wheelspin, rotating mass and the time that a shift takes.

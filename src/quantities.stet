@@ -63,10 +63,30 @@ pub fn unit_named(name: Str, units: [Unit]) -> Unit {
 
 // Reads a number and its unit, such as "2400 lb". The result and its bounds are in the metric unit.
 pub fn measure(text: Str, units: [Unit], low: F64, high: F64) -> F64 {
-  unit_start = text.bytes.find_where(c => c.is_letter()) else text.size
-  amount = number(text[..unit_start].trim())
-  unit = unit_named(text[unit_start..], units)
+  (digits, unit_name) = split_off_unit(text)
+  amount = number(digits)
+  unit = unit_named(unit_name, units)
   in_range(amount * unit.size, low, high, " {units[0].name}")
+}
+
+fn split_off_unit(text: Str) -> (Str, Str) {
+  unit_start = text.bytes.find_where(c => c.is_letter()) else text.size
+  (text[..unit_start].trim(), text[unit_start..])
+}
+
+// Reads a weight as kilograms. Many countries write 40 tons as 40.000 kg, so that form is refused.
+pub fn kilograms(text: Str) -> F64 {
+  digits = split_off_unit(text).0
+  if digits.cut('.') is (before, some(after))
+      and 1 <= before.size <= 3
+      and after.size == 3
+      and (before + after).bytes.all(c => c.is_digit()) {
+    fail Invalid {
+      message: "put no mark between the thousands, since \"{digits}\" could be read in two ways",
+    }
+  }
+
+  measure(text, weight_units, 10.0, 1e6)
 }
 
 // Reads "85%" as 0.85. The sign is required, so that 0.85 isn't taken for less than one percent.

@@ -67,7 +67,7 @@ fn read_setup(fields: [Field]) -> Setup {
     final_drive: required(fields, :final_drive, read_ratio),
     tire: field_for(fields, :tire).value,
     circumference: whole(required(fields, :tire, quantities.tire_diameter) * pi * 1000.0),
-    kilograms: required(fields, :weight, text => measure(text, quantities.weight_units, 10.0, 1e6)),
+    kilograms: required(fields, :weight, quantities.kilograms),
     drag_coefficient: required(
       fields,
       :drag_coefficient,
