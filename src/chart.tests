@@ -22,6 +22,14 @@ test "the proposal is drawn over the present setup, on the same scales" {
 expect texts(chart_of("title: <Smith & Sons>\n{simple_sheet}"), "title")
   == ["&lt;Smith &amp; Sons&gt;"]
 
+test "a long title in capitals goes on two lines" {
+  lines: List<Text> = [
+    "WOODWARD MOTOR WORKS: MAZDA ROADSTER, NEW",
+    "WHEELS AND CROWN WHEEL CHANGED TO 4.78",
+  ]
+  expect texts(chart_of("title: {lines.join(" ")}\n{simple_sheet}"), "title") == lines
+}
+
 fn ends(curve: [drawn.Spot]) -> Text { rounded([curve[0], curve[curve.size - 1]]) }
 
 test "resistance is drawn for level ground and each hill, as far as the edge of the plot" {
