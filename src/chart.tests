@@ -30,6 +30,58 @@ test "a long title in capitals goes on two lines" {
   expect texts(chart_of("title: {lines.join(" ")}\n{simple_sheet}"), "title") == lines
 }
 
+// Pixels in the title's style, as Chromium measured them. The Latin ones are in DejaVu Sans, which
+// is among the widest fonts, and the Cyrillic one is in Liberation Sans. The Japanese one wasn't
+// measured, and is a square of the font's size.
+table Glyph | text: Str  | width: F64 {
+  space     | " "        | 7.66
+  narrow    | "i"        | 7.54
+  digit     | "4"        | 15.31
+  wide      | "W"        | 24.27
+  accented  | "W\u{301}" | 24.27
+  cyrillic  | "Щ"        | 22.42
+  japanese  | "車"       | 22.0
+  emoji     | "🚗"       | 27.45
+  flag      | "🇩🇪"       | 27.45
+}
+
+type Repeats = Int where 1 <= it <= 100
+
+// Fails if the line starts or ends partway through a glyph.
+fn width_of(line: Str) -> F64 {
+  var rest = line, width = 0.0
+  while not rest.is_empty() {
+    glyph = Glyph.all.last_where(known => rest.starts_with(known.text))
+      else panic("a glyph was cut in two")
+    width += glyph.width
+    rest = rest[glyph.text.size..]
+  }
+
+  width
+}
+
+test "all of any title is on the page, above the legend" (runs: List<(Glyph, Repeats)>) {
+  title = "W" + runs.map(((glyph, count)) => glyph.text.repeat(count)).join("")
+  svg = chart_of("title: {title}\n{simple_sheet}")
+  lines = texts(svg, "title")
+  expect lines.join("").replace(" ", "") == title.replace(" ", "")
+
+  var above = 0.0
+  for i, element in drawn.elements(svg, "title") {
+    expect drawn.number_in(element, "x") + width_of(lines[i]) <= frame.page_width
+    expect drawn.number_in(element, "y") >= above + 22.0
+    above = drawn.number_in(element, "y")
+  }
+
+  legend_middle = svg.split_text("translate(0 ").list()[1].cut(')').0.to_float()
+  expect legend_middle is some(y) and y >= above + 22.0
+}
+
+test "the examples' titles stay on one line" {
+  title = each("Roadster: 4.78 final drive on 16-inch wheels", "Pickup: 37-inch tires and a camper")
+  expect texts(chart_of("title: {title}\n{simple_sheet}"), "title") == [title]
+}
+
 fn ends(curve: [drawn.Spot]) -> Text { rounded([curve[0], curve[curve.size - 1]]) }
 
 test "resistance is drawn for level ground and each hill, as far as the edge of the plot" {
