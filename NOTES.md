@@ -58,6 +58,7 @@
   the unrounded forces, and is left out if the present force is 0.
 - A cruising speed gets a line in the plot if it's on the axis, whose end is also taken at the nearest
   0.01 km/h. So 140 mph is on an axis that ends at 140 mph.
+- A word that's too long for a cell of the chart's table is broken, as in the title.
 - The text has one space between a cell's words, as the chart does. In its title, a control character
   is shown as U+FFFD.
 - The proposal gets its own resistance curves only if it changes the resistance.

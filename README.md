@@ -84,6 +84,11 @@ Put no mark between the thousands. A weight of one to three digits, a point and 
 as `40.000 kg`, is a mistake in the sheet. A point in any other number is a decimal point, so a torque
 of `2.100` is 2.1.
 
+The chart's title takes as many lines as it needs. A line has at most 45 characters, where a wide one,
+such as a Chinese character or most emoji, counts as two. A longer word is broken. The viewer picks the
+font, so a line could still run off the page if its characters averaged over 24.8 pixels, which is more
+than a W takes in Arial or DejaVu Sans.
+
 A tire size gives the nominal diameter. A loaded tire rolls a few percent less far, so for closer
 speeds, measure one turn on the ground and divide by π. The chart is for steady speed in still air
 at sea level, and leaves out wheelspin, rotating mass and the time that a shift takes.
@@ -149,7 +154,7 @@ least as hard as the resistance, with the engine between the first reading and t
   entry changes nothing else that's printed.
 - That the text and the chart's table say the same.
 - All of the drawing. That includes putting the proved results in the right places in the plot and
-  the table, and both setups on the same scales.
+  the table, both setups on the same scales, and all of the title on the page.
 - That the searches for a top speed, and for any speed that's held, end.
 - That saving writes the chart as it was drawn, replaces an older one whole or not at all, and never
   replaces a job sheet.

@@ -11,9 +11,13 @@ import ./words { wrap }
 
 const style: Html = embed "style.html"
 
+// The font is the viewer's, so each character gets 24 pixels of the plot's width, which is about
+// what a W takes in the widest ones.
+const title_line_length = 45
+
 pub fn draw(job: Job, layers: [Layer]) -> Text {
   var title = List<Html>(), baseline = 12.0
-  for line in wrap(job.title, 80) {
+  for line in wrap(job.title, title_line_length) {
     baseline += 28.0
     title.push("<text class=\"title\" x=\"{frame.left}\" y=\"{baseline}\">{line}</text>\n")
   }

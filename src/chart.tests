@@ -82,6 +82,13 @@ test "the examples' titles stay on one line" {
   expect texts(chart_of("title: {title}\n{simple_sheet}"), "title") == [title]
 }
 
+test "a word that's too long for a cell is broken too" {
+  tire = "600.{"0".repeat(200)}mm"
+  svg = chart_of("{simple_sheet}\n[proposed]\ntire: {tire}")
+  expect texts(svg, "cell changed")
+    == [tire[..73], tire[73..146], "{tire[146..]}, diameter", "600 mm"]
+}
+
 fn ends(curve: [drawn.Spot]) -> Text { rounded([curve[0], curve[curve.size - 1]]) }
 
 test "resistance is drawn for level ground and each hill, as far as the edge of the plot" {
