@@ -58,9 +58,6 @@ pub fn shift_rpm(spacing: Spacing, car: Setup, gear: Ratio, next: Ratio, shift: 
   above = below + spacing
   prove below % spacing == 0 and above % spacing == 0 and below <= shift.rpm < above
   prove every count: Int { count * spacing <= below or count * spacing >= above }
-  prove every mark: Rpm {
-    if mark % spacing == 0 { mark <= below or mark >= above }
-  }
 
   can_go_down = is_safe(car.engine, gear, next, below)
   can_go_up = is_safe(car.engine, gear, next, above) and is_held_on_level(car, gear, above)
