@@ -109,8 +109,8 @@ least as hard as the resistance, with the engine between the first reading and t
   passes the limit, or lands below the first reading. Within those bounds, it's at the first whole rpm
   at which the next gear pulls harder, or at the limit if there's none.
 - **By the tachometer.** A shift is at the nearest mark that keeps within those same bounds, and at the
-  lower of two that are as near. A mark above the exact shift only counts if the gear holds it on level
-  ground, and every mark in between. If no mark will do, the shift keeps its exact rpm.
+  lower of two that are as near. A mark above the exact shift only counts if the gear is found to hold
+  it on level ground, and every mark in between. If no mark will do, the shift keeps its exact rpm.
 - **Top speeds.** On level ground and each hill, the top speed is the highest that a gear holds and that
   the car can get to from a standstill, in steps of 0.01 km/h. The clutch may slip on the way, as
   NOTES.md says. "No gear can hold any speed" means just that. "Out of reach" means that a gear holds
@@ -150,6 +150,7 @@ least as hard as the resistance, with the engine between the first reading and t
 - The speedometer, the share of a gear's pull that's used, peak pull, and the changes in rpm and pull.
 - That each cruising row is for the speed and the grade that it's listed under, and that cruising
   speeds change nothing else that's printed.
+- Whether a gear holds a tachometer's mark, which the proof takes from the code.
 - The rows under "By the tachometer", their road speeds and the rpm that they drop to, and that the
   entry changes nothing else that's printed.
 - That the text and the chart's table say the same.
