@@ -1,10 +1,5 @@
 # Notes
 
-## Open questions
-1. A lower bound is never to be compared as if it were the top speed, but "Shifts" is to stay as it
-   is. So a shift above a lower bound still says "(above the top speed)", there and by the tachometer,
-   though the car may get to it. Should that remark be left out, or reworded, for a lower bound?
-
 ## Rules that must always hold
 1. No curve goes below or above the engine speeds that were measured, or past the rev limit.
 2. A shift is marked where the next gear begins to pull harder, or at the limit if it never does.
@@ -21,7 +16,8 @@
 10. Cruising speeds change no other figure.
 11. The tachometer adds its section, and changes no other figure.
 12. No curve or speed comes from torque that wasn't measured, and a lower bound is never compared as if
-    it were the top speed.
+    it were the top speed. The one exception is "(above the top speed)", under "Shifts" and by the
+    tachometer, which goes by the figure shown even if that's a lower bound.
 13. A shift is never moved up to a mark that the gear can't hold on level ground.
 14. Saving never replaces a job sheet.
 

@@ -11,7 +11,9 @@ If the readings stop short of the rev limit, a top speed may be only a lower bou
 0.01 km/h more, some gear would put the engine above the last reading but within the rev limit, and
 would hold that speed with the last reading's torque. The table and the plot then say "at least", its
 row gives no change between the setups, and a cruising speed above it is "Not known from these
-readings". Other top speeds may be low too, if the torque rises after the last reading.
+readings". Other top speeds may be low too, if the torque rises after the last reading. A shift's
+remark "(above the top speed)" goes by the figure shown, so after "At least", the car may still get to
+that speed.
 
 With `tachometer`, it also gives each shift at the nearest mark on the dial. It passes over a mark
 that's above the rev limit or the last reading, or that would drop the next gear below the first
