@@ -1,5 +1,6 @@
 // Whole sheets from the garage, with all that the command has to print for them.
 import server/scenarios { CommandResult, read_file, run_command }
+import ./garage { Car, diesel, hatchback, off_roader, pickup, roadster }
 import ./main
 
 fn expect_run(args: Str, sheet: Str, wanted: CommandResult) {
@@ -13,19 +14,7 @@ test "larger wheels, from a file, with the speeds out of order" with scenarios {
     title: Hatchback: larger wheels
     hills: 5% 20%
     cruise: 130 50 130 km/h
-    [present]
-    torque: Nm
-    1500 120
-    3000 155
-    4500 160
-    6500 115
-    rev limit: 6400
-    gears: 3.55 1.95 1.30 1.03 0.82
-    final drive: 4.06
-    tire: 195/65R15
-    weight: 1250 kg
-    drag coefficient: 0.32
-    frontal area: 2.2 m2
+    {hatchback.section()}
     [proposed]
     tire: 225/55R17
 
@@ -137,19 +126,7 @@ test "taller tires and a shorter final drive, with a gearbox speedometer" with s
     hills: 6%
     cruise: 65 mph
     speedometer: gearbox
-    [present]
-    torque: lb-ft
-    1600 205
-    2500 243
-    4000 256
-    5200 225
-    rev limit: 5200
-    gears: 2.84 1.57 1.00 0.69
-    final drive: 3.21
-    tire: 245/75R17
-    weight: 4500 lb
-    drag coefficient: 0.45
-    frontal area: 33 ft2
+    {off_roader.section()}
     [proposed]
     tire: 35x12.5R17
     final drive: 4.56
@@ -233,19 +210,7 @@ test "a sixth gear, with a speed in mph on a metric chart" with scenarios {
   sheet = """
     hills: none
     cruise: 60 mph
-    [present]
-    torque: Nm
-    1500 120
-    3000 155
-    4500 160
-    6500 115
-    rev limit: 6400
-    gears: 3.55 1.95 1.30 1.03 0.82
-    final drive: 4.06
-    tire: 195/65R15
-    weight: 1250 kg
-    drag coefficient: 0.32
-    frontal area: 2.2 m2
+    {hatchback.section()}
     [proposed]
     gears: 3.55 1.95 1.30 1.03 0.82 0.68
     final drive: 4.44
@@ -326,21 +291,12 @@ test "a sixth gear, with a speed in mph on a metric chart" with scenarios {
 }
 
 test "a short run, with a gap and two equal gears" with scenarios {
+  car = Car { ..hatchback, readings: ["3000 155", "4000 160"], gears: "3.55 1.03 1.03" }
   sheet = """
     title: Short run
     hills: none
     cruise: 50 90 140 km/h
-    [present]
-    torque: Nm
-    3000 155
-    4000 160
-    rev limit: 6400
-    gears: 3.55 1.03 1.03
-    final drive: 4.06
-    tire: 195/65R15
-    weight: 1250 kg
-    drag coefficient: 0.32
-    frontal area: 2.2 m2
+    {car.section()}
 
     """
   stdout = """
@@ -408,24 +364,18 @@ test "a short run, with a gap and two equal gears" with scenarios {
 }
 
 test "a flat spot that keeps the car from a speed that it could hold" with scenarios {
+  car = Car {
+    ..hatchback,
+    readings: ["1500 110", "3000 120", "4000 40", "5000 170", "6000 160"],
+    rev_limit: "6000",
+    gears: "3.55 1.40",
+  }
+
   sheet = """
     title: Flat spot
     hills: 12%
     cruise: 110 km/h
-    [present]
-    torque: Nm
-    1500 110
-    3000 120
-    4000 40
-    5000 170
-    6000 160
-    rev limit: 6000
-    gears: 3.55 1.40
-    final drive: 4.06
-    tire: 195/65R15
-    weight: 1250 kg
-    drag coefficient: 0.32
-    frontal area: 2.2 m2
+    {car.section()}
 
     """
   stdout = """
@@ -587,28 +537,7 @@ test "a roadster's shifts go to the nearest marks, in both setups" with scenario
     title: Roadster
     hills: none
     tachometer: 250
-    [present]
-    torque: Nm
-    1500 116
-    2000 132
-    2500 143
-    3000 151
-    3500 157
-    4000 162
-    4500 164
-    5000 161
-    5500 153
-    6000 141
-    6500 124
-    7000 103
-    7400 85
-    rev limit: 7200
-    gears: 3.76 2.27 1.65 1.26 1.00 0.84
-    final drive: 3.63
-    tire: 195/50R15
-    weight: 1180 kg
-    drag coefficient: 0.38
-    frontal area: 1.75 m2
+    {roadster.section()}
     [proposed]
     final drive: 4.78
 
@@ -692,22 +621,7 @@ test "a pickup's shifts by the tachometer are in mph, and its warning is printed
     units: us
     hills: none
     tachometer: 100 rpm
-    [present]
-    torque: lb-ft
-    1700 410
-    1900 450
-    2100 460
-    2400 440
-    2700 395
-    2900 340
-    3050 240
-    rev limit: 3200
-    gears: 5.63 2.94 1.94 1.31 1.00 0.73
-    final drive: 3.73
-    tire: LT265/70R17
-    weight: 6800 lb
-    drag coefficient: 0.48
-    frontal area: 36 ft2
+    {pickup.section()}
 
     """
   stdout = """
@@ -773,19 +687,7 @@ test "a sixth gear gets a row by the tachometer, which is above the top speed to
     hills: none
     cruise: 130 km/h
     tachometer: 200
-    [present]
-    torque: Nm
-    1500 120
-    3000 155
-    4500 160
-    6500 115
-    rev limit: 6400
-    gears: 3.55 1.95 1.30 1.03 0.82
-    final drive: 4.06
-    tire: 195/65R15
-    weight: 1250 kg
-    drag coefficient: 0.32
-    frontal area: 2.2 m2
+    {hatchback.section()}
     [proposed]
     gears: 3.55 1.95 1.30 1.03 0.82 0.68
 
@@ -882,23 +784,12 @@ test "a sixth gear gets a row by the tachometer, which is above the top speed to
 }
 
 test "a ratio that's entered twice gets no shift by the tachometer" with scenarios {
+  car = Car { ..hatchback, gears: "3.55 1.95 1.95" }
   sheet = """
     title: A ratio entered twice
     hills: none
     tachometer: 1000
-    [present]
-    torque: Nm
-    1500 120
-    3000 155
-    4500 160
-    6500 115
-    rev limit: 6400
-    gears: 3.55 1.95 1.95
-    final drive: 4.06
-    tire: 195/65R15
-    weight: 1250 kg
-    drag coefficient: 0.32
-    frontal area: 2.2 m2
+    {car.section()}
 
     """
   stdout = """
@@ -947,23 +838,12 @@ test "a ratio that's entered twice gets no shift by the tachometer" with scenari
 }
 
 test "one gear gets no section for the tachometer" with scenarios {
+  car = Car { ..hatchback, gears: "1.30" }
   sheet = """
     title: One gear
     hills: none
     tachometer: 10
-    [present]
-    torque: Nm
-    1500 120
-    3000 155
-    4500 160
-    6500 115
-    rev limit: 6400
-    gears: 1.30
-    final drive: 4.06
-    tire: 195/65R15
-    weight: 1250 kg
-    drag coefficient: 0.32
-    frontal area: 2.2 m2
+    {car.section()}
 
     """
   stdout = """
@@ -1071,22 +951,12 @@ test "marks that aren't a whole number apart are refused" with scenarios {
 }
 
 test "a run that stops early gives lower bounds, and no change between them" with scenarios {
+  car = Car { ..hatchback, readings: ["1500 120", "3000 155", "4500 160"] }
   sheet = """
     title: Hatchback: larger wheels
     hills: 5%
     cruise: 150 km/h
-    [present]
-    torque: Nm
-    1500 120
-    3000 155
-    4500 160
-    rev limit: 6400
-    gears: 3.55 1.95 1.30 1.03 0.82
-    final drive: 4.06
-    tire: 195/65R15
-    weight: 1250 kg
-    drag coefficient: 0.32
-    frontal area: 2.2 m2
+    {car.section()}
     [proposed]
     tire: 225/55R17
 
@@ -1169,30 +1039,13 @@ test "a run that stops early gives lower bounds, and no change between them" wit
 }
 
 test "each grade's top speed is a lower bound or not, in each setup" with scenarios {
+  car = Car { ..roadster, readings: roadster.readings[..10] }
   sheet = """
     title: Roadster: measured to 6,000 rpm
     units: us
     hills: 4% 12% 14%
     cruise: 110 mph
-    [present]
-    torque: Nm
-    1500 116
-    2000 132
-    2500 143
-    3000 151
-    3500 157
-    4000 162
-    4500 164
-    5000 161
-    5500 153
-    6000 141
-    rev limit: 7200
-    gears: 3.76 2.27 1.65 1.26 1.00 0.84
-    final drive: 3.63
-    tire: 195/50R15
-    weight: 1180 kg
-    drag coefficient: 0.38
-    frontal area: 1.75 m2
+    {car.section()}
     [proposed]
     final drive: 3.91
 
@@ -1290,32 +1143,12 @@ test "each grade's top speed is a lower bound or not, in each setup" with scenar
 }
 
 test "a shift isn't moved up to a mark that its gear can't reach" with scenarios {
+  car = Car { ..roadster, drag_coefficient: "0.40" }
   sheet = """
     title: Roadster
     hills: none
     tachometer: 500
-    [present]
-    torque: Nm
-    1500 116
-    2000 132
-    2500 143
-    3000 151
-    3500 157
-    4000 162
-    4500 164
-    5000 161
-    5500 153
-    6000 141
-    6500 124
-    7000 103
-    7400 85
-    rev limit: 7200
-    gears: 3.76 2.27 1.65 1.26 1.00 0.84
-    final drive: 3.63
-    tire: 195/50R15
-    weight: 1180 kg
-    drag coefficient: 0.40
-    frontal area: 1.75 m2
+    {car.section()}
 
     """
   stdout = """
@@ -1376,19 +1209,7 @@ test "a governed diesel isn't shifted at the mark where it has no torque" with s
     title: Governed diesel
     hills: none
     tachometer: 500
-    [present]
-    torque: Nm
-    1000 900
-    1400 1100
-    1800 950
-    2000 0
-    rev limit: 2100
-    gears: 6 3.5 2 1.4 1
-    final drive: 4.1
-    tire: 265/70R19.5
-    weight: 7500 kg
-    drag coefficient: 0.6
-    frontal area: 6 m2
+    {diesel.section()}
 
     """
   stdout = """
@@ -1440,22 +1261,12 @@ test "a governed diesel isn't shifted at the mark where it has no torque" with s
   expect_run("--text", sheet, CommandResult { stdout })
 }
 
+const one_gear = Car { ..hatchback, gears: "1.30" }
+
 const one_gear_sheet = """
   title: One gear
   hills: none
-  [present]
-  torque: Nm
-  1500 120
-  3000 155
-  4500 160
-  6500 115
-  rev limit: 6400
-  gears: 1.30
-  final drive: 4.06
-  tire: 195/65R15
-  weight: 1250 kg
-  drag coefficient: 0.32
-  frontal area: 2.2 m2
+  {one_gear.section()}
 
   """
 
