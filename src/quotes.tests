@@ -1,6 +1,9 @@
 // Whole sheets from the garage, with all that the command has to print for them.
 import server/scenarios { CommandResult, read_file, run_command }
-import ./garage { Car, diesel, hatchback, off_roader, pickup, roadster }
+import ./garage {
+  Car, SetupColumn, diesel, diesel_setup, hatchback, hatchback_setup, off_roader, off_roader_setup,
+  pickup, pickup_setup, roadster, roadster_setup, setup_section,
+}
 import ./main
 
 fn expect_run(args: Str, sheet: Str, wanted: CommandResult) {
@@ -19,6 +22,7 @@ test "larger wheels, from a file, with the speeds out of order" with scenarios {
     tire: 225/55R17
 
     """
+  proposed = SetupColumn { ..hatchback_setup, tire: "225/55R17, diameter 679.3 mm" }
   stdout = """
     Hatchback: larger wheels
 
@@ -89,31 +93,7 @@ test "larger wheels, from a file, with the speeds out of order" with scenarios {
       Present: 183.0 km/h, from 6,400 to 5,095 rpm, at the rev limit
       Proposed: 196.0 km/h, from 6,400 to 5,095 rpm, at the rev limit (above the top speed)
 
-    Setup
-    Torque
-      Present: peak 160 Nm at 4,500 rpm, measured from 1,500 to 6,500 rpm
-      Proposed: peak 160 Nm at 4,500 rpm, measured from 1,500 to 6,500 rpm
-    Rev limit
-      Present: 6,400 rpm
-      Proposed: 6,400 rpm
-    Gears
-      Present: 3.55, 1.95, 1.3, 1.03, 0.82
-      Proposed: 3.55, 1.95, 1.3, 1.03, 0.82
-    Final drive
-      Present: 4.06
-      Proposed: 4.06
-    Tire
-      Present: 195/65R15, diameter 634.5 mm
-      Proposed: 225/55R17, diameter 679.3 mm
-    Weight
-      Present: 1,250 kg
-      Proposed: 1,250 kg
-    Drag
-      Present: coefficient 0.32, frontal area 2.2 m²
-      Proposed: coefficient 0.32, frontal area 2.2 m²
-    Losses
-      Present: driveline efficiency 85%, rolling resistance 0.012
-      Proposed: driveline efficiency 85%, rolling resistance 0.012
+    {setup_section(hatchback_setup, proposed)}
 
     """
   expect_run("car.txt --text", sheet, CommandResult { stdout })
@@ -132,6 +112,12 @@ test "taller tires and a shorter final drive, with a gearbox speedometer" with s
     final drive: 4.56
 
     """
+  proposed = SetupColumn {
+    ..off_roader_setup,
+    final_drive: "4.56",
+    tire: "35x12.5R17, diameter 35 in",
+  }
+
   stdout = """
     Off-roader: 35s and 4.56 gears
 
@@ -176,31 +162,7 @@ test "taller tires and a shorter final drive, with a gearbox speedometer" with s
       Present: 151.7 mph, from 5,200 to 3,588 rpm, at the rev limit (above the top speed)
       Proposed: 118.7 mph, from 5,200 to 3,588 rpm, at the rev limit
 
-    Setup
-    Torque
-      Present: peak 256 lb-ft at 4,000 rpm, measured from 1,600 to 5,200 rpm
-      Proposed: peak 256 lb-ft at 4,000 rpm, measured from 1,600 to 5,200 rpm
-    Rev limit
-      Present: 5,200 rpm
-      Proposed: 5,200 rpm
-    Gears
-      Present: 2.84, 1.57, 1, 0.69
-      Proposed: 2.84, 1.57, 1, 0.69
-    Final drive
-      Present: 3.21
-      Proposed: 4.56
-    Tire
-      Present: 245/75R17, diameter 31.5 in
-      Proposed: 35x12.5R17, diameter 35 in
-    Weight
-      Present: 4,500 lb
-      Proposed: 4,500 lb
-    Drag
-      Present: coefficient 0.45, frontal area 33 ft²
-      Proposed: coefficient 0.45, frontal area 33 ft²
-    Losses
-      Present: driveline efficiency 85%, rolling resistance 0.012
-      Proposed: driveline efficiency 85%, rolling resistance 0.012
+    {setup_section(off_roader_setup, proposed)}
 
     """
   expect_run("--text", sheet, CommandResult { stdout })
@@ -216,6 +178,12 @@ test "a sixth gear, with a speed in mph on a metric chart" with scenarios {
     final drive: 4.44
 
     """
+  proposed = SetupColumn {
+    ..hatchback_setup,
+    gears: "3.55, 1.95, 1.3, 1.03, 0.82, 0.68",
+    final_drive: "4.44",
+  }
+
   stdout = """
     Pulling force in every gear
 
@@ -260,31 +228,7 @@ test "a sixth gear, with a speed in mph on a metric chart" with scenarios {
       Present: There's no 6th gear
       Proposed: 208.5 km/h, from 6,348 to 5,264 rpm, as 6th pulls harder (above the top speed)
 
-    Setup
-    Torque
-      Present: peak 160 Nm at 4,500 rpm, measured from 1,500 to 6,500 rpm
-      Proposed: peak 160 Nm at 4,500 rpm, measured from 1,500 to 6,500 rpm
-    Rev limit
-      Present: 6,400 rpm
-      Proposed: 6,400 rpm
-    Gears
-      Present: 3.55, 1.95, 1.3, 1.03, 0.82
-      Proposed: 3.55, 1.95, 1.3, 1.03, 0.82, 0.68
-    Final drive
-      Present: 4.06
-      Proposed: 4.44
-    Tire
-      Present: 195/65R15, diameter 634.5 mm
-      Proposed: 195/65R15, diameter 634.5 mm
-    Weight
-      Present: 1,250 kg
-      Proposed: 1,250 kg
-    Drag
-      Present: coefficient 0.32, frontal area 2.2 m²
-      Proposed: coefficient 0.32, frontal area 2.2 m²
-    Losses
-      Present: driveline efficiency 85%, rolling resistance 0.012
-      Proposed: driveline efficiency 85%, rolling resistance 0.012
+    {setup_section(hatchback_setup, proposed)}
 
     """
   expect_run("--text", sheet, CommandResult { stdout })
@@ -299,6 +243,12 @@ test "a short run, with a gap and two equal gears" with scenarios {
     {car.section()}
 
     """
+  present = SetupColumn {
+    ..hatchback_setup,
+    torque: "peak 160 Nm at 4,000 rpm, measured from 3,000 to 4,000 rpm",
+    gears: "3.55, 1.03, 1.03",
+  }
+
   stdout = """
     Short run
 
@@ -336,23 +286,7 @@ test "a short run, with a gap and two equal gears" with scenarios {
     2nd to 3rd
       Present: Warning: 3rd is no taller than 2nd, so check the ratios and their order
 
-    Setup
-    Torque
-      Present: peak 160 Nm at 4,000 rpm, measured from 3,000 to 4,000 rpm
-    Rev limit
-      Present: 6,400 rpm
-    Gears
-      Present: 3.55, 1.03, 1.03
-    Final drive
-      Present: 4.06
-    Tire
-      Present: 195/65R15, diameter 634.5 mm
-    Weight
-      Present: 1,250 kg
-    Drag
-      Present: coefficient 0.32, frontal area 2.2 m²
-    Losses
-      Present: driveline efficiency 85%, rolling resistance 0.012
+    {setup_section(present)}
 
     """
   stderr = """
@@ -378,6 +312,13 @@ test "a flat spot that keeps the car from a speed that it could hold" with scena
     {car.section()}
 
     """
+  present = SetupColumn {
+    ..hatchback_setup,
+    torque: "peak 170 Nm at 5,000 rpm, measured from 1,500 to 6,000 rpm",
+    rev_limit: "6,000 rpm",
+    gears: "3.55, 1.4",
+  }
+
   stdout = """
     Flat spot
 
@@ -401,23 +342,7 @@ test "a flat spot that keeps the car from a speed that it could hold" with scena
     1st to 2nd
       Present: 32.8 km/h, from 3,956 to 1,560 rpm, as 2nd pulls harder (but 1st catches up again later)
 
-    Setup
-    Torque
-      Present: peak 170 Nm at 5,000 rpm, measured from 1,500 to 6,000 rpm
-    Rev limit
-      Present: 6,000 rpm
-    Gears
-      Present: 3.55, 1.4
-    Final drive
-      Present: 4.06
-    Tire
-      Present: 195/65R15, diameter 634.5 mm
-    Weight
-      Present: 1,250 kg
-    Drag
-      Present: coefficient 0.32, frontal area 2.2 m²
-    Losses
-      Present: driveline efficiency 85%, rolling resistance 0.012
+    {setup_section(present)}
 
     """
   expect_run("--text", sheet, CommandResult { stdout })
@@ -443,6 +368,16 @@ test "a spike that only a gear out of reach can use" with scenarios {
     frontal area: 2 m2
 
     """
+  present = SetupColumn {
+    torque: "peak 200 Nm at 3,003 rpm, measured from 1,000 to 6,000 rpm",
+    rev_limit: "6,000 rpm",
+    gears: "9, 1",
+    final_drive: "4",
+    tire: "600 mm, diameter 600 mm",
+    weight: "4,000 kg",
+    drag: "coefficient 0.3, frontal area 2 m²",
+  }
+
   stdout = """
     One spike
 
@@ -456,23 +391,7 @@ test "a spike that only a gear out of reach can use" with scenarios {
     1st to 2nd
       Present: Warning: even from the rev limit, 2nd drops the engine to 666 rpm, below the first reading at 1,000
 
-    Setup
-    Torque
-      Present: peak 200 Nm at 3,003 rpm, measured from 1,000 to 6,000 rpm
-    Rev limit
-      Present: 6,000 rpm
-    Gears
-      Present: 9, 1
-    Final drive
-      Present: 4
-    Tire
-      Present: 600 mm, diameter 600 mm
-    Weight
-      Present: 4,000 kg
-    Drag
-      Present: coefficient 0.3, frontal area 2 m²
-    Losses
-      Present: driveline efficiency 85%, rolling resistance 0.012
+    {setup_section(present)}
 
     """
   stderr = """
@@ -542,6 +461,7 @@ test "a roadster's shifts go to the nearest marks, in both setups" with scenario
     final drive: 4.78
 
     """
+  proposed = SetupColumn { ..roadster_setup, final_drive: "4.78" }
   stdout = """
     Roadster
 
@@ -584,31 +504,7 @@ test "a roadster's shifts go to the nearest marks, in both setups" with scenario
       Present: Shift at 6,250 rpm (186.9 km/h), dropping to 5,250 rpm
       Proposed: Shift at 6,250 rpm (142.0 km/h), dropping to 5,250 rpm
 
-    Setup
-    Torque
-      Present: peak 164 Nm at 4,500 rpm, measured from 1,500 to 7,400 rpm
-      Proposed: peak 164 Nm at 4,500 rpm, measured from 1,500 to 7,400 rpm
-    Rev limit
-      Present: 7,200 rpm
-      Proposed: 7,200 rpm
-    Gears
-      Present: 3.76, 2.27, 1.65, 1.26, 1, 0.84
-      Proposed: 3.76, 2.27, 1.65, 1.26, 1, 0.84
-    Final drive
-      Present: 3.63
-      Proposed: 4.78
-    Tire
-      Present: 195/50R15, diameter 576 mm
-      Proposed: 195/50R15, diameter 576 mm
-    Weight
-      Present: 1,180 kg
-      Proposed: 1,180 kg
-    Drag
-      Present: coefficient 0.38, frontal area 1.75 m²
-      Proposed: coefficient 0.38, frontal area 1.75 m²
-    Losses
-      Present: driveline efficiency 85%, rolling resistance 0.012
-      Proposed: driveline efficiency 85%, rolling resistance 0.012
+    {setup_section(roadster_setup, proposed)}
 
     """
   expect_run("car.txt --text", sheet, CommandResult { stdout })
@@ -655,23 +551,7 @@ test "a pickup's shifts by the tachometer are in mph, and its warning is printed
     5th to 6th
       Present: Shift at 2,900 rpm (73.1 mph), dropping to 2,117 rpm
 
-    Setup
-    Torque
-      Present: peak 460 lb-ft at 2,100 rpm, measured from 1,700 to 3,050 rpm
-    Rev limit
-      Present: 3,200 rpm
-    Gears
-      Present: 5.63, 2.94, 1.94, 1.31, 1, 0.73
-    Final drive
-      Present: 3.73
-    Tire
-      Present: LT265/70R17, diameter 31.6 in
-    Weight
-      Present: 6,800 lb
-    Drag
-      Present: coefficient 0.48, frontal area 36 ft²
-    Losses
-      Present: driveline efficiency 85%, rolling resistance 0.012
+    {setup_section(pickup_setup)}
 
     """
   stderr = """
@@ -692,6 +572,7 @@ test "a sixth gear gets a row by the tachometer, which is above the top speed to
     gears: 3.55 1.95 1.30 1.03 0.82 0.68
 
     """
+  proposed = SetupColumn { ..hatchback_setup, gears: "3.55, 1.95, 1.3, 1.03, 0.82, 0.68" }
   stdout = """
     Hatchback: a sixth gear
 
@@ -753,31 +634,7 @@ test "a sixth gear gets a row by the tachometer, which is above the top speed to
       Present: There's no 6th gear
       Proposed: Shift at 6,200 rpm (222.7 km/h), dropping to 5,141 rpm (above the top speed)
 
-    Setup
-    Torque
-      Present: peak 160 Nm at 4,500 rpm, measured from 1,500 to 6,500 rpm
-      Proposed: peak 160 Nm at 4,500 rpm, measured from 1,500 to 6,500 rpm
-    Rev limit
-      Present: 6,400 rpm
-      Proposed: 6,400 rpm
-    Gears
-      Present: 3.55, 1.95, 1.3, 1.03, 0.82
-      Proposed: 3.55, 1.95, 1.3, 1.03, 0.82, 0.68
-    Final drive
-      Present: 4.06
-      Proposed: 4.06
-    Tire
-      Present: 195/65R15, diameter 634.5 mm
-      Proposed: 195/65R15, diameter 634.5 mm
-    Weight
-      Present: 1,250 kg
-      Proposed: 1,250 kg
-    Drag
-      Present: coefficient 0.32, frontal area 2.2 m²
-      Proposed: coefficient 0.32, frontal area 2.2 m²
-    Losses
-      Present: driveline efficiency 85%, rolling resistance 0.012
-      Proposed: driveline efficiency 85%, rolling resistance 0.012
+    {setup_section(hatchback_setup, proposed)}
 
     """
   expect_run("--text", sheet, CommandResult { stdout })
@@ -792,6 +649,7 @@ test "a ratio that's entered twice gets no shift by the tachometer" with scenari
     {car.section()}
 
     """
+  present = SetupColumn { ..hatchback_setup, gears: "3.55, 1.95, 1.95" }
   stdout = """
     A ratio entered twice
 
@@ -811,23 +669,7 @@ test "a ratio that's entered twice gets no shift by the tachometer" with scenari
     2nd to 3rd
       Present: No shift
 
-    Setup
-    Torque
-      Present: peak 160 Nm at 4,500 rpm, measured from 1,500 to 6,500 rpm
-    Rev limit
-      Present: 6,400 rpm
-    Gears
-      Present: 3.55, 1.95, 1.95
-    Final drive
-      Present: 4.06
-    Tire
-      Present: 195/65R15, diameter 634.5 mm
-    Weight
-      Present: 1,250 kg
-    Drag
-      Present: coefficient 0.32, frontal area 2.2 m²
-    Losses
-      Present: driveline efficiency 85%, rolling resistance 0.012
+    {setup_section(present)}
 
     """
   stderr = """
@@ -846,6 +688,7 @@ test "one gear gets no section for the tachometer" with scenarios {
     {car.section()}
 
     """
+  present = SetupColumn { ..hatchback_setup, gears: "1.3" }
   stdout = """
     One gear
 
@@ -853,23 +696,7 @@ test "one gear gets no section for the tachometer" with scenarios {
     On level ground
       Present: 145.0 km/h in 1st, at the rev limit
 
-    Setup
-    Torque
-      Present: peak 160 Nm at 4,500 rpm, measured from 1,500 to 6,500 rpm
-    Rev limit
-      Present: 6,400 rpm
-    Gears
-      Present: 1.3
-    Final drive
-      Present: 4.06
-    Tire
-      Present: 195/65R15, diameter 634.5 mm
-    Weight
-      Present: 1,250 kg
-    Drag
-      Present: coefficient 0.32, frontal area 2.2 m²
-    Losses
-      Present: driveline efficiency 85%, rolling resistance 0.012
+    {setup_section(present)}
 
     """
   expect_run("--text", sheet, CommandResult { stdout })
@@ -961,6 +788,12 @@ test "a run that stops early gives lower bounds, and no change between them" wit
     tire: 225/55R17
 
     """
+  present = SetupColumn {
+    ..hatchback_setup,
+    torque: "peak 160 Nm at 4,500 rpm, measured from 1,500 to 4,500 rpm",
+  }
+
+  proposed = SetupColumn { ..present, tire: "225/55R17, diameter 679.3 mm" }
   stdout = """
     Hatchback: larger wheels
 
@@ -1008,31 +841,7 @@ test "a run that stops early gives lower bounds, and no change between them" wit
       Present: 128.7 km/h, from 4,500 to 3,583 rpm, at the last reading
       Proposed: 137.8 km/h, from 4,500 to 3,583 rpm, at the last reading
 
-    Setup
-    Torque
-      Present: peak 160 Nm at 4,500 rpm, measured from 1,500 to 4,500 rpm
-      Proposed: peak 160 Nm at 4,500 rpm, measured from 1,500 to 4,500 rpm
-    Rev limit
-      Present: 6,400 rpm
-      Proposed: 6,400 rpm
-    Gears
-      Present: 3.55, 1.95, 1.3, 1.03, 0.82
-      Proposed: 3.55, 1.95, 1.3, 1.03, 0.82
-    Final drive
-      Present: 4.06
-      Proposed: 4.06
-    Tire
-      Present: 195/65R15, diameter 634.5 mm
-      Proposed: 225/55R17, diameter 679.3 mm
-    Weight
-      Present: 1,250 kg
-      Proposed: 1,250 kg
-    Drag
-      Present: coefficient 0.32, frontal area 2.2 m²
-      Proposed: coefficient 0.32, frontal area 2.2 m²
-    Losses
-      Present: driveline efficiency 85%, rolling resistance 0.012
-      Proposed: driveline efficiency 85%, rolling resistance 0.012
+    {setup_section(present, proposed)}
 
     """
   expect_run("--text", sheet, CommandResult { stdout })
@@ -1050,6 +859,15 @@ test "each grade's top speed is a lower bound or not, in each setup" with scenar
     final drive: 3.91
 
     """
+  present = SetupColumn {
+    ..roadster_setup,
+    torque: "peak 121 lb-ft at 4,500 rpm, measured from 1,500 to 6,000 rpm",
+    tire: "195/50R15, diameter 22.7 in",
+    weight: "2,601.5 lb",
+    drag: "coefficient 0.38, frontal area 18.84 ft²",
+  }
+
+  proposed = SetupColumn { ..present, final_drive: "3.91" }
   stdout = """
     Roadster: measured to 6,000 rpm
 
@@ -1112,31 +930,7 @@ test "each grade's top speed is a lower bound or not, in each setup" with scenar
       Present: 111.5 mph, from 6,000 to 5,040 rpm, at the last reading
       Proposed: 103.5 mph, from 6,000 to 5,040 rpm, at the last reading
 
-    Setup
-    Torque
-      Present: peak 121 lb-ft at 4,500 rpm, measured from 1,500 to 6,000 rpm
-      Proposed: peak 121 lb-ft at 4,500 rpm, measured from 1,500 to 6,000 rpm
-    Rev limit
-      Present: 7,200 rpm
-      Proposed: 7,200 rpm
-    Gears
-      Present: 3.76, 2.27, 1.65, 1.26, 1, 0.84
-      Proposed: 3.76, 2.27, 1.65, 1.26, 1, 0.84
-    Final drive
-      Present: 3.63
-      Proposed: 3.91
-    Tire
-      Present: 195/50R15, diameter 22.7 in
-      Proposed: 195/50R15, diameter 22.7 in
-    Weight
-      Present: 2,601.5 lb
-      Proposed: 2,601.5 lb
-    Drag
-      Present: coefficient 0.38, frontal area 18.84 ft²
-      Proposed: coefficient 0.38, frontal area 18.84 ft²
-    Losses
-      Present: driveline efficiency 85%, rolling resistance 0.012
-      Proposed: driveline efficiency 85%, rolling resistance 0.012
+    {setup_section(present, proposed)}
 
     """
   expect_run("--text", sheet, CommandResult { stdout })
@@ -1151,6 +945,7 @@ test "a shift isn't moved up to a mark that its gear can't reach" with scenarios
     {car.section()}
 
     """
+  present = SetupColumn { ..roadster_setup, drag: "coefficient 0.4, frontal area 1.75 m²" }
   stdout = """
     Roadster
 
@@ -1182,23 +977,7 @@ test "a shift isn't moved up to a mark that its gear can't reach" with scenarios
     5th to 6th
       Present: Shift at 6,000 rpm (179.5 km/h), dropping to 5,040 rpm
 
-    Setup
-    Torque
-      Present: peak 164 Nm at 4,500 rpm, measured from 1,500 to 7,400 rpm
-    Rev limit
-      Present: 7,200 rpm
-    Gears
-      Present: 3.76, 2.27, 1.65, 1.26, 1, 0.84
-    Final drive
-      Present: 3.63
-    Tire
-      Present: 195/50R15, diameter 576 mm
-    Weight
-      Present: 1,180 kg
-    Drag
-      Present: coefficient 0.4, frontal area 1.75 m²
-    Losses
-      Present: driveline efficiency 85%, rolling resistance 0.012
+    {setup_section(present)}
 
     """
   expect_run("--text", sheet, CommandResult { stdout })
@@ -1239,23 +1018,7 @@ test "a governed diesel isn't shifted at the mark where it has no torque" with s
     4th to 5th
       Present: Shift at 1,500 rpm (42.7 km/h), dropping to 1,071 rpm
 
-    Setup
-    Torque
-      Present: peak 1,100 Nm at 1,400 rpm, measured from 1,000 to 2,000 rpm
-    Rev limit
-      Present: 2,100 rpm
-    Gears
-      Present: 6, 3.5, 2, 1.4, 1
-    Final drive
-      Present: 4.1
-    Tire
-      Present: 265/70R19.5, diameter 866.3 mm
-    Weight
-      Present: 7,500 kg
-    Drag
-      Present: coefficient 0.6, frontal area 6 m²
-    Losses
-      Present: driveline efficiency 85%, rolling resistance 0.012
+    {setup_section(diesel_setup)}
 
     """
   expect_run("--text", sheet, CommandResult { stdout })
@@ -1277,23 +1040,7 @@ const one_gear_quote = """
   On level ground
     Present: 145.0 km/h in 1st, at the rev limit
 
-  Setup
-  Torque
-    Present: peak 160 Nm at 4,500 rpm, measured from 1,500 to 6,500 rpm
-  Rev limit
-    Present: 6,400 rpm
-  Gears
-    Present: 1.3
-  Final drive
-    Present: 4.06
-  Tire
-    Present: 195/65R15, diameter 634.5 mm
-  Weight
-    Present: 1,250 kg
-  Drag
-    Present: coefficient 0.32, frontal area 2.2 m²
-  Losses
-    Present: driveline efficiency 85%, rolling resistance 0.012
+  {setup_section(SetupColumn { ..hatchback_setup, gears: "1.3" })}
 
   """
 
