@@ -12,6 +12,10 @@ fn expect_run(args: Str, sheet: Str, wanted: CommandResult) {
   })
 }
 
+fn expect_mistake(args: Str, sheet: Str, message: Str) {
+  expect_run(args, sheet, CommandResult { exit_code: 1, stderr: "pulling-force: {message}\n" })
+}
+
 test "larger wheels, from a file, with the speeds out of order" with scenarios {
   sheet = """
     title: Hatchback: larger wheels
@@ -402,53 +406,19 @@ test "a spike that only a gear out of reach can use" with scenarios {
 }
 
 test "cruising speeds without a unit are refused" with scenarios {
-  sheet = """
-    cruise: 100 130
-    [present]
-    torque: Nm
-    1500 120
-    3000 155
-    4500 160
-    6500 115
-    rev limit: 6400
-    gears: 3.55 1.95 1.30 1.03 0.82
-    final drive: 4.06
-    tire: 195/65R15
-    weight: 1250 kg
-    drag coefficient: 0.32
-    frontal area: 2.2 m2
-
-    """
-  stderr = """
-    pulling-force: line 1: cruise: must end with mph or km/h
-
-    """
-  expect_run("--text", sheet, CommandResult { exit_code: 1, stderr })
+  expect_mistake(
+    "--text",
+    "cruise: 100 130\n{hatchback.section()}\n",
+    "line 1: cruise: must end with mph or km/h",
+  )
 }
 
 test "a cruising speed above 500 is refused" with scenarios {
-  sheet = """
-    cruise: 100 501 km/h
-    [present]
-    torque: Nm
-    1500 120
-    3000 155
-    4500 160
-    6500 115
-    rev limit: 6400
-    gears: 3.55 1.95 1.30 1.03 0.82
-    final drive: 4.06
-    tire: 195/65R15
-    weight: 1250 kg
-    drag coefficient: 0.32
-    frontal area: 2.2 m2
-
-    """
-  stderr = """
-    pulling-force: line 1: cruise: expected a whole number from 1 to 500, but found "501"
-
-    """
-  expect_run("", sheet, CommandResult { exit_code: 1, stderr })
+  expect_mistake(
+    "",
+    "cruise: 100 501 km/h\n{hatchback.section()}\n",
+    `line 1: cruise: expected a whole number from 1 to 500, but found "501"`,
+  )
 }
 
 test "a roadster's shifts go to the nearest marks, in both setups" with scenarios {
@@ -703,78 +673,27 @@ test "one gear gets no section for the tachometer" with scenarios {
 }
 
 test "marks that are 9 rpm apart are refused" with scenarios {
-  sheet = """
-    tachometer: 9
-    [present]
-    torque: Nm
-    1500 120
-    3000 155
-    4500 160
-    6500 115
-    rev limit: 6400
-    gears: 3.55 1.95 1.30 1.03 0.82
-    final drive: 4.06
-    tire: 195/65R15
-    weight: 1250 kg
-    drag coefficient: 0.32
-    frontal area: 2.2 m2
-
-    """
-  stderr = """
-    pulling-force: line 1: tachometer: expected a whole number of rpm from 10 to 1000, but found "9"
-
-    """
-  expect_run("--text", sheet, CommandResult { exit_code: 1, stderr })
+  expect_mistake(
+    "--text",
+    "tachometer: 9\n{hatchback.section()}\n",
+    `line 1: tachometer: expected a whole number of rpm from 10 to 1000, but found "9"`,
+  )
 }
 
 test "marks that are 1,001 rpm apart are refused" with scenarios {
-  sheet = """
-    tachometer: 1001
-    [present]
-    torque: Nm
-    1500 120
-    3000 155
-    4500 160
-    6500 115
-    rev limit: 6400
-    gears: 3.55 1.95 1.30 1.03 0.82
-    final drive: 4.06
-    tire: 195/65R15
-    weight: 1250 kg
-    drag coefficient: 0.32
-    frontal area: 2.2 m2
-
-    """
-  stderr = """
-    pulling-force: line 1: tachometer: expected a whole number of rpm from 10 to 1000, but found "1001"
-
-    """
-  expect_run("", sheet, CommandResult { exit_code: 1, stderr })
+  expect_mistake(
+    "",
+    "tachometer: 1001\n{hatchback.section()}\n",
+    `line 1: tachometer: expected a whole number of rpm from 10 to 1000, but found "1001"`,
+  )
 }
 
 test "marks that aren't a whole number apart are refused" with scenarios {
-  sheet = """
-    tachometer: 250.5
-    [present]
-    torque: Nm
-    1500 120
-    3000 155
-    4500 160
-    6500 115
-    rev limit: 6400
-    gears: 3.55 1.95 1.30 1.03 0.82
-    final drive: 4.06
-    tire: 195/65R15
-    weight: 1250 kg
-    drag coefficient: 0.32
-    frontal area: 2.2 m2
-
-    """
-  stderr = """
-    pulling-force: line 1: tachometer: expected a whole number of rpm from 10 to 1000, but found "250.5"
-
-    """
-  expect_run("--text", sheet, CommandResult { exit_code: 1, stderr })
+  expect_mistake(
+    "--text",
+    "tachometer: 250.5\n{hatchback.section()}\n",
+    `line 1: tachometer: expected a whole number of rpm from 10 to 1000, but found "250.5"`,
+  )
 }
 
 test "a run that stops early gives lower bounds, and no change between them" with scenarios {
@@ -1055,28 +974,11 @@ test "a sheet that's changed on its way through a pipe isn't overwritten" with s
 }
 
 test "a weight with a point between the thousands is refused" with scenarios {
-  sheet = """
-    title: Truck
-    hills: 20%
-    [present]
-    torque: Nm
-    1000 1900
-    1400 2100
-    1900 1700
-    rev limit: 1900
-    gears: 11.7 7.1 4.35 2.7 1.63 1
-    final drive: 2.85
-    tire: 315/80R22.5
-    weight: 40.000 kg
-    drag coefficient: 0.6
-    frontal area: 10 m2
-
-    """
-  stderr = """
-    pulling-force: line 12: weight: put no mark between the thousands, since "40.000" could be read in two ways
-
-    """
-  expect_run("--text", sheet, CommandResult { exit_code: 1, stderr })
+  expect_mistake(
+    "--text",
+    Car { ..hatchback, weight: "40.000 kg" }.section(),
+    `line 11: weight: put no mark between the thousands, since "40.000" could be read in two ways`,
+  )
 }
 
 test "other numbers may have three decimals, and an older quote is replaced" with scenarios {
