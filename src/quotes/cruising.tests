@@ -340,3 +340,97 @@ test "a flat spot that keeps the car from a speed that it could hold" with scena
     """
   expect_run("--text", sheet, CommandResult { stdout })
 }
+
+test "an engine swap, in another unit and with a gear fewer" with scenarios {
+  sheet = """
+    title: Engine swap
+    hills: 7%
+    cruise: 120 180 km/h
+    {hatchback.section()}
+    [proposed]
+    torque: lb-ft
+    1500 140
+    3500 190
+    5500 150
+    rev limit: 5200 rpm
+    gears: 2.9 1.7 1.2 0.9
+    tire: 25 in
+    efficiency: 80%
+    rolling resistance: 0.015
+
+    """
+  proposed = SetupColumn {
+    ..hatchback_setup,
+    torque: "peak 257.6 Nm at 3,500 rpm, measured from 1,500 to 5,500 rpm",
+    rev_limit: "5,200 rpm",
+    gears: "2.9, 1.7, 1.2, 0.9",
+    tire: "25 in, diameter 635 mm",
+    losses: "driveline efficiency 80%, rolling resistance 0.015",
+  }
+
+  stdout = """
+    Engine swap
+
+    Top speed
+    On level ground
+      Present: 185.6 km/h in 5th at 5,167 rpm, where the force runs out
+      Proposed: 170.3 km/h (−15.3) in 4th, at the rev limit
+    On 7% hill
+      Present: 143.1 km/h in 3rd at 6,317 rpm, where the force runs out
+      Proposed: 167.3 km/h (+24.2) in 4th at 5,107 rpm, where the force runs out
+
+    Cruising at 120.0 km/h
+    Top gear
+      Present: 5th at 3,340 rpm
+      Proposed: 4th at 3,663 rpm (+323)
+    Speedometer
+      Present: shows 120.0 km/h
+      Proposed: shows 119.9 km/h
+    On level ground
+      Present: 5th at 3,340 rpm, using 45% of its pull
+      Proposed: 4th at 3,663 rpm, using 29% of its pull
+    On 7% hill
+      Present: 4th at 4,196 rpm, using 84% of its pull
+      Proposed: 4th at 3,663 rpm, using 66% of its pull
+
+    Cruising at 180.0 km/h
+    Top gear
+      Present: 5th at 5,010 rpm
+      Proposed: 4th at 5,495 rpm (+485), above the rev limit
+    Speedometer
+      Present: shows 180.0 km/h
+      Proposed: shows 179.9 km/h
+    On level ground
+      Present: 5th at 5,010 rpm, using 93% of its pull
+      Proposed: Out of reach
+    On 7% hill
+      Present: Out of reach
+      Proposed: Out of reach
+
+    Gearing
+    Peak pull
+      Present: 6,179 N
+      Proposed: 7,642 N (+24%)
+    Final drive to match
+      Present: 4.06
+      Proposed: 3.70
+
+    Shifts
+    1st to 2nd
+      Present: 53.1 km/h, from 6,400 to 3,515 rpm, at the rev limit
+      Proposed: 52.9 km/h, from 5,200 to 3,048 rpm, at the rev limit
+    2nd to 3rd
+      Present: 96.7 km/h, from 6,400 to 4,267 rpm, at the rev limit
+      Proposed: 90.2 km/h, from 5,200 to 3,671 rpm, at the rev limit
+    3rd to 4th
+      Present: 145.0 km/h, from 6,400 to 5,071 rpm, at the rev limit
+      Proposed: 127.8 km/h, from 5,200 to 3,900 rpm, at the rev limit
+    4th to 5th
+      Present: 183.0 km/h, from 6,400 to 5,095 rpm, at the rev limit
+      Proposed: There's no 5th gear
+
+    {setup_section(hatchback_setup, proposed)}
+
+    """
+  expect_run("--text", sheet, CommandResult { stdout })
+}

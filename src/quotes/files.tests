@@ -1,6 +1,6 @@
-// Reading a sheet from a file, and saving over other files.
+// Files that are missing, or already there.
 import server/scenarios { CommandResult, read_file, run_command }
-import ./command { with_files }
+import ./command { expect_run, with_files }
 import ./garage { Car, SetupColumn, hatchback, hatchback_setup, setup_section }
 
 const one_gear = Car { ..hatchback, gears: "1.30" }
@@ -38,5 +38,18 @@ test "other numbers may have three decimals, and an older quote is replaced" wit
   with_files([("quote.txt", one_gear_quote)], () => {
     expect run_command("--text -o quote.txt", input: sheet) == CommandResult {}
     expect read_file("quote.txt") == one_gear_quote.replace("1,250 kg", "1,250.5 kg")
+  })
+}
+
+test "a sheet that's missing is named" with scenarios {
+  stderr = "pulling-force: \"missing.txt\": no such file or folder\n"
+  expect_run("missing.txt --text", "", CommandResult { exit_code: 2, stderr })
+}
+
+test "a chart for a folder that's missing isn't saved anywhere" with scenarios {
+  with_files([("car.txt", "{hatchback.section()}\n")], () => {
+    stderr = "pulling-force: \"nowhere/chart.svg\": no such file or folder\n"
+    expect run_command("car.txt -o nowhere/chart.svg") == CommandResult { exit_code: 3, stderr }
+    expect scenarios.main_host().edit_disk(disk => disk.files.keys()) == ["car.txt"]
   })
 }

@@ -344,3 +344,104 @@ test "one gear gets no section for the tachometer" with scenarios {
     """
   expect_run("--text", sheet, CommandResult { stdout })
 }
+
+test "a diesel with no safe mark keeps its exact shifts" with scenarios {
+  car = Car {
+    ..diesel,
+    readings: ["1100 900", "1400 1100", "1800 950", "2000 0"],
+    rev_limit: "1950",
+    gears: "5.9 3.45 2.2 1.4 1",
+  }
+
+  sheet = """
+    title: Diesel with no safe mark
+    hills: none
+    tachometer: 500
+    {car.section()}
+
+    """
+  present = SetupColumn {
+    ..diesel_setup,
+    torque: "peak 1,100 Nm at 1,400 rpm, measured from 1,100 to 2,000 rpm",
+    rev_limit: "1,950 rpm",
+    gears: "5.9, 3.45, 2.2, 1.4, 1",
+  }
+
+  stdout = """
+    Diesel with no safe mark
+
+    Top speed
+    On level ground
+      Present: 77.7 km/h in 5th, at the rev limit
+
+    Shifts
+    1st to 2nd
+      Present: 12.8 km/h, from 1,889 to 1,105 rpm, as 2nd pulls harder
+    2nd to 3rd
+      Present: 21.6 km/h, from 1,871 to 1,193 rpm, as 3rd pulls harder
+    3rd to 4th
+      Present: 33.9 km/h, from 1,872 to 1,191 rpm, as 4th pulls harder
+    4th to 5th
+      Present: 52.4 km/h, from 1,843 to 1,316 rpm, as 5th pulls harder
+
+    By the tachometer
+    1st to 2nd
+      Present: Shift at 1,889 rpm (12.8 km/h), dropping to 1,105 rpm
+    2nd to 3rd
+      Present: Shift at 1,871 rpm (21.6 km/h), dropping to 1,193 rpm
+    3rd to 4th
+      Present: Shift at 1,872 rpm (33.9 km/h), dropping to 1,191 rpm
+    4th to 5th
+      Present: Shift at 1,843 rpm (52.4 km/h), dropping to 1,316 rpm
+
+    {setup_section(present)}
+
+    """
+  expect_run("--text", sheet, CommandResult { stdout })
+}
+
+test "the tachometer leaves out that a gear catches up again later" with scenarios {
+  car = Car {
+    ..hatchback,
+    readings: ["1500 120", "3000 155", "3500 90", "4000 158", "4500 160", "6500 115"],
+  }
+
+  sheet = """
+    title: A dip at 3,500 rpm
+    hills: none
+    tachometer: 250
+    {car.section()}
+
+    """
+  stdout = """
+    A dip at 3,500 rpm
+
+    Top speed
+    On level ground
+      Present: 185.6 km/h in 5th at 5,167 rpm, where the force runs out
+
+    Shifts
+    1st to 2nd
+      Present: 53.1 km/h, from 6,400 to 3,515 rpm, at the rev limit
+    2nd to 3rd
+      Present: 52.6 km/h, from 3,479 to 2,319 rpm, as 3rd pulls harder (but 2nd catches up again later)
+    3rd to 4th
+      Present: 74.8 km/h, from 3,303 to 2,617 rpm, as 4th pulls harder (but 3rd catches up again later)
+    4th to 5th
+      Present: 94.3 km/h, from 3,297 to 2,625 rpm, as 5th pulls harder (but 4th catches up again later)
+
+    By the tachometer
+    1st to 2nd
+      Present: Shift at 6,250 rpm (51.9 km/h), dropping to 3,433 rpm
+    2nd to 3rd
+      Present: Shift at 3,500 rpm (52.9 km/h), dropping to 2,333 rpm
+    3rd to 4th
+      Present: Shift at 3,250 rpm (73.6 km/h), dropping to 2,575 rpm
+    4th to 5th
+      Present: Shift at 3,250 rpm (93.0 km/h), dropping to 2,587 rpm
+
+    {setup_section(hatchback_setup)}
+
+    """
+  expect_run("--text", sheet, CommandResult { stdout })
+}

@@ -216,3 +216,60 @@ test "a spike that only a gear out of reach can use" with scenarios {
     """
   expect_run("--text", sheet, CommandResult { stdout, stderr })
 }
+
+test "a shift above a lower bound still says that it's above the top speed" with scenarios {
+  car = Car {
+    ..hatchback,
+    readings: ["1500 120", "3000 155", "4500 160"],
+    gears: "3.55 1.95 1.30 0.82 0.58 0.50",
+  }
+
+  sheet = """
+    title: A short run, and tall overdrives
+    hills: none
+    tachometer: 500
+    {car.section()}
+
+    """
+  present = SetupColumn {
+    ..hatchback_setup,
+    torque: "peak 160 Nm at 4,500 rpm, measured from 1,500 to 4,500 rpm",
+    gears: "3.55, 1.95, 1.3, 0.82, 0.58, 0.5",
+  }
+
+  stdout = """
+    A short run, and tall overdrives
+
+    Top speed
+    On level ground
+      Present: At least 161.7 km/h in 4th, but the readings stop short of the rev limit
+
+    Shifts
+    1st to 2nd
+      Present: 37.3 km/h, from 4,500 to 2,472 rpm, at the last reading
+    2nd to 3rd
+      Present: 68.0 km/h, from 4,500 to 3,000 rpm, at the last reading
+    3rd to 4th
+      Present: 102.0 km/h, from 4,500 to 2,838 rpm, at the last reading
+    4th to 5th
+      Present: 161.7 km/h, from 4,500 to 3,183 rpm, at the last reading
+    5th to 6th
+      Present: 228.6 km/h, from 4,500 to 3,879 rpm, at the last reading (above the top speed)
+
+    By the tachometer
+    1st to 2nd
+      Present: Shift at 4,500 rpm (37.3 km/h), dropping to 2,472 rpm
+    2nd to 3rd
+      Present: Shift at 4,500 rpm (68.0 km/h), dropping to 3,000 rpm
+    3rd to 4th
+      Present: Shift at 4,500 rpm (102.0 km/h), dropping to 2,838 rpm
+    4th to 5th
+      Present: Shift at 4,500 rpm (161.7 km/h), dropping to 3,183 rpm
+    5th to 6th
+      Present: Shift at 4,500 rpm (228.6 km/h), dropping to 3,879 rpm (above the top speed)
+
+    {setup_section(present)}
+
+    """
+  expect_run("--text", sheet, CommandResult { stdout })
+}
