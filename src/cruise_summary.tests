@@ -1,32 +1,34 @@
 import ./samples { simple_sheet }
+import ./summarized { cells_of, titles_of }
 
-// The cells of every row with this label, for `simple_sheet` with these lines above and below it.
-fn cells_of(label: Str, heading: Str, changes: Str) -> List<Text> {
-  job = sheet.read("{heading}\n{simple_sheet}\n[proposed]\n{changes}")
-  sections(job, layers.of_job(job))
-    .flat_map(section => section.rows.filter(row => row.label == label))
-    .map(row => row.cells.map(cell => cell.text).join(" | "))
+// For `simple_sheet`, with these lines above it and below [proposed].
+fn cruising_cells(label: Str, heading: Str, changes: Str) -> List<Text> {
+  cells_of("{heading}\n{simple_sheet}\n[proposed]\n{changes}", "Cruising at", label)
+}
+
+fn gearing_cells(label: Str, changes: Str) -> List<Text> {
+  cells_of("cruise: 1 mph\n{simple_sheet}\n[proposed]\n{changes}", "Gearing", label)
 }
 
 test "the top gear is the tallest, and the later of two that are equal" {
-  expect cells_of("Top gear", "cruise: 120 km/h", "gears: 0.5 2 0.5 1")
+  expect cruising_cells("Top gear", "cruise: 120 km/h", "gears: 0.5 2 0.5 1")
     == ["2nd at 4,000 rpm | 3rd at 2,000 rpm (−2,000)"]
 }
 
 test "the change in rpm is between the printed figures" {
   // These are 3,333.3 and 3,333.7 rpm, and then 3,366.7 and 3,367.003.
-  expect cells_of("Top gear", "cruise: 100 101 km/h", "gears: 1.0001") == [
+  expect cruising_cells("Top gear", "cruise: 100 101 km/h", "gears: 1.0001") == [
     "2nd at 3,333 rpm | 1st at 3,334 rpm (+1)",
     "2nd at 3,367 rpm | 1st at 3,367 rpm (no change)",
   ]
 }
 
 test "the unrounded rpm says whether the top gear is off the curve" {
-  expect cells_of("Top gear", "cruise: 30 km/h", "gears: 0.9999")
+  expect cruising_cells("Top gear", "cruise: 30 km/h", "gears: 0.9999")
     == ["2nd at 1,000 rpm | 1st at 1,000 rpm (no change), below the first reading"]
-  expect cells_of("Top gear", "cruise: 180 km/h", "final drive: 4.0001")
+  expect cruising_cells("Top gear", "cruise: 180 km/h", "final drive: 4.0001")
     == ["2nd at 6,000 rpm | 2nd at 6,000 rpm (no change), above the rev limit"]
-  expect cells_of("Top gear", "cruise: 210 km/h", "torque: Nm\n1000 200\n5000 200") == [
+  expect cruising_cells("Top gear", "cruise: 210 km/h", "torque: Nm\n1000 200\n5000 200") == [
     "2nd at 7,000 rpm, above the rev limit | 2nd at 7,000 rpm (no change), above the last reading",
   ]
 }
@@ -34,23 +36,23 @@ test "the unrounded rpm says whether the top gear is off the curve" {
 test "tires affect both kinds of speedometer, and the final drive only the gearbox's" {
   (kind, shown) = each(("", 50), ("speedometer: wheels", 50), ("speedometer: gearbox", 75))
   changes = "tire: 1273.2396 mm\nfinal drive: 6\ngears: 2"
-  expect cells_of("Speedometer", "cruise: 100 km/h\n{kind}", changes)
+  expect cruising_cells("Speedometer", "cruise: 100 km/h\n{kind}", changes)
     == ["shows 100.0 km/h | shows {shown}.0 km/h"]
 }
 
 test "each grade gets the tallest gear that holds the speed, with its share rounded up" {
   // 2nd pulls 2,262 N and 1st 6,786. At 60 km/h, the grades take 200 N and 3,014.
   heading = "hills: 30%\ncruise: 60 km/h"
-  expect cells_of("On level ground", heading, "gears: 1 3 1 0.4")
+  expect cruising_cells("On level ground", heading, "gears: 1 3 1 0.4")
     == ["2nd at 2,000 rpm, using 9% of its pull | 3rd at 2,000 rpm, using 9% of its pull"]
-  expect cells_of("On 30% hill", heading, "gears: 1 3 2")
+  expect cruising_cells("On 30% hill", heading, "gears: 1 3 2")
     == ["1st at 6,000 rpm, using 45% of its pull | 3rd at 4,000 rpm, using 67% of its pull"]
 }
 
 test "the top speed itself is held, and the next is out of reach" {
   // The last kilogram takes the top speed from 180.00 to 179.99 km/h.
   cells = ["13696", "13697"].flat_map(
-    weight => cells_of("On level ground", "cruise: 180 km/h", "weight: {weight} kg")
+    weight => cruising_cells("On level ground", "cruise: 180 km/h", "weight: {weight} kg")
   )
   expect cells == [
     "2nd at 6,000 rpm, using 45% of its pull | 2nd at 6,000 rpm, using 100% of its pull",
@@ -59,7 +61,7 @@ test "the top speed itself is held, and the next is out of reach" {
 }
 
 test "a speed that takes a slipping clutch isn't held" {
-  expect cells_of("On level ground", "cruise: 9 25 km/h", "gears: 9 1") == [
+  expect cruising_cells("On level ground", "cruise: 9 25 km/h", "gears: 9 1") == [
     "No gear holds it | 1st at 2,700 rpm, using 1% of its pull",
     "1st at 2,500 rpm, using 2% of its pull | No gear holds it",
   ]
@@ -67,22 +69,18 @@ test "a speed that takes a slipping clutch isn't held" {
 
 test "a speed that a gear could hold is out of reach if the car can't get to it" {
   weak_start = "torque: Nm\n3000 20\n4000 200\n6000 200"
-  expect cells_of("On level ground", "cruise: 150 km/h", weak_start)
+  expect cruising_cells("On level ground", "cruise: 150 km/h", weak_start)
     == ["2nd at 5,000 rpm, using 33% of its pull | Out of reach"]
-  expect cells_of("On 100% hill", "hills: 100%\ncruise: 20 km/h", "")
+  expect cruising_cells("On 100% hill", "hills: 100%\ncruise: 20 km/h", "")
     == ["Out of reach | Out of reach"]
 }
 
-fn titles_of(text: Str) -> List<Text> {
-  job = sheet.read(text)
-  sections(job, layers.of_job(job)).map(section => section.title)
-}
-
 test "gearing takes both a cruising speed and a proposal" {
-  expect titles_of("{simple_sheet}\n[proposed]").is_empty()
-  expect titles_of("cruise: 60 mph\n{simple_sheet}") == ["Cruising at 96.6 km/h"]
+  expect titles_of("{simple_sheet}\n[proposed]") == ["Top speed", "Shifts", "Setup"]
+  expect titles_of("cruise: 60 mph\n{simple_sheet}")
+    == ["Top speed", "Cruising at 96.6 km/h", "Shifts", "Setup"]
   expect titles_of("units: us\ncruise: 100 50 km/h\n{simple_sheet}\n[proposed]")
-    == ["Cruising at 31.1 mph", "Cruising at 62.1 mph", "Gearing"]
+    == ["Top speed", "Cruising at 31.1 mph", "Cruising at 62.1 mph", "Gearing", "Shifts", "Setup"]
 }
 
 test "peak pull is on the curves, and its change is in the unrounded force" {
@@ -95,14 +93,14 @@ test "peak pull is on the curves, and its change is in the unrounded force" {
     ("torque: Nm\n1000 0\n11000 200", "3,393 N (−50%)"),
     ("torque: Nm\n1000 0\n7000 0", "0 N (−100%)"),
   )
-  expect cells_of("Peak pull", "cruise: 1 mph", changes) == ["6,786 N | {wanted}"]
+  expect gearing_cells("Peak pull", changes) == ["6,786 N | {wanted}"]
 }
 
 test "a change from no force is left out, and one from almost none is given in full" {
   (torque, wanted) = each(("0", "1,526 lbf"), ("0.000001", "1,526 lbf (+19,999,999,900%)"))
   present = simple_sheet.replace(" 200", " {torque}")
-  job = sheet.read("units: us\ncruise: 1 mph\n{present}\n[proposed]\ntorque: Nm\n0 200\n7000 200")
-  expect gearing(job, layers.of_job(job)).rows[0].cells.map(cell => cell.text) == ["0 lbf", wanted]
+  text = "units: us\ncruise: 1 mph\n{present}\n[proposed]\ntorque: Nm\n0 200\n7000 200"
+  expect cells_of(text, "Gearing", "Peak pull") == ["0 lbf | {wanted}"]
 }
 
 test "the final drive to match makes up for the tires and the top gear alone" {
@@ -112,5 +110,5 @@ test "the final drive to match makes up for the tires and the top gear alone" {
     ("gears: 3 0.6 1", "6.67"),
     ("gears: 6.4", "0.63"),
   )
-  expect cells_of("Final drive to match", "cruise: 1 mph", changes) == ["4.00 | {wanted}"]
+  expect gearing_cells("Final drive to match", changes) == ["4.00 | {wanted}"]
 }

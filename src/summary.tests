@@ -1,15 +1,8 @@
 import ./samples { simple_sheet }
-
-fn rows_of(text: Str, title: Str) -> List<Text> {
-  job = sheet.read(text)
-  section = sections(job, layers.of_job(job))
-      .first_where(each_section => each_section.title == title)
-    else return []
-  section.rows.map(row => "{row.label} | {row.cells.map(cell => cell.text).join(" | ")}")
-}
+import ./summarized { lines_of, titles_of }
 
 test "top speeds say what sets them, and how the proposal compares" {
-  expect rows_of("hills: 30% 100%\n{simple_sheet}\n[proposed]\ngears: 3 1 0.5", "Top speed") == [
+  expect lines_of("hills: 30% 100%\n{simple_sheet}\n[proposed]\ngears: 3 1 0.5", "Top speed") == [
     "On level ground | 180.0 km/h in 2nd, at the rev limit | 190.9 km/h (+10.9) in 3rd at 3,181 rpm, where the force runs out",
     "On 30% hill | 60.0 km/h in 1st, at the rev limit | 60.0 km/h (no change) in 1st, at the rev limit",
     "On 100% hill | No gear can hold any speed | No gear can hold any speed",
@@ -18,9 +11,9 @@ test "top speeds say what sets them, and how the proposal compares" {
 
 test "a limit that comes from the measurements isn't called the rev limit" {
   text = "units: us\nhills: none\n{simple_sheet}\n[proposed]\ntorque: Nm\n1000 200\n5000 200"
-  expect rows_of(text, "Top speed")[0]
+  expect lines_of(text, "Top speed")[0]
     .ends_with("| At least 93.2 mph in 2nd, but the readings stop short of the rev limit")
-  expect rows_of(text, "Shifts")[0]
+  expect lines_of(text, "Shifts")[0]
     .ends_with("| 31.1 mph, from 5,000 to 1,667 rpm, at the last reading")
 }
 
@@ -39,24 +32,24 @@ test "a top speed at the last reading is a lower bound only if the car could go 
     .replace("7000 200", "6000 200")
     .replace("3 1.0", ratio)
     .replace("1000 kg", "{kilograms} kg")
-  expect rows_of("hills: none\n{text}", "Top speed") == ["On level ground | {wanted}"]
+  expect lines_of("hills: none\n{text}", "Top speed") == ["On level ground | {wanted}"]
 }
 
 test "each pair has a row, with its shift or its warning" {
-  expect rows_of("{simple_sheet}\n[proposed]\ngears: 7 1 1", "Shifts") == [
+  expect lines_of("{simple_sheet}\n[proposed]\ngears: 7 1 1", "Shifts") == [
     "1st to 2nd | 60.0 km/h, from 6,000 to 2,000 rpm, at the rev limit | Warning: even from the rev limit, 2nd drops the engine to 857 rpm, below the first reading at 1,000",
     "2nd to 3rd | There's no 3rd gear | Warning: 3rd is no taller than 2nd, so check the ratios and their order",
   ]
 
-  expect rows_of(simple_sheet.replace("3 1.0", "1"), "Shifts").is_empty()
+  expect lines_of(simple_sheet.replace("3 1.0", "1"), "Shifts").is_empty()
 }
 
 test "a shift says if it can't be reached, or its lead doesn't last" {
-  tall = rows_of(simple_sheet.replace("3 1.0", "1 0.4 0.3"), "Shifts")
+  tall = lines_of(simple_sheet.replace("3 1.0", "1 0.4 0.3"), "Shifts")
   expect tall.map(row => row.ends_with("(above the top speed)")) == [false, true]
 
   dipped = simple_sheet.replace("7000 200", "4000 200\n4100 0\n4200 200\n7000 200")
-  expect rows_of(dipped, "Shifts") == [
+  expect lines_of(dipped, "Shifts") == [
     "1st to 2nd | 40.7 km/h, from 4,067 to 1,356 rpm, as 2nd pulls harder (but 1st catches up again later)",
   ]
 }
@@ -67,7 +60,7 @@ test "a tie isn't a lead, whatever the torque's unit" {
     .replace("1000 200\n  7000 200", "1000 220\n3000 220\n4000 110\n6000 110")
     .replace("3 1.0", "2 1")
     .replace("Nm", each("Nm", "lb-ft"))
-  expect rows_of(text, "Shifts")
+  expect lines_of(text, "Shifts")
     == ["1st to 2nd | 90.0 km/h, from 6,000 to 3,000 rpm, at the rev limit"]
 }
 
@@ -76,8 +69,9 @@ test "a shift that the car only just misses is above the top speed" {
   shift = "1st to 2nd | 180.0 km/h, from 6,000 to 3,000 rpm, at the rev limit"
 
   // The last kilogram takes the top speed from 180.00 to 179.99 km/h.
-  expect rows_of(text.replace("1000 kg", "13696 kg"), "Shifts") == [shift]
-  expect rows_of(text.replace("1000 kg", "13697 kg"), "Shifts") == ["{shift} (above the top speed)"]
+  expect lines_of(text.replace("1000 kg", "13696 kg"), "Shifts") == [shift]
+  expect lines_of(text.replace("1000 kg", "13697 kg"), "Shifts")
+    == ["{shift} (above the top speed)"]
 }
 
 test "a speed that's held but can't be reached isn't called no speed" {
@@ -85,38 +79,33 @@ test "a speed that's held but can't be reached isn't called no speed" {
   text = simple_sheet
     .replace("1000 200\n  7000 200", "1000 0\n3001 0\n3002 200\n3003 0\n7000 0")
     .replace("3 1.0", "10 1")
-  expect rows_of("hills: 100%\n{text.replace("1000 kg", "4000 kg")}", "Top speed")
+  expect lines_of("hills: 100%\n{text.replace("1000 kg", "4000 kg")}", "Top speed")
     == ["On level ground | Out of reach", "On 100% hill | No gear can hold any speed"]
 }
 
 test "the tachometer has the same rows, with the figures for shifting at the mark" {
   text = "tachometer: 700\n{simple_sheet}\n[proposed]\ngears: 2 1 1"
-  expect rows_of(text, "By the tachometer") == [
+  expect lines_of(text, "By the tachometer") == [
     "1st to 2nd | Shift at 5,600 rpm (56.0 km/h), dropping to 1,867 rpm | Shift at 5,600 rpm (84.0 km/h), dropping to 2,800 rpm",
     "2nd to 3rd | There's no 3rd gear | No shift",
   ]
 
-  expect rows_of("units: us\n{text}", "By the tachometer")[0].contains("5,600 rpm (34.8 mph)")
+  expect lines_of("units: us\n{text}", "By the tachometer")[0].contains("5,600 rpm (34.8 mph)")
 }
 
 test "a shift with no safe mark keeps its exact figures" {
   // The mark at 5,600 rpm would drop the engine to 966, and the one at 6,300 is past the limit.
-  expect rows_of("tachometer: 700\n{simple_sheet.replace("3 1.0", "5.8 1")}", "By the tachometer")
+  expect lines_of("tachometer: 700\n{simple_sheet.replace("3 1.0", "5.8 1")}", "By the tachometer")
     == ["1st to 2nd | Shift at 6,000 rpm (31.0 km/h), dropping to 1,034 rpm"]
 }
 
 test "a shift by the tachometer is above the top speed by its own road speed" {
   // The top speed is 179.99 km/h, and the exact shift is at 180.
   text = simple_sheet.replace("3 1.0", "1 0.5").replace("1000 kg", "13697 kg")
-  expect rows_of("tachometer: 1000\n{text}", "By the tachometer")
+  expect lines_of("tachometer: 1000\n{text}", "By the tachometer")
     == ["1st to 2nd | Shift at 6,000 rpm (180.0 km/h), dropping to 3,000 rpm (above the top speed)"]
-  expect rows_of("tachometer: 700\n{text}", "By the tachometer")
+  expect lines_of("tachometer: 700\n{text}", "By the tachometer")
     == ["1st to 2nd | Shift at 5,600 rpm (168.0 km/h), dropping to 2,800 rpm"]
-}
-
-fn titles_of(text: Str) -> List<Text> {
-  job = sheet.read(text)
-  sections(job, layers.of_job(job)).map(section => section.title)
 }
 
 test "the tachometer's section follows the shifts, and is left out with them" {
