@@ -7,7 +7,7 @@ import ./plot
 import ./sheet { Job }
 import ./summary
 import ./summary_table
-import ./words { wrap }
+import ./wrapping { wrap }
 
 const style: Html = embed "style.html"
 

@@ -4,10 +4,10 @@ import ./engine { Revs }
 import ./layers { Layer }
 import ./setup { Setup, Speed, km_per_hour }
 import ./sheet { Job }
-import ./summary { Cell, Row, Section, limit_name, limit_words, rpm_text }
+import ./summary { Cell, Row, Section }
 import ./top_speed { is_attainable, is_held }
 import ./units { Units }
-import ./words { gear_name, grade_label }
+import ./words { gear_name, grade_label, limit_name, limit_words, rpm_text }
 
 pub fn sections(job: Job, layers: [Layer]) -> List<Section> {
   var all = job.cruise.map(speed => section_for(job, layers, speed))

@@ -1,6 +1,6 @@
 // Puts the results into words, as rows with a cell for each setup.
 import ./cruise_summary
-import ./engine { Engine, Revs, Rpm }
+import ./engine { Rpm }
 import ./inputs
 import ./layers { Layer }
 import ./setup { Setup, Speed, km_per_hour }
@@ -9,7 +9,7 @@ import ./shifts { Shift, Warning }
 import ./tachometer { Spacing }
 import ./top_speed { TopSpeed, is_attainable, is_held }
 import ./units { Units }
-import ./words { gear_name, grade_label, pair_name }
+import ./words { gear_name, grade_label, limit_name, limit_words, pair_name, rpm_text }
 
 pub data Cell { text: Text, style: Style = :plain }
 pub type Style = plain | changed | alert
@@ -252,20 +252,3 @@ fn explain_warning(car: Setup, position: Size, warning: Warning) -> Text {
     }
   }
 }
-
-pub spec fn limit_words(engine: Engine) -> [u8] {
-  last = engine.readings[engine.readings.size - 1]
-  if last.rpm < engine.rev_limit { "the last reading" } else { "the rev limit" }
-}
-
-pub fn limit_name(car: Setup) -> Str {
-  claim result == limit_words(car.engine)
-
-  if car.engine.highest_rpm() == car.engine.rev_limit {
-    "the rev limit"
-  } else {
-    "the last reading"
-  }
-}
-
-pub fn rpm_text(revs: Revs) -> Text { "{revs.rpm().to_fixed(0).with_commas()} rpm" }

@@ -3,7 +3,7 @@ import markup
 import ./frame { left, right }
 import ./layers { Layer }
 import ./summary { Row, Section }
-import ./words { wrap }
+import ./wrapping { wrap }
 
 const min_label_width = 150.0
 const line_height = 17.0
