@@ -7,7 +7,9 @@ import ./sheet { Job }
 import ./summary { Cell, Row, Section }
 import ./top_speed { is_attainable, is_held }
 import ./units { Units }
-import ./words { gear_name, grade_label, limit_name, limit_words, rpm_text }
+import ./words {
+  change_text, gear_name, grade_label, limit_name, limit_words, rpm_text, whole_text,
+}
 
 pub fn sections(job: Job, layers: [Layer]) -> List<Section> {
   var all = job.cruise.map(speed => section_for(job, layers, speed))
@@ -56,7 +58,7 @@ fn explain_top_gear(present: Setup, layer: Layer, speed: Speed) -> Text {
   if layer.role is :proposed {
     // It's the difference between the figures as they're printed, so that the row adds up.
     change = revs.rpm().round() - top_gear_revs(present, speed).rpm().round()
-    text.add(" ({whole_change(change)})")
+    text.add(" ({change_text(change, whole_text)})")
   }
 
   text + off_curve_remark(layer.setup, revs)
@@ -113,15 +115,10 @@ fn explain_gear(car: Setup, grade: F64, speed: Speed, gear: Size) -> Text {
 
 fn explain_peak_pull(units: Units, present: Layer, layer: Layer) -> Text {
   (before, peak) = (peak_pull(present), peak_pull(layer))
-  text = "{units.force(peak).to_fixed(0).with_commas()} {units.force_name}"
+  text = "{whole_text(units.force(peak))} {units.force_name}"
   if layer.role is :present or before == 0.0 { return text }
 
   // A change such as 4.00 to 4.10 is exactly halfway, and the floats' error mustn't decide it.
   percent = ((peak / before - 1.0) * 100.0).round_to(10).round()
-  "{text} ({whole_change(percent, "%")})"
-}
-
-fn whole_change(change: F64, suffix: Str = "") -> Text {
-  if change == 0.0 { return "no change" }
-  "{if change > 0.0 { "+" } else { "−" }}{change.abs().to_fixed(0).with_commas()}{suffix}"
+  "{text} ({change_text(percent, size => "{whole_text(size)}%")})"
 }

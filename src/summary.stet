@@ -9,7 +9,7 @@ import ./shifts { Shift, Warning }
 import ./tachometer { Spacing }
 import ./top_speed { TopSpeed, is_attainable, is_held }
 import ./units { Units }
-import ./words { gear_name, grade_label, limit_name, limit_words, pair_name, rpm_text }
+import ./words { change_text, gear_name, grade_label, limit_name, limit_words, pair_name, rpm_text }
 
 pub data Cell { text: Text, style: Style = :plain }
 pub type Style = plain | changed | alert
@@ -118,8 +118,7 @@ fn explain_top_speed(units: Units, layer: Layer, hill: Size, compared: TopSpeed?
 fn change_in_speed(units: Units, before: TopSpeed, after: TopSpeed) -> Text {
   change =
     units.shown_speed(km_per_hour(after.speed)) - units.shown_speed(km_per_hour(before.speed))
-  if change == 0.0 { return "no change" }
-  "{if change > 0.0 { "+" } else { "−" }}{change.abs().to_fixed(1)}"
+  change_text(change, size => size.to_fixed(1))
 }
 
 // A row for each neighboring pair of gears that either setup has.

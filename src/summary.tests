@@ -9,6 +9,12 @@ test "top speeds say what sets them, and how the proposal compares" {
   ]
 }
 
+test "a change in top speed has no comma, as the speeds have none" {
+  rocket = "final drive: 0.5\ntorque: Nm\n1000 50000\n7000 50000"
+  expect lines_of("hills: none\n{simple_sheet}\n[proposed]\n{rocket}", "Top speed")[0]
+    .ends_with("| 1440.0 km/h (+1260.0) in 2nd, at the rev limit")
+}
+
 test "a limit that comes from the measurements isn't called the rev limit" {
   text = "units: us\nhills: none\n{simple_sheet}\n[proposed]\ntorque: Nm\n1000 200\n5000 200"
   expect lines_of(text, "Top speed")[0]

@@ -40,9 +40,20 @@ pub fn limit_name(car: Setup) -> Str {
   }
 }
 
-pub fn rpm_text(revs: Revs) -> Text { "{revs.rpm().to_fixed(0).with_commas()} rpm" }
+pub fn whole_text(value: F64) -> Text { value.to_fixed(0).with_commas() }
+
+pub fn rpm_text(revs: Revs) -> Text { "{whole_text(revs.rpm())} rpm" }
+
+// `change` has been rounded already, and `size_text` writes it without its sign.
+pub fn change_text(change: F64, size_text: fn(F64) -> Text) -> Text {
+  if change == 0.0 { return "no change" }
+  "{if change > 0.0 { "+" } else { "−" }}{size_text(change.abs())}"
+}
 
 expect [0, 1, 2, 3, 10, 11, 12, 20].map(position => gear_name(position)).join(" ")
   == "1st 2nd 3rd 4th 11th 12th 13th 21st"
 
 expect [0.0, 0.07, 0.125].map(grade_name) == ["level ground", "7% hill", "12.5% hill"]
+
+expect [1200.0, -3.0, 0.0].map(change => change_text(change, whole_text))
+  == ["+1,200", "−3", "no change"]
