@@ -4,7 +4,7 @@ import ./engine { Revs }
 import ./layers { Layer }
 import ./setup { Setup, Speed, km_per_hour }
 import ./sheet { Job }
-import ./summary { Cell, Row, Section }
+import ./summary_rows { Row, Section, row_of }
 import ./top_speed { is_attainable, is_held }
 import ./units { Units }
 import ./words {
@@ -41,10 +41,6 @@ fn gearing(job: Job, layers: [Layer]) -> Section {
   ]
 
   Section { title: "Gearing", rows }
-}
-
-fn row_of(label: Str, layers: [Layer], explain: fn(Layer) -> Text) -> Row {
-  Row { label, cells: layers.map(layer => Cell { text: explain(layer) }) }
 }
 
 fn explain_top_gear(present: Setup, layer: Layer, speed: Speed) -> Text {

@@ -4,7 +4,7 @@ import ./layers { Layer }
 import ./quantities { Unit, area_units, length_units, torque_units, weight_units }
 import ./setup { Setup }
 import ./shifts { Ratio, ratio_scale }
-import ./summary { Cell, Row, Section }
+import ./summary_rows { Cell, Row, Section }
 import ./units { Units }
 
 table Input   | label: Str {

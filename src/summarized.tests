@@ -1,7 +1,8 @@
 // Reads parts of a sheet's table, before it's drawn or written out.
 import ./layers
 import ./sheet
-import ./summary { Row, Section }
+import ./summary
+import ./summary_rows { Row, Section }
 
 fn sections_of(text: Str) -> List<Section> {
   job = sheet.read(text)

@@ -6,15 +6,11 @@ import ./layers { Layer }
 import ./setup { Setup, Speed, km_per_hour }
 import ./sheet { Job }
 import ./shifts { Shift, Warning }
+import ./summary_rows { Cell, Row, Section, row_of }
 import ./tachometer { Spacing }
 import ./top_speed { TopSpeed, is_attainable, is_held }
 import ./units { Units }
 import ./words { change_text, gear_name, grade_label, limit_name, limit_words, pair_name, rpm_text }
-
-pub data Cell { text: Text, style: Style = :plain }
-pub type Style = plain | changed | alert
-pub data Row { label: Text, cells: List<Cell> }
-pub data Section { title: Text, rows: List<Row> }
 
 // The whole table, for the chart and the text alike.
 pub fn sections(job: Job, layers: [Layer]) -> List<Section> {
@@ -49,13 +45,11 @@ pub fn warnings(layers: [Layer]) -> List<Text> {
 fn top_speed_rows(job: Job, layers: [Layer]) -> List<Row> {
   var rows = List<Row>()
   for i, grade in job.grades() {
-    cells = layers.map(layer => {
+    rows.push(row_of(grade_label(grade), layers, layer => {
       is_compared = layer.role is :proposed and not layers[0].has_lower_bound(i)
       compared = if is_compared { layers[0].top_speeds[i] } else { none }
-      Cell { text: explain_top_speed(job.units, layer, i, compared) }
-    })
-
-    rows.push(Row { label: grade_label(grade), cells })
+      explain_top_speed(job.units, layer, i, compared)
+    }))
   }
 
   rows

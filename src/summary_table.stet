@@ -2,7 +2,7 @@
 import markup
 import ./frame { left, right }
 import ./layers { Layer }
-import ./summary { Row, Section }
+import ./summary_rows { Row, Section }
 import ./wrapping { wrap }
 
 const min_label_width = 150.0
