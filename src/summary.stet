@@ -3,18 +3,18 @@ import ./cruise_summary
 import ./engine { Rpm }
 import ./inputs
 import ./layers { Layer }
-import ./setup { Setup, Speed, km_per_hour }
+import ./setup { Setup }
 import ./sheet { Job }
 import ./shifts { Shift, Warning }
-import ./summary_rows { Cell, Row, Section, row_of }
+import ./summary_rows { Cell, Row, Section }
 import ./tachometer { Spacing }
-import ./top_speed { TopSpeed, is_attainable, is_held }
+import ./top_speed_summary
 import ./units { Units }
-import ./words { change_text, gear_name, grade_label, limit_name, limit_words, pair_name, rpm_text }
+import ./words { gear_name, limit_name, limit_words, pair_name, rpm_text }
 
 // The whole table, for the chart and the text alike.
 pub fn sections(job: Job, layers: [Layer]) -> List<Section> {
-  var all: List<Section> = [Section { title: "Top speed", rows: top_speed_rows(job, layers) }]
+  var all: List<Section> = [top_speed_summary.section(job, layers)]
   all += cruise_summary.sections(job, layers)
   all.push(Section { title: "Shifts", rows: shift_rows(job.units, layers) })
   if job.tachometer is some(spacing) {
@@ -40,79 +40,6 @@ pub fn warnings(layers: [Layer]) -> List<Text> {
   }
 
   lines
-}
-
-fn top_speed_rows(job: Job, layers: [Layer]) -> List<Row> {
-  var rows = List<Row>()
-  for i, grade in job.grades() {
-    rows.push(row_of(grade_label(grade), layers, layer => {
-      is_compared = layer.role is :proposed and not layers[0].has_lower_bound(i)
-      compared = if is_compared { layers[0].top_speeds[i] } else { none }
-      explain_top_speed(job.units, layer, i, compared)
-    }))
-  }
-
-  rows
-}
-
-// `hill` is a position in the layer's grades.
-fn explain_top_speed(units: Units, layer: Layer, hill: Size, compared: TopSpeed?) -> Text {
-  require hill < layer.grades.size
-
-  claim match layer.top_speeds[hill] {
-    none => if any speed: Speed { is_held(layer.setup, layer.grades[hill], speed) } {
-      result == "Out of reach"
-        and every speed: Speed { not is_attainable(layer.setup, layer.grades[hill], speed) }
-    } else {
-      result == "No gear can hold any speed"
-    }
-    some(top) => if layer.has_lower_bound(hill) {
-      result
-        == "At least "
-          + units.speed_text(km_per_hour(top.speed))
-          + " in "
-          + gear_name(top.gear)
-          + ", but the readings stop short of the rev limit"
-    } else {
-      result.starts_with(units.speed_text(km_per_hour(top.speed)))
-    }
-  }
-
-  // What's said to stop the car is what happens one unit of speed higher, in the same gear.
-  claim if layer.top_speeds[hill] is some(top) and not layer.has_lower_bound(hill) {
-    engine = layer.setup.engine
-    faster = layer.setup.revs(layer.setup.gears[top.gear], top.speed + 1)
-    if faster.turns > engine.highest_rpm() * faster.minutes {
-      result.ends_with(", at " + limit_words(engine))
-    } else {
-      result.ends_with(", where the force runs out")
-        and engine.covers(faster)
-        and not is_held(layer.setup, layer.grades[hill], top.speed + 1)
-    }
-  }
-
-  car = layer.setup
-  top = layer.top_speeds[hill] else {
-    if top_speed.is_any_speed_held(car, layer.grades[hill]) { return "Out of reach" }
-    return "No gear can hold any speed"
-  }
-
-  var text = units.speed_text(km_per_hour(top.speed))
-  if layer.has_lower_bound(hill) {
-    return "At least {text} in {gear_name(top.gear)}, but the readings stop short of the rev limit"
-  }
-
-  if compared is some(before) { text.add(" ({change_in_speed(units, before, top)})") }
-  text.add(" in {gear_name(top.gear)}")
-  if top.is_at_limit(car) { return "{text}, at {limit_name(car)}" }
-  "{text} at {rpm_text(car.revs(car.gears[top.gear], top.speed))}, where the force runs out"
-}
-
-// It's the difference between the figures as they're printed, so that the row adds up.
-fn change_in_speed(units: Units, before: TopSpeed, after: TopSpeed) -> Text {
-  change =
-    units.shown_speed(km_per_hour(after.speed)) - units.shown_speed(km_per_hour(before.speed))
-  change_text(change, size => size.to_fixed(1))
 }
 
 // A row for each neighboring pair of gears that either setup has.
