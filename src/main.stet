@@ -9,7 +9,7 @@ import ./layers
 import ./plain_text
 import ./sections { Mistake }
 import ./sheet
-import ./summary
+import ./shift_summary
 
 // Draws a car's force at the wheels in every gear as an SVG chart, with its shifts and top speed.
 data Options {
@@ -104,7 +104,9 @@ fn run(options: Options) {
     fail Failure { exit_code: cannot_save, message: "{e}" }
   }
 
-  for warning in summary.warnings(shown) { io.print_error("pulling-force: warning: {warning}") }
+  for warning in shift_summary.warnings(shown) {
+    io.print_error("pulling-force: warning: {warning}")
+  }
 }
 
 fn main() -> u8 {

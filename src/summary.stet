@@ -1,174 +1,20 @@
-// Puts the results into words, as rows with a cell for each setup.
+// Puts the sections of the table in order, for the chart and the text alike.
 import ./cruise_summary
-import ./engine { Rpm }
 import ./inputs
 import ./layers { Layer }
-import ./setup { Setup }
 import ./sheet { Job }
-import ./shifts { Shift, Warning }
-import ./summary_rows { Cell, Row, Section }
-import ./tachometer { Spacing }
+import ./shift_summary
+import ./summary_rows { Section }
 import ./top_speed_summary
-import ./units { Units }
-import ./words { gear_name, limit_name, limit_words, pair_name, rpm_text }
 
-// The whole table, for the chart and the text alike.
 pub fn sections(job: Job, layers: [Layer]) -> List<Section> {
   var all: List<Section> = [top_speed_summary.section(job, layers)]
   all += cruise_summary.sections(job, layers)
-  all.push(Section { title: "Shifts", rows: shift_rows(job.units, layers) })
+  all.push(shift_summary.section(job.units, layers))
   if job.tachometer is some(spacing) {
-    all.push(Section {
-      title: "By the tachometer",
-      rows: tachometer_rows(job.units, spacing, layers),
-    })
+    all.push(shift_summary.tachometer_section(job.units, spacing, layers))
   }
 
   all.push(inputs.section(job.units, layers))
   all.filter(section => not section.rows.is_empty())
-}
-
-// A line for each pair of gears that has no shift.
-pub fn warnings(layers: [Layer]) -> List<Text> {
-  var lines = List<Text>()
-  for layer in layers {
-    for position, advice in layer.advice {
-      :warning(warning) = advice else continue
-      reason = explain_warning(layer.setup, position, warning)
-      lines.push("{layer.role.name} {pair_name(position)}: {reason}")
-    }
-  }
-
-  lines
-}
-
-// A row for each neighboring pair of gears that either setup has.
-fn pair_rows(layers: [Layer], cell_for: fn(Layer, Size) -> Cell) -> List<Row> {
-  pairs = layers.map(layer => layer.advice.size).max() else 0
-  List.filled_by(pairs, position => Row {
-    label: "{gear_name(position)} to {gear_name(position + 1)}",
-    cells: layers.map(layer => if position < layer.advice.size {
-      cell_for(layer, position)
-    } else {
-      Cell { text: "There's no {gear_name(position + 1)} gear" }
-    }),
-  })
-}
-
-fn shift_rows(units: Units, layers: [Layer]) -> List<Row> {
-  pair_rows(layers, (layer, position) => match layer.advice[position] {
-    :shift(shift) => Cell { text: explain_shift(units, layer, position, shift) }
-    :warning(warning) => Cell {
-      text: "Warning: {explain_warning(layer.setup, position, warning)}",
-      style: :alert,
-    }
-  })
-}
-
-fn tachometer_rows(units: Units, spacing: Spacing, layers: [Layer]) -> List<Row> {
-  pair_rows(layers, (layer, position) => match layer.advice[position] {
-    :shift(shift) => Cell { text: explain_mark(units, spacing, layer, position, shift) }
-    :warning(_) => Cell { text: "No shift", style: :alert }
-  })
-}
-
-fn explain_mark(
-  units: Units,
-  spacing: Spacing,
-  layer: Layer,
-  position: Size,
-  shift: Shift,
-) -> Text {
-  proved require position < layer.advice.size and layer.advice[position] == :shift(shift)
-  claim {
-    gears = layer.setup.gears
-    mark = tachometer.shift_rpm(spacing, layer.setup, gears[position], gears[position + 1], shift)
-    result.starts_with("Shift at " + mark.with_commas() + " rpm (")
-      and (mark <= shift.rpm or tachometer.is_held_on_level(layer.setup, gears[position], mark))
-      and result.ends_with(
-        if is_out_of_reach(layer, position, mark) { " (above the top speed)" } else { " rpm" }
-      )
-  }
-
-  car = layer.setup
-  (gear, next) = (car.gears[position], car.gears[position + 1])
-  rpm = tachometer.shift_rpm(spacing, car, gear, next, shift)
-  speed = units.speed_text(car.road_speed(gear, rpm))
-  after = rpm_text(shifts.revs_after_shift(gear, next, rpm))
-  "Shift at {rpm.with_commas()} rpm ({speed}), dropping to {after}{reach_remark(layer, position, rpm)}"
-}
-
-fn explain_shift(units: Units, layer: Layer, position: Size, shift: Shift) -> Text {
-  proved require position < layer.advice.size and layer.advice[position] == :shift(shift)
-  claim result.starts_with(
-    units.speed_text(layer.setup.road_speed(layer.setup.gears[position], shift.rpm))
-  )
-  claim result.ends_with(shift_remarks(layer, position, shift))
-
-  car = layer.setup
-  (gear, next) = (car.gears[position], car.gears[position + 1])
-  speed = units.speed_text(car.road_speed(gear, shift.rpm))
-  after = rpm_text(shifts.revs_after_shift(gear, next, shift.rpm))
-  "{speed}, from {shift.rpm.with_commas()} to {after}, {shift_remarks(layer, position, shift)}"
-}
-
-// The car's top speed on level ground is at least a unit of speed short of `rpm` in this gear.
-spec fn is_out_of_reach(layer: Layer, position: Size, rpm: Rpm) -> Bool {
-  some(some(top)) = layer.top_speeds.first() else return false
-  beyond = layer.setup.revs(layer.setup.gears[position], top.speed + 1)
-  beyond.turns <= rpm * beyond.minutes
-}
-
-fn reach_remark(layer: Layer, position: Size, rpm: Rpm) -> Text {
-  car = layer.setup
-  is_above = layer.top_speeds[0] is some(top) and top.falls_short_of(car, car.gears[position], rpm)
-  if is_above { " (above the top speed)" } else { "" }
-}
-
-// Why the shift is where it is, and what else the customer should know of it.
-fn shift_remarks(layer: Layer, position: Size, shift: Shift) -> Text {
-  proved require position < layer.advice.size and layer.advice[position] == :shift(shift)
-  claim {
-    (engine, gears) = (layer.setup.engine, layer.setup.gears)
-    why = if shift.cause is :limit {
-      "at " + limit_words(engine)
-    } else {
-      "as " + gear_name(position + 1) + " pulls harder"
-    }
-
-    lead = if shifts.catches_up(engine, gears[position], gears[position + 1], shift.rpm) {
-      " (but " + gear_name(position) + " catches up again later)"
-    } else {
-      ""
-    }
-
-    reach = if is_out_of_reach(layer, position, shift.rpm) { " (above the top speed)" } else { "" }
-    result == why + lead + reach
-  }
-
-  car = layer.setup
-  (gear, next) = (car.gears[position], car.gears[position + 1])
-  var text = match shift.cause {
-    :next_pulls_harder => "as {gear_name(position + 1)} pulls harder"
-    :limit => "at {limit_name(car)}"
-  }
-
-  if shifts.is_lead_lost(car.engine, gear, next, shift) {
-    text.add(" (but {gear_name(position)} catches up again later)")
-  }
-
-  text + reach_remark(layer, position, shift.rpm)
-}
-
-fn explain_warning(car: Setup, position: Size, warning: Warning) -> Text {
-  (name, next_name) = (gear_name(position), gear_name(position + 1))
-  match warning {
-    :not_taller => "{next_name} is no taller than {name}, so check the ratios and their order"
-    :gap => {
-      (gear, next) = (car.gears[position], car.gears[position + 1])
-      after = shifts.revs_after_shift(gear, next, car.engine.highest_rpm())
-      first_reading = car.engine.lowest_rpm().with_commas()
-      "even from {limit_name(car)}, {next_name} drops the engine to {Int(after.turns / after.minutes).with_commas()} rpm, below the first reading at {first_reading}"
-    }
-  }
 }
