@@ -86,7 +86,7 @@ fn explain_hold(layer: Layer, hill: Size, speed: Speed) -> Text {
     }
   } else if layer.top_speeds[hill] is some(top) and speed <= top.speed {
     result == "No gear holds it" and not is_held(layer.setup, layer.grades[hill], speed)
-  } else if layer.has_lower_bound(hill) {
+  } else if layer.top_speeds[hill] is some(top) and top.is_lower_bound {
     result == "Not known from these readings"
   } else {
     result == "Out of reach"

@@ -81,7 +81,7 @@ pub fn hold(layer: Layer, hill: Size, speed: Speed) -> Hold {
   claim (result is :out_of_reach | :not_known)
     == not (layer.top_speeds[hill] is some(top) and speed <= top.speed)
   claim if result is :out_of_reach | :not_known {
-    (result is :not_known) == layer.has_lower_bound(hill)
+    (result is :not_known) == (layer.top_speeds[hill] is some(top) and top.is_lower_bound)
   }
 
   claim if result is :no_gear { not is_held(car, grade, speed) }
@@ -96,7 +96,7 @@ pub fn hold(layer: Layer, hill: Size, speed: Speed) -> Hold {
 
   top = layer.top_speeds[hill] else return :out_of_reach
   if speed > top.speed {
-    return if layer.has_lower_bound(hill) { :not_known } else { :out_of_reach }
+    return if top.is_lower_bound { :not_known } else { :out_of_reach }
   }
 
   :in_gear(tallest_to_hold(layer.setup, layer.grades[hill], speed) else return :no_gear)

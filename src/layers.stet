@@ -84,11 +84,6 @@ fn Layer.new(role: Role, setup: Setup, grades: [F64]) -> Layer {
   }
 }
 
-// Whether the top speed on this grade is only a lower bound. `hill` is a position in the grades.
-pub fn Layer.has_lower_bound(self, hill: Size) -> Bool {
-  @top_speeds[hill] is some(top) and top.is_lower_bound(@setup, @grades[hill])
-}
-
 // Speed is proportional to rpm and force to torque, so the corners are all that the curve needs.
 fn force_curve(setup: Setup, gear: Ratio) -> List<Pull> {
   spec corners = setup.engine.curve()

@@ -167,7 +167,7 @@ fn Plot.add_top_speed(edit self, layer: Layer, layers: [Layer]) {
   is_slower = layers.any(other => other.top_speeds[0] is some(rival) and rival.speed > top.speed)
   foot = Point { x: point.x, y: frame.bottom - 12.0 }
   side = if is_slower { Side.upper_left } else { Side.upper_right }
-  name = if layer.has_lower_bound(0) { "top speed at least" } else { "top speed" }
+  name = if top.is_lower_bound { "top speed at least" } else { "top speed" }
   @label_mark(:top_speed, layer, foot, "{name} {@frame.units.speed_text(speed)}", side)
 }
 

@@ -8,8 +8,11 @@ import ./setup {
 }
 import ./shifts { Ratio }
 
-// `gear` is a position in the setup's gears, from 0.
-pub data TopSpeed { speed: Speed, gear: Size }
+pub data TopSpeed {
+  speed: Speed,
+  gear: Size,                    // a position in the setup's gears, from 0
+  is_lower_bound: Bool = false,  // it may be the readings that end here, and not the car's speed
+}
 
 // The gear is in the engine's range at this speed, and pulls at least as hard as the resistance.
 pub spec fn holds(setup: Setup, grade: F64, gear: Ratio, speed: Speed) -> Bool {
@@ -65,6 +68,15 @@ pub fn find(setup: Setup, grade: F64) -> TopSpeed? {
     }
   }
 
+  claim if result is some(top) {
+    top.is_lower_bound == might_go_faster(setup, grade, top.speed)
+  }
+
+  // The readings are only blamed if they do stop short.
+  claim if result is some(top) and top.is_lower_bound {
+    setup.engine.readings[setup.engine.readings.size - 1].rpm < setup.engine.rev_limit
+  }
+
   var best: TopSpeed? = none, speed: Speed = 0
   loop {
     invariant every lower in 0..speed { not is_lost(setup, grade, lower) }
@@ -82,7 +94,8 @@ pub fn find(setup: Setup, grade: F64) -> TopSpeed? {
     if gear_that_holds(setup, grade, speed) is some(gear) {
       best = TopSpeed { speed, gear }
     } else if not can_slip_past(setup, grade, speed) {
-      return best
+      top = try best
+      return TopSpeed { ..top, is_lower_bound: might_go_faster(setup, grade, top.speed) }
     }
 
     speed += 1
@@ -112,6 +125,18 @@ fn can_slip_past(setup: Setup, grade: F64, speed: Speed) -> Bool {
   setup.engine.curve().any(
     corner => setup.slipping_force_at(lowest, speed, corner) is some(force) and force >= resistance
   )
+}
+
+// Whether some gear has revs to spare that weren't measured, and would hold one more unit of speed
+// with the last reading's torque.
+fn might_go_faster(setup: Setup, grade: F64, speed: Speed) -> Bool {
+  last = setup.engine.last_reading()
+  resistance = setup.resistance(grade, km_per_hour(speed + 1))
+  setup.gears.any(gear => {
+    revs = setup.revs(gear, speed + 1)
+    last.rpm * revs.minutes < revs.turns <= setup.engine.rev_limit * revs.minutes
+      and setup.force(gear, last.measured_torque()) >= resistance
+  })
 }
 
 // Whether a gear holds some speed, even one that the car can't get to.
@@ -154,24 +179,6 @@ fn first_speed_held(setup: Setup, grade: F64, gear: Ratio) -> Speed? {
 // Whether the engine runs out of revs at the top speed, and not out of force.
 pub fn TopSpeed.is_at_limit(self, setup: Setup) -> Bool {
   setup.force_at(setup.gears[@gear], @speed + 1) is none
-}
-
-// Whether it may be the readings that end here, and not the car's speed: some gear has revs to
-// spare that weren't measured, and would hold one more unit of speed with the last reading's
-// torque.
-pub fn TopSpeed.is_lower_bound(self, setup: Setup, grade: F64) -> Bool {
-  // The readings are only blamed if they do stop short.
-  claim if result {
-    setup.engine.readings[setup.engine.readings.size - 1].rpm < setup.engine.rev_limit
-  }
-
-  last = setup.engine.last_reading()
-  resistance = setup.resistance(grade, km_per_hour(@speed + 1))
-  setup.gears.any(gear => {
-    revs = setup.revs(gear, @speed + 1)
-    last.rpm * revs.minutes < revs.turns <= setup.engine.rev_limit * revs.minutes
-      and setup.force(gear, last.measured_torque()) >= resistance
-  })
 }
 
 // Whether the car tops out before it gets to `rpm` in `gear`. A top speed is rounded down, so that

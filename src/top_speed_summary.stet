@@ -11,7 +11,7 @@ pub fn section(job: Job, layers: [Layer]) -> Section {
   var rows = List<Row>()
   for i, grade in job.grades() {
     rows.push(row_of(grade_label(grade), layers, layer => {
-      is_compared = layer.role is :proposed and not layers[0].has_lower_bound(i)
+      is_compared = layer.role is :proposed and layers[0].top_speeds[i]?.is_lower_bound == false
       compared = if is_compared { layers[0].top_speeds[i] } else { none }
       explain_top_speed(job.units, layer, i, compared)
     }))
@@ -31,7 +31,7 @@ fn explain_top_speed(units: Units, layer: Layer, hill: Size, compared: TopSpeed?
     } else {
       result == "No gear can hold any speed"
     }
-    some(top) => if layer.has_lower_bound(hill) {
+    some(top) => if top.is_lower_bound {
       result
         == "At least "
           + units.speed_text(km_per_hour(top.speed))
@@ -44,7 +44,7 @@ fn explain_top_speed(units: Units, layer: Layer, hill: Size, compared: TopSpeed?
   }
 
   // What's said to stop the car is what happens one unit of speed higher, in the same gear.
-  claim if layer.top_speeds[hill] is some(top) and not layer.has_lower_bound(hill) {
+  claim if layer.top_speeds[hill] is some(top) and not top.is_lower_bound {
     engine = layer.setup.engine
     faster = layer.setup.revs(layer.setup.gears[top.gear], top.speed + 1)
     if faster.turns > engine.highest_rpm() * faster.minutes {
@@ -63,7 +63,7 @@ fn explain_top_speed(units: Units, layer: Layer, hill: Size, compared: TopSpeed?
   }
 
   var text = units.speed_text(km_per_hour(top.speed))
-  if layer.has_lower_bound(hill) {
+  if top.is_lower_bound {
     return "At least {text} in {gear_name(top.gear)}, but the readings stop short of the rev limit"
   }
 
