@@ -1,7 +1,7 @@
 // Puts what happens at cruising speeds into words.
 import ./cruising { is_tallest_to_hold, peak_pull, top_gear, top_ratio }
 import ./engine { Revs }
-import ./layers { Layer }
+import ./layers { Layer, Road }
 import ./setup { Setup, Speed, km_per_hour }
 import ./sheet { Job }
 import ./summary_rows { Row, Section, row_of }
@@ -25,8 +25,10 @@ fn section_for(job: Job, layers: [Layer], speed: Speed) -> Section {
     }),
   ]
 
-  for hill, grade in job.grades() {
-    rows.push(row_of(grade_label(grade), layers, layer => explain_hold(layer, hill, speed)))
+  for i, grade in job.grades() {
+    rows.push(
+      row_of(grade_label(grade), layers, layer => explain_hold(layer.setup, layer.roads[i], speed))
+    )
   }
 
   Section { title: "Cruising at {job.units.speed_text(km_per_hour(speed))}", rows }
@@ -75,25 +77,23 @@ fn off_curve_remark(car: Setup, revs: Revs) -> Text {
   ", above {limit_name(car)}"
 }
 
-// `hill` is a position in the layer's grades.
-fn explain_hold(layer: Layer, hill: Size, speed: Speed) -> Text {
-  require hill < layer.grades.size
-
-  claim if is_attainable(layer.setup, layer.grades[hill], speed) {
-    any gear in 0..layer.setup.gears.size {
-      is_tallest_to_hold(layer.setup, layer.grades[hill], speed, gear)
-        and result == explain_gear(layer.setup, layer.grades[hill], speed, gear)
+fn explain_hold(car: Setup, road: Road, speed: Speed) -> Text {
+  proved require road.is_for(car)
+  claim if is_attainable(car, road.grade, speed) {
+    any gear in 0..car.gears.size {
+      is_tallest_to_hold(car, road.grade, speed, gear)
+        and result == explain_gear(car, road.grade, speed, gear)
     }
-  } else if layer.top_speeds[hill] is some(top) and speed <= top.speed {
-    result == "No gear holds it" and not is_held(layer.setup, layer.grades[hill], speed)
-  } else if layer.top_speeds[hill] is some(top) and top.is_lower_bound {
+  } else if road.top_speed is some(top) and speed <= top.speed {
+    result == "No gear holds it" and not is_held(car, road.grade, speed)
+  } else if road.top_speed is some(top) and top.is_lower_bound {
     result == "Not known from these readings"
   } else {
     result == "Out of reach"
   }
 
-  match cruising.hold(layer, hill, speed) {
-    :in_gear(gear) => explain_gear(layer.setup, layer.grades[hill], speed, gear)
+  match cruising.hold(car, road, speed) {
+    :in_gear(gear) => explain_gear(car, road.grade, speed, gear)
     :no_gear => "No gear holds it"
     :out_of_reach => "Out of reach"
     :not_known => "Not known from these readings"

@@ -1,5 +1,5 @@
 // Works out what a setup does at a steady speed.
-import ./layers { Layer }
+import ./layers { Layer, Road }
 import ./setup { Setup, Speed, km_per_hour }
 import ./shifts { Ratio, ratio_scale }
 import ./top_speed { holds, is_attainable, is_held }
@@ -70,21 +70,17 @@ pub type Hold =
   | not_known  // It's above a top speed that's only a lower bound.
   | no_gear
 
-// `hill` is a position in the layer's grades.
-pub fn hold(layer: Layer, hill: Size, speed: Speed) -> Hold {
-  require hill < layer.grades.size
-
-  spec car = layer.setup
-  spec grade = layer.grades[hill]
-  claim (result is :in_gear(_)) == is_attainable(car, grade, speed)
-  claim if result is :in_gear(gear) { is_tallest_to_hold(car, grade, speed, gear) }
+pub fn hold(car: Setup, road: Road, speed: Speed) -> Hold {
+  proved require road.is_for(car)
+  claim (result is :in_gear(_)) == is_attainable(car, road.grade, speed)
+  claim if result is :in_gear(gear) { is_tallest_to_hold(car, road.grade, speed, gear) }
   claim (result is :out_of_reach | :not_known)
-    == not (layer.top_speeds[hill] is some(top) and speed <= top.speed)
+    == not (road.top_speed is some(top) and speed <= top.speed)
   claim if result is :out_of_reach | :not_known {
-    (result is :not_known) == (layer.top_speeds[hill] is some(top) and top.is_lower_bound)
+    (result is :not_known) == (road.top_speed is some(top) and top.is_lower_bound)
   }
 
-  claim if result is :no_gear { not is_held(car, grade, speed) }
+  claim if result is :no_gear { not is_held(car, road.grade, speed) }
 
   // Whatever the rule, the gear that's named doesn't over-rev the engine, or use a speed that
   // wasn't measured.
@@ -94,12 +90,12 @@ pub fn hold(layer: Layer, hill: Size, speed: Speed) -> Hold {
       and revs.turns <= car.engine.rev_limit * revs.minutes
   }
 
-  top = layer.top_speeds[hill] else return :out_of_reach
+  top = road.top_speed else return :out_of_reach
   if speed > top.speed {
     return if top.is_lower_bound { :not_known } else { :out_of_reach }
   }
 
-  :in_gear(tallest_to_hold(layer.setup, layer.grades[hill], speed) else return :no_gear)
+  :in_gear(tallest_to_hold(car, road.grade, speed) else return :no_gear)
 }
 
 pub spec fn is_tallest_to_hold(car: Setup, grade: F64, speed: Speed, gear: Int) -> Bool {

@@ -366,7 +366,8 @@ test "a short run says nothing of the top speed that the full run shows to be fa
   svg = chart_of(text)
   for hill, (_, name) in order.grades() {
     row = "On {name}"
-    is_faster = (full.top_speeds[hill]?.speed else -1) > (short.top_speeds[hill]?.speed else -1)
+    is_faster =
+      (full.roads[hill].top_speed?.speed else -1) > (short.roads[hill].top_speed?.speed else -1)
     expect cell(svg, row, "present").starts_with("At least ") == is_faster
     if is_faster { expect not cell(svg, row, "proposed").contains("(") }
     if hill == 0 {

@@ -13,14 +13,21 @@ pub table Role | title: Str {
 
 pub data Pull { km_per_hour: F64, newtons: F64 }
 
+// Level ground or a hill, and how fast a setup can go on it.
+pub data Road { grade: F64, top_speed: TopSpeed? }
+
+// The road's top speed is the one that this setup has on its grade.
+pub spec fn Road.is_for(self, setup: Setup) -> Bool {
+  top_speed.find(setup, @grade) returns _ and @top_speed == top_speed.find(setup, @grade)
+}
+
 // Only this module can build a Layer, so the plot and the table can rely on its claims.
 pub type Layer {
   pub readonly role: Role,
   pub readonly setup: Setup,
-  pub readonly grades: List<F64>,
   pub readonly curves: List<List<Pull>>,
   pub readonly advice: List<Advice>,
-  pub readonly top_speeds: List<TopSpeed?>,
+  pub readonly roads: List<Road>,  // in the order of the job's grades
 }
   // Each gear has its own curve.
   claim @curves.size == @setup.gears.size
@@ -33,11 +40,7 @@ pub type Layer {
   }
 
   // Each grade has its own top speed.
-  claim @top_speeds.size == @grades.size
-  claim every i in 0..@grades.size {
-    top_speed.find(@setup, @grades[i]) returns _
-      and @top_speeds[i] == top_speed.find(@setup, @grades[i])
-  }
+  claim every road in @roads { road.is_for(@setup) }
 
 // The present setup comes first, so that the proposed one is drawn over it.
 pub fn of_job(job: Job) -> List<Layer> {
@@ -47,7 +50,9 @@ pub fn of_job(job: Job) -> List<Layer> {
     result[1].role is :proposed and identical(result[1].setup, proposed)
   }
 
-  claim every layer in result { identical(layer.grades, [0.0] + job.hills) }
+  claim every layer in result {
+    identical(layer.roads.map(road => road.grade), [0.0] + job.hills)
+  }
 
   var layers: List<Layer> = [Layer(:present, job.present, job.grades())]
   if job.proposed is some(proposed) { layers.push(Layer(:proposed, proposed, job.grades())) }
@@ -77,12 +82,14 @@ fn Layer.new(role: Role, setup: Setup, grades: [F64]) -> Layer {
   Layer {
     role,
     setup,
-    grades,
     curves: setup.gears.map(gear => force_curve(setup, gear)),
     advice: shifts.advise_all(setup.engine, setup.gears),
-    top_speeds: grades.map(grade => top_speed.find(setup, grade)),
+    roads: grades.map(grade => Road { grade, top_speed: top_speed.find(setup, grade) }),
   }
 }
+
+// A job's grades start with level ground.
+pub fn Layer.level_top_speed(self) -> TopSpeed? { @roads[0].top_speed }
 
 // Speed is proportional to rpm and force to torque, so the corners are all that the curve needs.
 fn force_curve(setup: Setup, gear: Ratio) -> List<Pull> {
@@ -100,16 +107,16 @@ fn force_curve(setup: Setup, gear: Ratio) -> List<Pull> {
 }
 
 // A top speed isn't promised beyond either end of the curve that's drawn for its gear.
-pub proof fn top_speed_is_within_its_curve(layer: Layer, hill: Size) {
-  require hill < layer.grades.size
-  claim if layer.top_speeds[hill] is some(top) {
+pub proof fn top_speed_is_within_its_curve(layer: Layer, road: Road) {
+  require road.is_for(layer.setup)
+  claim if road.top_speed is some(top) {
     curve = layer.curves[top.gear]
     curve[0].km_per_hour - speed_error
       <= km_per_hour(top.speed)
       <= curve[curve.size - 1].km_per_hour + speed_error
   }
 
-  if layer.top_speeds[hill] is some(top) {
+  if road.top_speed is some(top) {
     (car, gear) = (layer.setup, layer.setup.gears[top.gear])
     road_speed_agrees_with_revs(car, gear, car.engine.lowest_rpm(), top.speed)
     road_speed_agrees_with_revs(car, gear, car.engine.highest_rpm(), top.speed)

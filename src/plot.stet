@@ -155,7 +155,7 @@ fn Plot.add_shift(edit self, layer: Layer, position: Size, shift: Shift) {
 }
 
 fn Plot.add_top_speed(edit self, layer: Layer, layers: [Layer]) {
-  top = layer.top_speeds[0] else return
+  top = layer.level_top_speed() else return
   force = layer.setup.force_at(layer.setup.gears[top.gear], top.speed)
     else panic("the gear holds the top speed")
   speed = km_per_hour(top.speed)
@@ -164,7 +164,8 @@ fn Plot.add_top_speed(edit self, layer: Layer, layers: [Layer]) {
   @add_mark(:top_speed, layer, point)
 
   // The labels go at the foot of the lines, and face away from each other.
-  is_slower = layers.any(other => other.top_speeds[0] is some(rival) and rival.speed > top.speed)
+  is_slower =
+    layers.any(other => other.level_top_speed() is some(rival) and rival.speed > top.speed)
   foot = Point { x: point.x, y: frame.bottom - 12.0 }
   side = if is_slower { Side.upper_left } else { Side.upper_right }
   name = if top.is_lower_bound { "top speed at least" } else { "top speed" }

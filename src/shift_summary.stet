@@ -98,14 +98,15 @@ fn explain_shift(units: Units, layer: Layer, position: Size, shift: Shift) -> Te
 
 // The car's top speed on level ground is at least a unit of speed short of `rpm` in this gear.
 spec fn is_out_of_reach(layer: Layer, position: Size, rpm: Rpm) -> Bool {
-  some(some(top)) = layer.top_speeds.first() else return false
+  top = layer.roads.first()?.top_speed else return false
   beyond = layer.setup.revs(layer.setup.gears[position], top.speed + 1)
   beyond.turns <= rpm * beyond.minutes
 }
 
 fn reach_remark(layer: Layer, position: Size, rpm: Rpm) -> Text {
   car = layer.setup
-  is_above = layer.top_speeds[0] is some(top) and top.falls_short_of(car, car.gears[position], rpm)
+  is_above =
+    layer.level_top_speed() is some(top) and top.falls_short_of(car, car.gears[position], rpm)
   if is_above { " (above the top speed)" } else { "" }
 }
 

@@ -1,6 +1,6 @@
 // Puts each grade's top speeds into words.
-import ./layers { Layer }
-import ./setup { Speed, km_per_hour }
+import ./layers { Layer, Road }
+import ./setup { Setup, Speed, km_per_hour }
 import ./sheet { Job }
 import ./summary_rows { Row, Section, row_of }
 import ./top_speed { TopSpeed, is_attainable, is_held }
@@ -11,23 +11,21 @@ pub fn section(job: Job, layers: [Layer]) -> Section {
   var rows = List<Row>()
   for i, grade in job.grades() {
     rows.push(row_of(grade_label(grade), layers, layer => {
-      is_compared = layer.role is :proposed and layers[0].top_speeds[i]?.is_lower_bound == false
-      compared = if is_compared { layers[0].top_speeds[i] } else { none }
-      explain_top_speed(job.units, layer, i, compared)
+      is_compared =
+        layer.role is :proposed and layers[0].roads[i].top_speed?.is_lower_bound == false
+      compared = if is_compared { layers[0].roads[i].top_speed } else { none }
+      explain_top_speed(job.units, layer.setup, layer.roads[i], compared)
     }))
   }
 
   Section { title: "Top speed", rows }
 }
 
-// `hill` is a position in the layer's grades.
-fn explain_top_speed(units: Units, layer: Layer, hill: Size, compared: TopSpeed?) -> Text {
-  require hill < layer.grades.size
-
-  claim match layer.top_speeds[hill] {
-    none => if any speed: Speed { is_held(layer.setup, layer.grades[hill], speed) } {
-      result == "Out of reach"
-        and every speed: Speed { not is_attainable(layer.setup, layer.grades[hill], speed) }
+fn explain_top_speed(units: Units, car: Setup, road: Road, compared: TopSpeed?) -> Text {
+  proved require road.is_for(car)
+  claim match road.top_speed {
+    none => if any speed: Speed { is_held(car, road.grade, speed) } {
+      result == "Out of reach" and every speed: Speed { not is_attainable(car, road.grade, speed) }
     } else {
       result == "No gear can hold any speed"
     }
@@ -44,21 +42,20 @@ fn explain_top_speed(units: Units, layer: Layer, hill: Size, compared: TopSpeed?
   }
 
   // What's said to stop the car is what happens one unit of speed higher, in the same gear.
-  claim if layer.top_speeds[hill] is some(top) and not top.is_lower_bound {
-    engine = layer.setup.engine
-    faster = layer.setup.revs(layer.setup.gears[top.gear], top.speed + 1)
+  claim if road.top_speed is some(top) and not top.is_lower_bound {
+    engine = car.engine
+    faster = car.revs(car.gears[top.gear], top.speed + 1)
     if faster.turns > engine.highest_rpm() * faster.minutes {
       result.ends_with(", at " + limit_words(engine))
     } else {
       result.ends_with(", where the force runs out")
         and engine.covers(faster)
-        and not is_held(layer.setup, layer.grades[hill], top.speed + 1)
+        and not is_held(car, road.grade, top.speed + 1)
     }
   }
 
-  car = layer.setup
-  top = layer.top_speeds[hill] else {
-    if top_speed.is_any_speed_held(car, layer.grades[hill]) { return "Out of reach" }
+  top = road.top_speed else {
+    if top_speed.is_any_speed_held(car, road.grade) { return "Out of reach" }
     return "No gear can hold any speed"
   }
 
