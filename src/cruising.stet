@@ -112,10 +112,7 @@ fn tallest_to_hold(car: Setup, grade: F64, speed: Speed) -> Size? {
     none => not is_held(car, grade, speed)
   }
 
-  resistance = car.resistance(grade, km_per_hour(speed))
-  ratio = try car.gears
-    .filter(gear => car.force_at(gear, speed) is some(force) and force >= resistance)
-    .min()
+  ratio = try car.gears.filter(gear => car.holds_speed(grade, gear, speed)).min()
   last_gear_with(car, ratio)
 }
 

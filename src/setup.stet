@@ -111,6 +111,20 @@ pub fn Setup.resistance(self, grade: F64, speed_in_km_per_hour: F64) -> F64 {
   ground + @drag_factor() * (meters_per_second * meters_per_second)
 }
 
+// A gear holds a speed if the engine is in its range there, and it pulls at least as hard as the
+// resistance. The speed is given both ways, since a caller knows one of them exactly.
+fn Setup.holds_at(self, grade: F64, gear: Ratio, revs: Revs, speed_in_km_per_hour: F64) -> Bool {
+  @force_at_revs(gear, revs) is some(force) and force >= @resistance(grade, speed_in_km_per_hour)
+}
+
+pub fn Setup.holds_speed(self, grade: F64, gear: Ratio, speed: Speed) -> Bool {
+  @holds_at(grade, gear, @revs(gear, speed), km_per_hour(speed))
+}
+
+pub fn Setup.holds_rpm(self, grade: F64, gear: Ratio, rpm: Rpm) -> Bool {
+  @holds_at(grade, gear, Revs.at(rpm), @road_speed(gear, rpm))
+}
+
 // Different entries can have the same product, which floats would round differently. Two speeds are
 // enough to compare, since the resistance has one part that's fixed and one that's from the air.
 pub fn Setup.has_same_resistance(self, other: Setup, grade: F64) -> Bool {

@@ -1,5 +1,5 @@
 // Moves a shift to where a driver can read it on the tachometer.
-import ./engine { Engine, Revs, Rpm }
+import ./engine { Engine, Rpm }
 import ./setup { Setup }
 import ./shifts { Ratio, Shift }
 
@@ -15,10 +15,7 @@ spec fn is_harmless(engine: Engine, gear: Ratio, next: Ratio, rpm: Int) -> Bool 
 }
 
 // At this engine speed, the gear pulls at least as hard as the resistance on level ground.
-pub fn is_held_on_level(car: Setup, gear: Ratio, rpm: Rpm) -> Bool {
-  car.force_at_revs(gear, Revs.at(rpm)) is some(force)
-    and force >= car.resistance(0.0, car.road_speed(gear, rpm))
-}
+pub fn is_held_on_level(car: Setup, gear: Ratio, rpm: Rpm) -> Bool { car.holds_rpm(0.0, gear, rpm) }
 
 // The gear holds each mark on the way up from the exact shift to `rpm`, if there are any.
 spec fn is_in_reach(spacing: Spacing, car: Setup, gear: Ratio, exact: Int, rpm: Int) -> Bool {

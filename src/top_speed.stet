@@ -108,8 +108,7 @@ fn gear_that_holds(setup: Setup, grade: F64, speed: Speed) -> Size? {
     gear < setup.gears.size and holds(setup, grade, setup.gears[gear], speed)
   }
 
-  resistance = setup.resistance(grade, km_per_hour(speed))
-  setup.gears.find_where(gear => setup.force_at(gear, speed) is some(force) and force >= resistance)
+  setup.gears.find_where(gear => setup.holds_speed(grade, gear, speed))
 }
 
 fn can_slip_past(setup: Setup, grade: F64, speed: Speed) -> Bool {
@@ -171,7 +170,7 @@ fn first_speed_held(setup: Setup, grade: F64, gear: Ratio) -> Speed? {
       return none
     }
 
-    if setup.force_at(gear, speed) is some(force) and force >= resistance { return speed }
+    if setup.holds_speed(grade, gear, speed) { return speed }
     speed += 1
   }
 }
