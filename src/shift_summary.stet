@@ -70,7 +70,7 @@ fn explain_mark(
     result.starts_with("Shift at " + mark.with_commas() + " rpm (")
       and (mark <= shift.rpm or tachometer.is_held_on_level(layer.setup, gears[position], mark))
       and result.ends_with(
-        if is_out_of_reach(layer, position, mark) { " (above the top speed)" } else { " rpm" }
+        if is_above_top_speed(layer, position, mark) { " (above the top speed)" } else { " rpm" }
       )
   }
 
@@ -79,7 +79,8 @@ fn explain_mark(
   rpm = tachometer.shift_rpm(spacing, car, gear, next, shift)
   speed = units.speed_text(car.road_speed(gear, rpm))
   after = rpm_text(shifts.revs_after_shift(gear, next, rpm))
-  "Shift at {rpm.with_commas()} rpm ({speed}), dropping to {after}{reach_remark(layer, position, rpm)}"
+  remark = above_top_speed_remark(layer, position, rpm)
+  "Shift at {rpm.with_commas()} rpm ({speed}), dropping to {after}{remark}"
 }
 
 fn explain_shift(units: Units, layer: Layer, position: Size, shift: Shift) -> Text {
@@ -97,13 +98,14 @@ fn explain_shift(units: Units, layer: Layer, position: Size, shift: Shift) -> Te
 }
 
 // The car's top speed on level ground is at least a unit of speed short of `rpm` in this gear.
-spec fn is_out_of_reach(layer: Layer, position: Size, rpm: Rpm) -> Bool {
+// That goes by the figure shown, even if it's only a lower bound.
+spec fn is_above_top_speed(layer: Layer, position: Size, rpm: Rpm) -> Bool {
   top = layer.roads.first()?.top_speed else return false
   beyond = layer.setup.revs(layer.setup.gears[position], top.speed + 1)
   beyond.turns <= rpm * beyond.minutes
 }
 
-fn reach_remark(layer: Layer, position: Size, rpm: Rpm) -> Text {
+fn above_top_speed_remark(layer: Layer, position: Size, rpm: Rpm) -> Text {
   car = layer.setup
   is_above =
     layer.level_top_speed() is some(top) and top.falls_short_of(car, car.gears[position], rpm)
@@ -127,8 +129,13 @@ fn shift_remarks(layer: Layer, position: Size, shift: Shift) -> Text {
       ""
     }
 
-    reach = if is_out_of_reach(layer, position, shift.rpm) { " (above the top speed)" } else { "" }
-    result == why + lead + reach
+    above = if is_above_top_speed(layer, position, shift.rpm) {
+      " (above the top speed)"
+    } else {
+      ""
+    }
+
+    result == why + lead + above
   }
 
   car = layer.setup
@@ -142,7 +149,7 @@ fn shift_remarks(layer: Layer, position: Size, shift: Shift) -> Text {
     text.add(" (but {gear_name(position)} catches up again later)")
   }
 
-  text + reach_remark(layer, position, shift.rpm)
+  text + above_top_speed_remark(layer, position, shift.rpm)
 }
 
 fn explain_warning(car: Setup, position: Size, warning: Warning) -> Text {

@@ -10,7 +10,7 @@ test "each pair has a row, with its shift or its warning" {
   expect lines_of(simple_sheet.replace("3 1.0", "1"), "Shifts").is_empty()
 }
 
-test "a shift says if it can't be reached, or its lead doesn't last" {
+test "a shift says if it's above the top speed, or its lead doesn't last" {
   tall = lines_of(simple_sheet.replace("3 1.0", "1 0.4 0.3"), "Shifts")
   expect tall.map(row => row.ends_with("(above the top speed)")) == [false, true]
 

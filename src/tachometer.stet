@@ -18,7 +18,7 @@ spec fn is_harmless(engine: Engine, gear: Ratio, next: Ratio, rpm: Int) -> Bool 
 pub fn is_held_on_level(car: Setup, gear: Ratio, rpm: Rpm) -> Bool { car.holds_rpm(0.0, gear, rpm) }
 
 // The gear holds each mark on the way up from the exact shift to `rpm`, if there are any.
-spec fn is_in_reach(spacing: Spacing, car: Setup, gear: Ratio, exact: Int, rpm: Int) -> Bool {
+spec fn holds_marks_up_to(spacing: Spacing, car: Setup, gear: Ratio, exact: Int, rpm: Int) -> Bool {
   every mark: Rpm {
     if exact < mark <= rpm and mark % spacing == 0 { is_held_on_level(car, gear, mark) }
   }
@@ -30,7 +30,8 @@ spec fn is_at_least_as_near(rpm: Int, other: Int, exact: Int) -> Bool {
   distance < other_distance or (distance == other_distance and rpm <= other)
 }
 
-// The nearest mark that's safe and in reach, or the shift's own rpm if there's none.
+// The nearest safe mark that isn't a wait for more than the gear can hold, or the shift's own rpm
+// if there's none.
 pub fn shift_rpm(spacing: Spacing, car: Setup, gear: Ratio, next: Ratio, shift: Shift) -> Rpm {
   proved require shifts.is_right(:shift(shift), car.engine, gear, next)
 
@@ -39,10 +40,10 @@ pub fn shift_rpm(spacing: Spacing, car: Setup, gear: Ratio, next: Ratio, shift: 
   claim result <= shift.rpm or is_held_on_level(car, gear, result)
 
   // If any mark will do, this is such a mark, and none of them is nearer.
-  claim is_in_reach(spacing, car, gear, shift.rpm, result)
+  claim holds_marks_up_to(spacing, car, gear, shift.rpm, result)
   claim every count: Int {
     if is_harmless(car.engine, gear, next, count * spacing)
-        and is_in_reach(spacing, car, gear, shift.rpm, count * spacing) {
+        and holds_marks_up_to(spacing, car, gear, shift.rpm, count * spacing) {
       result % spacing == 0 and is_at_least_as_near(result, count * spacing, shift.rpm)
     }
   }
