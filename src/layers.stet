@@ -64,16 +64,14 @@ pub proof fn proposal_leaves_present_alone(job: Job, proposed: Setup?) {
   claim identical(of_job(Job { ..job, proposed })[0], of_job(job)[0])
 }
 
-// Nor do the curves, shifts and top speeds depend on the cruising entries.
-pub proof fn cruising_leaves_layers_alone(job: Job, cruise: List<Speed>, speedometer: Speedometer) {
-  spec changed = of_job(Job { ..job, cruise, speedometer })
-  claim changed.size == of_job(job).size
-  claim every i in 0..changed.size { identical(changed[i], of_job(job)[i]) }
-}
-
-// Or on the tachometer.
-pub proof fn tachometer_leaves_layers_alone(job: Job, spacing: Spacing?) {
-  spec changed = of_job(Job { ..job, tachometer: spacing })
+// Nor do the curves, shifts and top speeds depend on the entries for cruising or the tachometer.
+pub proof fn extras_leave_layers_alone(
+  job: Job,
+  cruise: List<Speed>,
+  speedometer: Speedometer,
+  spacing: Spacing?,
+) {
+  spec changed = of_job(Job { ..job, cruise, speedometer, tachometer: spacing })
   claim changed.size == of_job(job).size
   claim every i in 0..changed.size { identical(changed[i], of_job(job)[i]) }
 }
