@@ -1,7 +1,7 @@
 // Says back what was entered or assumed, so that a chart can be checked without its sheet.
 import math { pi }
 import ./layers { Layer }
-import ./quantities { Unit, area_units, length_units, torque_units, weight_units }
+import ./quantities { UnitPair, area_units, length_units, torque_units, weight_units }
 import ./setup { Setup }
 import ./shifts { Ratio, ratio_scale }
 import ./summary_rows { Cell, Row, Section }
@@ -68,11 +68,11 @@ fn describe_torque(units: Units, car: Setup) -> Text {
 
 fn ratio_text(ratio: Ratio) -> Text { "{F64(ratio) / F64(ratio_scale)}" }
 
-fn amount(metric_value: F64, choices: [Unit], units: Units, places: Int = 1) -> Text {
+fn amount(metric_value: F64, choices: UnitPair, units: Units, places: Int = 1) -> Text {
   unit = match units {
-    :metric => choices[0]
-    :us => choices[1]
+    :metric => choices.metric
+    :us => choices.us
   }
 
-  "{(metric_value / unit.size).to_fixed(places).without_trailing_zeros().with_commas()} {unit.name.replace("2", "²")}"
+  "{(metric_value / unit.size).to_fixed(places).without_trailing_zeros().with_commas()} {unit.symbol else unit.name}"
 }

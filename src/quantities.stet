@@ -3,8 +3,16 @@
 // What's wrong with a value, in words for the person who wrote it.
 pub data Invalid { message: Text }
 
-// `size` is how many of the metric unit make one of this one.
-pub data Unit { name: Text, size: F64 }
+pub data Unit {
+  name: Text,            // as it's typed
+  size: F64,             // how many of the metric unit make one of this one
+  symbol: Text? = none,  // as it's printed, if that's not its name
+}
+
+// The two units that a quantity may be entered or shown in.
+pub data UnitPair { metric: Unit, us: Unit }
+
+pub fn UnitPair.both(self) -> List<Unit> { [@metric, @us] }
 
 pub const newtons_per_pound = 4.4482216152605
 pub const kilograms_per_pound = 0.45359237
@@ -12,31 +20,30 @@ pub const meters_per_foot = 0.3048
 pub const millimeters_per_inch = 25.4
 pub const kilometers_per_mile = 1.609344
 
-// The first of each list is the metric unit, and the second is the US one.
-pub const torque_units: List<Unit> = [
-  Unit { name: "Nm", size: 1.0 },
-  Unit { name: "lb-ft", size: newtons_per_pound * meters_per_foot },
-]
+pub const torque_units = UnitPair {
+  metric: Unit { name: "Nm", size: 1.0 },
+  us: Unit { name: "lb-ft", size: newtons_per_pound * meters_per_foot },
+}
 
-pub const weight_units: List<Unit> = [
-  Unit { name: "kg", size: 1.0 },
-  Unit { name: "lb", size: kilograms_per_pound },
-]
+pub const weight_units = UnitPair {
+  metric: Unit { name: "kg", size: 1.0 },
+  us: Unit { name: "lb", size: kilograms_per_pound },
+}
 
-pub const area_units: List<Unit> = [
-  Unit { name: "m2", size: 1.0 },
-  Unit { name: "ft2", size: meters_per_foot * meters_per_foot },
-]
+pub const area_units = UnitPair {
+  metric: Unit { name: "m2", size: 1.0, symbol: "m²" },
+  us: Unit { name: "ft2", size: meters_per_foot * meters_per_foot, symbol: "ft²" },
+}
 
-pub const length_units: List<Unit> = [
-  Unit { name: "mm", size: 1.0 },
-  Unit { name: "in", size: millimeters_per_inch },
-]
+pub const length_units = UnitPair {
+  metric: Unit { name: "mm", size: 1.0 },
+  us: Unit { name: "in", size: millimeters_per_inch },
+}
 
-pub const speed_units: List<Unit> = [
-  Unit { name: "km/h", size: 1.0 },
-  Unit { name: "mph", size: kilometers_per_mile },
-]
+pub const speed_units = UnitPair {
+  metric: Unit { name: "km/h", size: 1.0 },
+  us: Unit { name: "mph", size: kilometers_per_mile },
+}
 
 // Only digits and a point are accepted. A comma could mean either thousands or decimals.
 pub fn number(text: Str) -> F64 {
@@ -55,18 +62,18 @@ pub fn in_range(value: F64, low: F64, high: F64, suffix: Str = "") -> F64 {
   value
 }
 
-pub fn unit_named(name: Str, units: [Unit]) -> Unit {
-  names = units.map(unit => unit.name).join(" or ")
-  units.first_where(unit => unit.name.equals_no_case_ascii(name))
-    else fail Invalid { message: "the unit must be {names}" }
+pub fn unit_named(name: Str, units: UnitPair) -> Unit {
+  if units.metric.name.equals_no_case_ascii(name) { return units.metric }
+  if units.us.name.equals_no_case_ascii(name) { return units.us }
+  fail Invalid { message: "the unit must be {units.metric.name} or {units.us.name}" }
 }
 
 // Reads a number and its unit, such as "2400 lb". The result and its bounds are in the metric unit.
-pub fn measure(text: Str, units: [Unit], low: F64, high: F64) -> F64 {
+pub fn measure(text: Str, units: UnitPair, low: F64, high: F64) -> F64 {
   (digits, unit_name) = split_off_unit(text)
   amount = number(digits)
   unit = unit_named(unit_name, units)
-  in_range(amount * unit.size, low, high, " {units[0].name}")
+  in_range(amount * unit.size, low, high, " {units.metric.name}")
 }
 
 fn split_off_unit(text: Str) -> (Str, Str) {

@@ -176,7 +176,8 @@ fn read_hills(text: Str) -> List<F64> {
 }
 
 fn read_cruise(text: Str) -> List<Speed> {
-  unit = quantities.speed_units.first_where(known => text.lower_ascii().ends_with(known.name))
+  unit = quantities.speed_units.both()
+      .first_where(known => text.lower_ascii().ends_with(known.name))
     else fail Invalid { message: "must end with mph or km/h" }
   var speeds = text[..text.size - unit.name.size].words().list().map(word => read_speed(word, unit))
   if speeds.is_empty() {
