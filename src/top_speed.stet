@@ -154,8 +154,7 @@ fn first_speed_held(setup: Setup, grade: F64, gear: Ratio) -> Speed? {
     none => every speed: Speed { not holds(setup, grade, gear, speed) }
   }
 
-  // The margin keeps rounding from ending the search too soon.
-  ceiling = setup.force(gear, setup.engine.peak().measured_torque()) * 1.001 + 0.001
+  ceiling = force_ceiling(setup, gear)
   var speed: Speed = 0
   loop {
     revs = setup.revs(gear, speed)
@@ -173,6 +172,13 @@ fn first_speed_held(setup: Setup, grade: F64, gear: Ratio) -> Speed? {
     if setup.holds_speed(grade, gear, speed) { return speed }
     speed += 1
   }
+}
+
+// The gear's peak force, with a margin that keeps rounding from ending a search too soon. The
+// margin has to outweigh those in `force_is_within_peak` and `resistance_rises` together, which
+// `nothing_is_held_beyond` proves of this same function.
+fn force_ceiling(setup: Setup, gear: Ratio) -> F64 {
+  setup.force(gear, setup.engine.peak().measured_torque()) * 1.001 + 0.001
 }
 
 // Whether the engine runs out of revs at the top speed, and not out of force.

@@ -14,7 +14,7 @@ proof fn nothing_is_held_beyond(
   spec peak = setup.force(gear, setup.engine.peak().measured_torque())
   spec resistance = setup.resistance(grade, km_per_hour(speed))
   claim if revs.turns > setup.engine.highest_rpm() * revs.minutes
-      or resistance > peak * 1.001 + 0.001 {
+      or resistance > force_ceiling(setup, gear) {
     not holds(setup, grade, gear, faster)
   }
 
