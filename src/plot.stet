@@ -177,7 +177,8 @@ fn Plot.add_cruise(edit self, position: Size, speed: Speed) {
   foot = @frame.point(km_per_hour(speed), 0.0)
   line = points_text([Point { ..foot, y: frame.top }, foot])
 
-  // Its look isn't in the style sheet, which would change every chart that has no such line.
+  // The line carries its own look, since the style sheet goes into every chart, and only those with
+  // cruising speeds need it.
   @parts.push(
     "<polyline class=\"cruise\" points=\"{line}\" opacity=\"0.6\" stroke-dasharray=\"2 3\"/>\n"
   )

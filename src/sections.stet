@@ -57,6 +57,7 @@ pub fn split(sheet: Str) -> Sections {
 // sheet with mistakes, so a byte order mark can be anywhere, and the bytes that UTF-16 adds are
 // ignored.
 pub fn is_present_line(line: [u8]) -> Bool {
+  // The first test is only for speed. It spares most lines of a large file from being copied.
   line.has('[')
     and line
       .filter(byte => byte is not 0 | 0xfe | 0xff)
