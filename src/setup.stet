@@ -111,18 +111,18 @@ pub fn Setup.resistance(self, grade: F64, speed_in_km_per_hour: F64) -> F64 {
   ground + @drag_factor() * (meters_per_second * meters_per_second)
 }
 
-// A gear holds a speed if the engine is in its range there, and it pulls at least as hard as the
-// resistance. The speed is given both ways, since a caller knows one of them exactly.
-fn Setup.holds_at(self, grade: F64, gear: Ratio, revs: Revs, speed_in_km_per_hour: F64) -> Bool {
-  @force_at_revs(gear, revs) is some(force) and force >= @resistance(grade, speed_in_km_per_hour)
+// A gear holds a speed if it has a force there, which takes the engine being in its range, and that
+// force is at least the resistance.
+fn Setup.is_enough(self, pull: F64?, grade: F64, speed_in_km_per_hour: F64) -> Bool {
+  pull is some(force) and force >= @resistance(grade, speed_in_km_per_hour)
 }
 
 pub fn Setup.holds_speed(self, grade: F64, gear: Ratio, speed: Speed) -> Bool {
-  @holds_at(grade, gear, @revs(gear, speed), km_per_hour(speed))
+  @is_enough(@force_at(gear, speed), grade, km_per_hour(speed))
 }
 
 pub fn Setup.holds_rpm(self, grade: F64, gear: Ratio, rpm: Rpm) -> Bool {
-  @holds_at(grade, gear, Revs.at(rpm), @road_speed(gear, rpm))
+  @is_enough(@force_at_revs(gear, Revs.at(rpm)), grade, @road_speed(gear, rpm))
 }
 
 // Different entries can have the same product, which floats would round differently. Two speeds are
