@@ -98,6 +98,11 @@ pub data Order {
 // `setups` has each setup's name in the chart, and its model.
 pub data Written { sheet: Text, setups: List<(Text, Model)> }
 
+// A proposal can change the readings or the rev limit alone, and leave no speed between them.
+pub fn Written.is_valid(self) -> Bool {
+  @setups.all(((_, model)) => model.rev_limit > model.lowest())
+}
+
 pub fn Order.write(self) -> Written {
   var model = Model { is_us: @is_us }
   hills = if @hills.is_empty() {

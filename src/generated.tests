@@ -13,6 +13,7 @@ import ./printed {
 }
 import ./sheet
 import ./sections
+import ./summarized { sections_of }
 
 fn expect_same(svg: Str, found: [Spot], wanted: [Spot]) {
   (speeds, forces) = (speed_scale(svg), force_scale(svg))
@@ -128,18 +129,10 @@ fn expect_cruise_lines(svg: Str, model: Model, speeds: [F64]) {
   )
 }
 
-// Checks one setup's column of the sections that come from `cruise`, and returns its cells.
-fn expect_cruising(
-  svg: Str,
-  order: Order,
-  role: Str,
-  model: Model,
-  present: Model,
-  tops: [Top?],
-) -> List<Text> {
+// Checks one setup's column of the sections that come from `cruise`.
+fn expect_cruising(svg: Str, order: Order, role: Str, model: Model, present: Model, tops: [Top?]) {
   speeds = order.cruise.km_per_hour()
   parts = table_sections(svg)
-  var cells = List<Text>()
   for i, speed in speeds {
     part = parts[1 + i]
     expect_reads(texts(svg, "heading")[1 + i], "Cruising at {speed_words(model, speed)}")
@@ -156,8 +149,6 @@ fn expect_cruising(
     for hill, (grade, name) in order.grades() {
       expect_reads(cell(part, "On {name}", role), hold_words(model, grade, tops[hill], speed))
     }
-
-    cells += texts(part, "row").map(label => cell(part, label, role))
   }
 
   if not speeds.is_empty() and order.proposal is not :missing {
@@ -170,35 +161,29 @@ fn expect_cruising(
       cell(svg, "Final drive to match", role),
       figure(model.final_drive_to_match(present), 2),
     )
-    cells.push(cell(svg, "Peak pull", role))
   }
-
-  cells
 }
 
-// Checks one setup's column of the section that comes from `tachometer`, and returns its cells.
-fn expect_tachometer(svg: Str, dial: Int, role: Str, model: Model, level: Top?) -> List<Text> {
+// Checks one setup's column of the section that comes from `tachometer`.
+fn expect_tachometer(svg: Str, dial: Int, role: Str, model: Model, level: Top?) {
   headings = texts(svg, "heading")
   shifts_at = headings.find("Shifts") else {
     expect not headings.has("By the tachometer")
-    return []
+    return
   }
 
   expect headings[shifts_at + 1] == "By the tachometer"
   part = table_sections(svg)[shifts_at + 1]
-  cells = texts(part, "row").map(label => cell(part, label, role))
-  for i, found in cells { expect_reads(found, tachometer_words(model, level, dial, i)) }
-  cells
+  for i, row in texts(part, "row") {
+    expect_reads(cell(part, row, role), tachometer_words(model, level, dial, i))
+  }
 }
 
-// Returns what the table says of the top speeds, cruising and shifts.
-fn expect_chart(order: Order) -> List<Text> {
+fn expect_chart(order: Order) {
   written = order.write()
-
-  // A proposal can change the readings or the rev limit alone, and leave no speed between them.
-  if written.setups.any(((_, model)) => model.rev_limit <= model.lowest()) {
+  if not written.is_valid() {
     expect sheet.read(written.sheet) fails sections.Mistake { .. }
-    return []
+    return
   }
 
   svg = chart_of(written.sheet)
@@ -222,14 +207,10 @@ fn expect_chart(order: Order) -> List<Text> {
       + tachometer_rows
       + setup_rows(present).map(row => row.label)
   expect_cruise_lines(svg, present, order.cruise.km_per_hour())
-  var cells = List<Text>()
   for (role, model) in written.setups {
-    cells += (hill_rows + shift_rows).map(row => cell(svg, row, role))
     tops = order.grades().map(((grade, _)) => model.top_speed(grade))
-    cells += expect_cruising(svg, order, role, model, present, tops)
-    if order.tachometer is some(dial) {
-      cells += expect_tachometer(svg, dial, role, model, tops[0])
-    }
+    expect_cruising(svg, order, role, model, present, tops)
+    if order.tachometer is some(dial) { expect_tachometer(svg, dial, role, model, tops[0]) }
 
     expect_setup(svg, role, model, present)
     expect_curves(svg, role, model)
@@ -250,23 +231,34 @@ fn expect_chart(order: Order) -> List<Text> {
   expect_resistances(svg, "", present, order.grades())
   expect_resistances(svg, " proposed", last, changed)
   if order.proposal is :missing { expect curves(svg, "gear proposed").is_empty() }
-  cells
 }
 
 test "each setup's chart matches the model" (order: Order) {
   set_time_limit(120s)
-  _ = expect_chart(order)
+  expect_chart(order)
 }
 
 test "typical cars match it too" (seed: u64) {
   set_time_limit(120s)
-  _ = expect_chart(typical_order(seed))
+  expect_chart(typical_order(seed))
+}
+
+fn sixty_orders() -> List<Order> { List.filled_by(60, seed => typical_order(u64(seed))) }
+
+test "so do sixty fixed cars" {
+  set_time_limit(120s)
+  for order in sixty_orders() { expect_chart(order) }
 }
 
 // This keeps the comparison from passing just because no car reaches some remark.
-test "sixty fixed cars match it, and get every remark between them" {
+test "those sixty get every remark between them" {
   set_time_limit(120s)
-  cells = List.filled_by(60, seed => expect_chart(typical_order(u64(seed)))).join([])
+  cells = sixty_orders()
+    .map(order => order.write())
+    .filter(written => written.is_valid())
+    .flat_map(written => sections_of(written.sheet))
+    .flat_map(section => section.rows)
+    .flat_map(row => row.cells.map(each_cell => each_cell.text))
   remarks = [
     "No gear can hold",
     "(+",

@@ -4,7 +4,7 @@ import ./sheet
 import ./summary
 import ./summary_rows { Row, Section }
 
-fn sections_of(text: Str) -> List<Section> {
+pub fn sections_of(text: Str) -> List<Section> {
   job = sheet.read(text)
   summary.sections(job, layers.of_job(job))
 }
