@@ -1,110 +1,18 @@
 // Checks finished charts of generated cars against the plain model.
 import ./cars { Car, Cruise, Order, typical_order }
 import ./drawn {
-  Spot, cell, chart_of, curves, elements, expect_even_ticks, expect_labels_at, force_scale,
-  is_marked_changed, marks, retyped, speed_scale, table_sections, text_of, texts,
+  cell, chart_of, elements, is_marked_changed, retyped, table_sections, text_of, texts,
 }
 import ./layers
 import ./model { Model, Top }
+import ./plot_checks { expect_plot }
 import ./printed {
   change_words, expect_reads, figure, gear_names, hold_words, peak_pull_words, rpm_change_words,
-  top_gear_words, setup_rows, shift_words, speed_figure, speed_words, tachometer_words,
-  top_speed_words,
+  top_gear_words, setup_rows, shift_words, speed_words, tachometer_words, top_speed_words,
 }
 import ./sheet
 import ./sections
 import ./summarized { sections_of }
-
-fn expect_same(svg: Str, found: [Spot], wanted: [Spot]) {
-  (speeds, forces) = (speed_scale(svg), force_scale(svg))
-  expect found.size == wanted.size
-  for i, spot in wanted {
-    expect (found[i].speed - spot.speed).abs() <= speeds.slack
-    expect (found[i].force - spot.force).abs() <= forces.slack
-  }
-}
-
-fn expect_curves(svg: Str, role: Str, model: Model) {
-  corners = model.readings.map(reading => reading.0).filter(rpm => rpm < model.highest())
-  found = curves(svg, "gear {role}")
-  expect found.size == model.gears.size
-  expect texts(svg, "label gear-name {role}") == gear_names[..found.size]
-  expect_labels_at(
-    svg,
-    "gear-name {role}",
-    model.gears.map(gear => model.spot(gear, model.lowest())),
-  )
-  for i, gear in model.gears {
-    expect_same(svg, found[i], corners.map(rpm => model.spot(gear, rpm)) + [model.curve_end(gear)])
-  }
-}
-
-fn expect_shifts(svg: Str, role: Str, model: Model) {
-  var shifts = List<Spot>(), drops = List<Spot>(), warnings = List<Spot>()
-  var shifted = List<Text>(), warned = List<Text>()
-  for i in 1..model.gears.size {
-    (gear, next) = (model.gears[i - 1], model.gears[i])
-    if model.shift(gear, next) is some(rpm) {
-      shifts.push(model.spot(gear, rpm))
-      drops += [model.spot(gear, rpm), model.spot(next, rpm * next / gear)]
-      shifted.push("{i}→{i + 1} at {speed_figure(model, model.speed(gear, rpm))}")
-    } else {
-      warnings.push(model.curve_end(gear))
-      warned.push("{i}→{i + 1} no shift")
-    }
-  }
-
-  expect_reads(texts(svg, "label shift {role}").join(" "), shifted.join(" "))
-  expect texts(svg, "label warning {role}") == warned
-  expect_same(svg, marks(svg, "shift {role}"), shifts)
-  expect_same(svg, curves(svg, "drop {role}").join([]), drops)
-  expect_same(svg, marks(svg, "warning {role}"), warnings)
-  expect_labels_at(svg, "shift {role}", shifts)
-  expect_labels_at(svg, "warning {role}", warnings)
-}
-
-fn expect_top_speed(svg: Str, role: Str, model: Model, level: Top?) {
-  found = marks(svg, "top-speed {role}")
-  top = level else {
-    expect found.is_empty()
-    return
-  }
-
-  spot = model.spot(model.gears[top.gear], top.rpm)
-  expect_same(svg, found, [spot])
-  expect_reads(
-    texts(svg, "label top-speed {role}").join(" "),
-    "top speed {if top.is_lower_bound { "at least" } else { "" }} {speed_words(model, top.speed)}",
-  )
-  expect_same(svg, curves(svg, "plumb {role}").join([]), [spot, Spot { ..spot, force: 0.0 }])
-}
-
-// The curve follows the model from a standstill to an edge of the plot.
-fn expect_resistance(svg: Str, curve: [Spot], model: Model, grade: F64) {
-  (speeds, forces) = (speed_scale(svg), force_scale(svg))
-  for i, spot in curve {
-    least = model.shown_resistance(grade, max(spot.speed - speeds.slack, 0.0))
-    most = model.shown_resistance(grade, spot.speed + speeds.slack)
-    expect least - forces.slack <= spot.force <= most + forces.slack
-    if i > 0 {
-      expect 0.0 <= spot.speed - curve[i - 1].speed <= speeds.end / 50.0
-    }
-  }
-
-  last = curve[curve.size - 1]
-  expect curve[0].speed == 0.0
-  expect last.speed <= speeds.end + speeds.slack and last.force <= forces.end + forces.slack
-  expect last.speed >= speeds.end - speeds.slack or last.force >= forces.end - forces.slack
-}
-
-// `suffix` tells the proposal's curves and labels from the present ones.
-fn expect_resistances(svg: Str, suffix: Str, model: Model, grades: [(F64, Text)]) {
-  (level, hills) = (curves(svg, "resistance level{suffix}"), curves(svg, "resistance hill{suffix}"))
-  expect level.size == grades.count(((grade, _)) => grade == 0.0)
-  expect level.size + hills.size == grades.size
-  expect texts(svg, "label grade{suffix}") == grades.map(((_, name)) => name)
-  for i, curve in level + hills { expect_resistance(svg, curve, model, grades[i].0) }
-}
 
 fn expect_setup(svg: Str, role: Str, model: Model, present: Model) {
   before = setup_rows(present)
@@ -112,21 +20,6 @@ fn expect_setup(svg: Str, role: Str, model: Model, present: Model) {
     expect_reads(cell(svg, row.label, role), row.words)
     expect is_marked_changed(svg, row.label, role) == (row.values != before[i].values)
   }
-}
-
-fn expect_cruise_lines(svg: Str, model: Model, speeds: [F64]) {
-  (end, top) = (speed_scale(svg).end, force_scale(svg).end)
-  drawn = speeds.filter(speed => model.shown(speed - 0.005, 0.0).speed <= end)
-  feet = drawn.map(speed => model.shown(speed, 0.0))
-  expect_same(
-    svg,
-    curves(svg, "cruise").join([]),
-    feet.flat_map(foot => [Spot { ..foot, force: top }, foot]),
-  )
-  expect_reads(
-    texts(svg, "label cruise").join(" "),
-    drawn.map(speed => "cruise {speed_words(model, speed)}").join(" "),
-  )
 }
 
 // Checks one setup's column of the sections that come from `cruise`.
@@ -188,11 +81,11 @@ fn expect_chart(order: Order) {
 
   svg = chart_of(written.sheet)
   expect text_of(written.sheet) == retyped(svg)
-  expect_even_ticks(svg)
+  expect_plot(svg, order, written)
   most_gears = written.setups.map(((_, model)) => model.gears.size).max() else panic("no setups")
   hill_rows = order.grades().map(((_, name)) => "On {name}")
   shift_rows = List.filled_by(most_gears - 1, i => "{gear_names[i]} to {gear_names[i + 1]}")
-  (present, last) = (written.setups[0].1, written.setups[written.setups.size - 1].1)
+  present = written.setups[0].1
   var cruise_rows = List<Text>()
   for _ in order.cruise.km_per_hour() { cruise_rows += ["Top gear", "Speedometer"] + hill_rows }
   if not cruise_rows.is_empty() and written.setups.size == 2 {
@@ -206,16 +99,12 @@ fn expect_chart(order: Order) {
       + shift_rows
       + tachometer_rows
       + setup_rows(present).map(row => row.label)
-  expect_cruise_lines(svg, present, order.cruise.km_per_hour())
   for (role, model) in written.setups {
     tops = order.grades().map(((grade, _)) => model.top_speed(grade))
     expect_cruising(svg, order, role, model, present, tops)
     if order.tachometer is some(dial) { expect_tachometer(svg, dial, role, model, tops[0]) }
 
     expect_setup(svg, role, model, present)
-    expect_curves(svg, role, model)
-    expect_shifts(svg, role, model)
-    expect_top_speed(svg, role, model, tops[0])
     for i, row in hill_rows {
       found = cell(svg, row, role)
       change = if role == "proposed" { change_words(cell(svg, row, "present"), found) } else { "" }
@@ -226,11 +115,6 @@ fn expect_chart(order: Order) {
       expect_reads(cell(svg, row, role), shift_words(model, tops[0], i))
     }
   }
-
-  changed = order.grades().filter(((grade, _)) => not last.resists_like(present, grade))
-  expect_resistances(svg, "", present, order.grades())
-  expect_resistances(svg, " proposed", last, changed)
-  if order.proposal is :missing { expect curves(svg, "gear proposed").is_empty() }
 }
 
 test "each setup's chart matches the model" (order: Order) {
