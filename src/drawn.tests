@@ -146,6 +146,15 @@ pub fn table_sections(svg: Str) -> List<Text> {
   svg.split_text("<text class=\"heading\"").list()[1..].map(section => Text(section))
 }
 
+pub fn section_headed(svg: Str, heading: Str) -> Text {
+  table_sections(svg).first_where(section => content(section) == heading)
+    else panic("no section is headed {heading}")
+}
+
+pub fn cruising_sections(svg: Str) -> List<Text> {
+  table_sections(svg).filter(section => content(section).starts_with("Cruising at "))
+}
+
 // Copies the table out in the form that `--text` has, going by where each part is on the page.
 pub fn retyped(svg: Str) -> Text {
   var text = "{texts(svg, "title").join(" ")}\n"

@@ -1,76 +1,12 @@
 // Checks finished charts of generated cars against the plain model.
 import ./cars { Car, Cruise, Order, typical_order }
-import ./drawn {
-  cell, chart_of, elements, is_marked_changed, retyped, table_sections, text_of, texts,
-}
+import ./drawn { cell, chart_of, cruising_sections, elements, retyped, text_of, texts }
 import ./layers
-import ./model { Model, Top }
 import ./plot_checks { expect_plot }
-import ./printed {
-  change_words, expect_reads, figure, gear_names, hold_words, peak_pull_words, rpm_change_words,
-  top_gear_words, setup_rows, shift_words, speed_words, tachometer_words, top_speed_words,
-}
 import ./sheet
 import ./sections
 import ./summarized { sections_of }
-
-fn expect_setup(svg: Str, role: Str, model: Model, present: Model) {
-  before = setup_rows(present)
-  for i, row in setup_rows(model) {
-    expect_reads(cell(svg, row.label, role), row.words)
-    expect is_marked_changed(svg, row.label, role) == (row.values != before[i].values)
-  }
-}
-
-// Checks one setup's column of the sections that come from `cruise`.
-fn expect_cruising(svg: Str, order: Order, role: Str, model: Model, present: Model, tops: [Top?]) {
-  speeds = order.cruise.km_per_hour()
-  parts = table_sections(svg)
-  for i, speed in speeds {
-    part = parts[1 + i]
-    expect_reads(texts(svg, "heading")[1 + i], "Cruising at {speed_words(model, speed)}")
-    top_gear = cell(part, "Top gear", role)
-    change = if role == "proposed" {
-      rpm_change_words(cell(part, "Top gear", "present"), top_gear)
-    } else {
-      ""
-    }
-
-    expect_reads(top_gear, top_gear_words(model, speed, change))
-    shown = model.speedometer(present, order.cruise.is_from_gearbox, speed)
-    expect_reads(cell(part, "Speedometer", role), "shows {speed_words(model, shown)}")
-    for hill, (grade, name) in order.grades() {
-      expect_reads(cell(part, "On {name}", role), hold_words(model, grade, tops[hill], speed))
-    }
-  }
-
-  if not speeds.is_empty() and order.proposal is not :missing {
-    expect texts(svg, "heading")[1 + speeds.size] == "Gearing"
-    expect_reads(
-      cell(svg, "Peak pull", role),
-      peak_pull_words(model, if role == "proposed" { present } else { none }),
-    )
-    expect_reads(
-      cell(svg, "Final drive to match", role),
-      figure(model.final_drive_to_match(present), 2),
-    )
-  }
-}
-
-// Checks one setup's column of the section that comes from `tachometer`.
-fn expect_tachometer(svg: Str, dial: Int, role: Str, model: Model, level: Top?) {
-  headings = texts(svg, "heading")
-  shifts_at = headings.find("Shifts") else {
-    expect not headings.has("By the tachometer")
-    return
-  }
-
-  expect headings[shifts_at + 1] == "By the tachometer"
-  part = table_sections(svg)[shifts_at + 1]
-  for i, row in texts(part, "row") {
-    expect_reads(cell(part, row, role), tachometer_words(model, level, dial, i))
-  }
-}
+import ./table_checks { expect_table }
 
 fn expect_chart(order: Order) {
   written = order.write()
@@ -82,39 +18,7 @@ fn expect_chart(order: Order) {
   svg = chart_of(written.sheet)
   expect text_of(written.sheet) == retyped(svg)
   expect_plot(svg, order, written)
-  most_gears = written.setups.map(((_, model)) => model.gears.size).max() else panic("no setups")
-  hill_rows = order.grades().map(((_, name)) => "On {name}")
-  shift_rows = List.filled_by(most_gears - 1, i => "{gear_names[i]} to {gear_names[i + 1]}")
-  present = written.setups[0].1
-  var cruise_rows = List<Text>()
-  for _ in order.cruise.km_per_hour() { cruise_rows += ["Top gear", "Speedometer"] + hill_rows }
-  if not cruise_rows.is_empty() and written.setups.size == 2 {
-    cruise_rows += ["Peak pull", "Final drive to match"]
-  }
-
-  tachometer_rows = if order.tachometer is none { List<Text>() } else { shift_rows }
-  expect texts(svg, "row")
-    == hill_rows
-      + cruise_rows
-      + shift_rows
-      + tachometer_rows
-      + setup_rows(present).map(row => row.label)
-  for (role, model) in written.setups {
-    tops = order.grades().map(((grade, _)) => model.top_speed(grade))
-    expect_cruising(svg, order, role, model, present, tops)
-    if order.tachometer is some(dial) { expect_tachometer(svg, dial, role, model, tops[0]) }
-
-    expect_setup(svg, role, model, present)
-    for i, row in hill_rows {
-      found = cell(svg, row, role)
-      change = if role == "proposed" { change_words(cell(svg, row, "present"), found) } else { "" }
-      expect_reads(found, top_speed_words(model, order.grades()[i].0, tops[i], change))
-    }
-
-    for i, row in shift_rows {
-      expect_reads(cell(svg, row, role), shift_words(model, tops[0], i))
-    }
-  }
+  expect_table(svg, order, written)
 }
 
 test "each setup's chart matches the model" (order: Order) {
@@ -250,7 +154,7 @@ test "a short run says nothing of the top speed that the full run shows to be fa
       expect texts(svg, "label top-speed present").join(" ").contains("at least") == is_faster
     }
 
-    for part in table_sections(svg)[1..1 + order.cruise.km_per_hour().size] {
+    for part in cruising_sections(svg) {
       if cell(part, row, "present") == "Out of reach" {
         expect cell(part, row, "proposed") == "Out of reach"
       }
