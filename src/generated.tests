@@ -1,6 +1,6 @@
 // Checks finished charts of generated cars against the plain model.
 import ./cars { Car, Cruise, Order, typical_order }
-import ./drawn { cell, chart_of, cruising_sections, elements, retyped, text_of, texts }
+import ./drawn { cell, chart_of, cruising_sections, retyped, text_of, texts }
 import ./layers
 import ./plot_checks { expect_plot }
 import ./sheet
@@ -81,40 +81,43 @@ test "those sixty get every remark between them" {
   for remark in remarks { expect cells.count(text => text.contains(remark)) >= 3 }
 }
 
-// The lines of the plot, but for those that belong to a cruising speed.
+// The chart's lines above the table. The first is left out, since it has the page's height.
 fn plot_of(svg: Str) -> List<Text> {
-  svg.cut_text("<text class=\"heading\"").0
-    .lines()[1..]
-    .filter(line => not line.contains("cruise\""))
-    .map(line => Text(line))
+  svg.cut_text("<text class=\"heading\"").0.lines()[1..].map(line => Text(line))
+}
+
+// `extended` differs from `plain` only by the sections whose headings start as one of `headings`
+// does, and by the elements of the plot that have one of `classes`.
+fn expect_only_adds(plain: Order, extended: Order, headings: [Str], classes: [Str]) {
+  if not plain.write().is_valid() { return }
+
+  (before, after) = (plain.write().sheet, extended.write().sheet)
+  other_lines = plot_of(chart_of(after))
+    .filter(line => not classes.any(class => line.contains(" class=\"{class}\"")))
+  expect other_lines == plot_of(chart_of(before))
+
+  other_sections = text_of(after)
+    .split_text("\n\n")
+    .filter(part => not headings.any(heading => part.starts_with(heading)))
+  expect other_sections.join("\n\n") == text_of(before)
 }
 
 test "cruising speeds change nothing else in the plot or the table" (seed: u64) {
   set_time_limit(120s)
   order = typical_order(seed)
-  (with_cruise, without) = (order.write().sheet, Order { ..order, cruise: Cruise {} }.write().sheet)
-  _ = sheet.read(without) catch _ { return }
-  expect plot_of(chart_of(with_cruise)) == plot_of(chart_of(without))
-  others = text_of(with_cruise)
-    .split_text("\n\n")
-    .filter(part => not part.starts_with("Cruising at ") and not part.starts_with("Gearing\n"))
-  expect others.join("\n\n") == text_of(without)
+  expect_only_adds(
+    Order { ..order, cruise: Cruise {} },
+    order,
+    ["Cruising at ", "Gearing\n"],
+    ["cruise", "label cruise", "leader cruise"],
+  )
 }
 
 test "the tachometer changes nothing else in the plot or the table" (seed: u64) {
   set_time_limit(120s)
   order = typical_order(seed)
-  without = Order { ..order, tachometer: none }.write().sheet
-  with_dial = "tachometer: {order.tachometer else 250}\n{without}"
-  _ = sheet.read(without) catch _ { return }
-  (before, after) = (chart_of(without), chart_of(with_dial))
-  expect plot_of(after) == plot_of(before)
-  expect elements(after, "cruise") == elements(before, "cruise")
-  expect elements(after, "label cruise") == elements(before, "label cruise")
-  others = text_of(with_dial)
-    .split_text("\n\n")
-    .filter(part => not part.starts_with("By the tachometer\n"))
-  expect others.join("\n\n") == text_of(without)
+  with_dial = Order { ..order, tachometer: order.tachometer else 250 }
+  expect_only_adds(Order { ..order, tachometer: none }, with_dial, ["By the tachometer\n"], [])
 }
 
 // The present setup's readings stop at or before the rev limit. The proposal is the same car
