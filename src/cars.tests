@@ -142,15 +142,21 @@ fn Car.speeds(self) -> List<Int> {
   List.filled_by(@steps.size, i => 100 * @steps[..i + 1].sum(step => step.0))
 }
 
+// The car's torque entry, with a line for each reading.
+pub fn Car.torque_lines(self) -> Text {
+  speeds = @speeds()
+  readings = List.filled_by(speeds.size, i => "{speeds[i]} {@steps[i].1}\n")
+  "torque: {if @is_in_pound_feet { "lb-ft" } else { "Nm" }}\n{readings.join("")}"
+}
+
 // Puts one of the car's entries into the model, and returns its lines for the sheet.
 fn enter(edit model: Model, car: Car, entry: Entry) -> Text {
   speeds = car.speeds()
   match entry {
     :torque => {
-      (unit, size) = if car.is_in_pound_feet { ("lb-ft", 1.3558179483314) } else { ("Nm", 1.0) }
       model.readings = List.filled_by(speeds.size, i => (F64(speeds[i]), F64(car.steps[i].1)))
-      model.torque_unit = size
-      "torque: {unit}\n{List.filled_by(speeds.size, i => "{speeds[i]} {car.steps[i].1}\n").join("")}"
+      model.torque_unit = if car.is_in_pound_feet { 1.3558179483314 } else { 1.0 }
+      car.torque_lines()
     }
     :rev_limit => {
       model.rev_limit = F64(speeds[0] + (speeds[speeds.size - 1] - speeds[0]) * car.reach / 100)

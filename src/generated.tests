@@ -126,14 +126,12 @@ fn short_and_full_run(order: Order, reach: Int) -> Text {
   var steps = copy order.present.steps
   last_torque = steps[steps.size - 2].1
   steps[steps.size - 1].1 = last_torque
-  short = Order {
-    ..order,
-    present: Car { ..order.present, steps, reach },
-    proposal: :missing,
-  }.write().sheet
+  car = Car { ..order.present, steps, reach }
+  short = Order { ..order, present: car, proposal: :missing }.write().sheet
 
-  torque = short.cut_text("[present]\n").1 else panic("it has a setup")
-  "{short}[proposed]\n{torque.cut_text("rev limit").0}50000 {last_torque}"
+  // The proposal is written here, since a generated car can't have a reading at 50,000 rpm. That
+  // one is beyond any rev limit.
+  "{short}[proposed]\n{car.torque_lines()}50000 {last_torque}"
 }
 
 type Reach = Int where 100 <= it <= 130
