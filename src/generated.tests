@@ -145,13 +145,12 @@ test "a short run says nothing of the top speed that the full run shows to be fa
   text = short_and_full_run(order, reach)
   [short, full] = layers.of_job(sheet.read(text)) else panic("it has two setups")
   svg = chart_of(text)
-  for hill, (_, name) in order.grades() {
+  for i, (grade, name) in order.grades() {
     row = "On {name}"
-    is_faster =
-      (full.roads[hill].top_speed?.speed else -1) > (short.roads[hill].top_speed?.speed else -1)
+    is_faster = (full.roads[i].top_speed?.speed else -1) > (short.roads[i].top_speed?.speed else -1)
     expect cell(svg, row, "present").starts_with("At least ") == is_faster
     if is_faster { expect not cell(svg, row, "proposed").contains("(") }
-    if hill == 0 {
+    if grade == 0.0 {
       expect texts(svg, "label top-speed present").join(" ").contains("at least") == is_faster
     }
 
