@@ -1,41 +1,45 @@
 # Pulling force in every gear
 
-Shows a customer what different tires or gearing would do to their car. From a job sheet, it draws
-an SVG of the force at the wheels against road speed in every gear, over the resistance on level
-ground and hills. It marks the shifts and the top speed, lays the proposed setup over the present
-one, and lists the figures for both below the plot. For each cruising speed, it also gives the top
-gear's rpm, what the speedometer shows, and the tallest gear that holds the speed on each hill. With
-a proposal, it then compares the peak pull, and gives the final drive that puts the rpm back.
+This program helps a garage to show a customer what different tires or gearing would do to their car.
+The mechanic writes the engine's measured torque, the gear ratios, the tires, the weight and the drag
+in a text file, called a job sheet. The program turns that sheet into an SVG chart.
 
-If the readings stop short of the rev limit, a top speed may be only a lower bound. It's one if, at
-0.01 km/h more, some gear would put the engine above the last reading but within the rev limit, and
-would hold that speed with the last reading's torque. The table and the plot then say "at least", its
-row gives no change between the setups, and a cruising speed above it is "Not known from these
-readings". Other top speeds may be low too, if the torque rises after the last reading. A shift's
-remark "(above the top speed)" goes by the figure shown, so after "At least", the car may still get to
-that speed.
+The chart plots the force at the wheels against road speed in every gear, over the resistance on level
+ground and on hills. It marks where to shift and the top speed on level ground, and lays the proposed
+setup over the present one. A table below the plot lists the figures for both, with the top speed on
+each hill.
 
-With `tachometer`, it also gives each shift at the nearest mark on the dial. It passes over a mark
-that's above the rev limit or the last reading, or that would drop the next gear below the first
-reading. It also passes over a mark above the exact shift, and every higher mark, if the gear pulls
-less there than the resistance on level ground. If that leaves no mark, the shift keeps its exact rpm,
-so don't round that one by hand.
+## Running it
+
+From the top of the project, build the program and draw the chart for one of the example sheets.
 
     stet build -o tmp/pulling-force
     tmp/pulling-force examples/roadster.txt -o tmp/roadster.svg
-    tmp/pulling-force < examples/pickup.txt > tmp/pickup.svg
+
+Open tmp/roadster.svg in a browser to see it. To get the chart's table as plain text, which you can
+paste into a quote, add `--text`.
+
     tmp/pulling-force examples/roadster.txt --text
 
-`--text` writes the whole table as plain text in place of the SVG, to paste into a quote.
+What it prints begins like this.
 
-`-o` refuses to replace a job sheet, which is any file with a `[present]` line, even if it has mistakes.
-Other files are replaced.
+    Roadster: 4.78 final drive on 16-inch wheels
 
-It exits with 1 for a mistake in the sheet, 2 for a wrong option or a sheet that it can't open or would
-overwrite, and 3 if it can't save the chart. Warnings go on the chart and to standard error, and it
-still exits with 0.
+    Top speed
+    On level ground
+      Present: 197.6 km/h in 6th at 5,550 rpm, where the force runs out
+      Proposed: 191.9 km/h (−5.7) in 6th at 6,687 rpm, where the force runs out
+    On 5% hill
+      Present: 168.3 km/h in 5th at 5,626 rpm, where the force runs out
+      Proposed: 168.5 km/h (+0.2) in 6th at 5,870 rpm, where the force runs out
 
-## The job sheet
+If you name no sheet, the program reads one from standard input. Without `-o`, it prints what it makes.
+
+    tmp/pulling-force < examples/pickup.txt > tmp/pickup.svg
+
+### Writing a job sheet
+
+A sheet describes the car as it is under `[present]`, and what would change under `[proposed]`.
 
     # A line that starts with # is a comment.
     title: Hatchback: larger wheels
@@ -82,27 +86,20 @@ still exits with 0.
 | efficiency | the share of the torque that reaches the wheels. Use `100%` if the readings already include the losses | 85% |
 | rolling resistance | the coefficient | 0.012 |
 
-Put no mark between the thousands. A weight of one to three digits, a point and exactly three more, such
-as `40.000 kg`, is a mistake in the sheet. A point in any other number is a decimal point, so a torque
-of `2.100` is 2.1.
+## What is proved, and what is only tested
 
-The chart's title takes as many lines as it needs. A line has at most 45 characters, where a wide one,
-such as a Chinese character or most emoji, counts as two. A longer word is broken. The viewer picks the
-font, so a line could still run off the page if its characters averaged over 24.8 pixels, which is more
-than a W takes in Arial or DejaVu Sans.
+The compiler proves the rules for the curves, the shifts, the top speeds and the cruising gears, for
+every car. Reading the sheet, the physical formulas, rounding the figures and drawing them are only
+tested. `stet prove --thorough` checks the proofs, and `stet test --thorough --scripts` runs the tests.
 
-A tire size gives the nominal diameter. A loaded tire rolls a few percent less far, so for closer
-speeds, measure one turn on the ground and divide by π. The chart is for steady speed in still air
-at sea level, and leaves out wheelspin, rotating mass and the time that a shift takes.
-
-## How sure it is
+### What is proved
 
 The proofs start once the sheet has been read into numbers for each setup, and stop before the figures
 are rounded and put on the page. They take the formulas for force and resistance as given. Below, "the
 limit" is the rev limit, or the last reading if that's lower. A gear "holds" a speed if it pulls at
 least as hard as the resistance, with the engine between the first reading and the limit.
 
-**Proved,** for every run that finishes:
+These rules are proved for every run that finishes.
 - **Curves.** Each gear's curve has a point for each reading below the limit, in order, and ends at the
   limit. The torque there is on the line between the readings around it. So no curve goes beyond the
   measured engine speeds or the rev limit.
@@ -139,28 +136,30 @@ least as hard as the resistance, with the engine between the first reading and t
 - **The chart and the text.** Neither is written unless the sheet was accepted, and each is made from
   that sheet's figures.
 
-**Only tested:**
-- Splitting the sheet into its sections, reading its numbers and units, and finding its mistakes.
-  Both ends of each range are tried.
-- That the proposed setup takes each entry under `[proposed]`, and the rest from `[present]`.
-- The formulas for force and resistance, with the clutch slipping or not, and the tire's circumference.
-- That a higher rev limit, more torque, a lighter load or a gentler hill never lowers a top speed.
-- Which top speeds are lower bounds, and that the other setup isn't compared with one. Short runs of
-  generated cars are also checked against the same cars measured in full.
-- Converting and rounding the printed figures, naming the gears, the change in top speed, and the
-  wording of warnings.
-- The speedometer, the share of a gear's pull that's used, peak pull, and the changes in rpm and pull.
-- That each cruising row is for the speed and the grade that it's listed under, and that cruising
-  speeds change nothing else that's printed.
-- Whether a gear holds a tachometer's mark, which the proof takes from the code.
-- The rows under "By the tachometer", their road speeds and the rpm that they drop to, and that the
-  entry changes nothing else that's printed.
-- That the text and the chart's table say the same.
-- All of the drawing. That includes putting the proved results in the right places in the plot and
-  the table, both setups on the same scales, and all of the title on the page.
-- That the searches for a top speed, and for any speed that's held, end.
-- That saving writes the chart as it was drawn, replaces an older one whole or not at all, and never
-  replaces a job sheet.
+### What is only tested
+
+- **The sheet.** Tests cover splitting it into its sections, reading its numbers and units, and finding
+  its mistakes, at both ends of each range. They check that the proposed setup takes each entry under
+  `[proposed]`, and the rest from `[present]`.
+- **The formulas.** Those for force and resistance, with the clutch slipping or not, are only tested, and
+  so is the tire's circumference.
+- **Top speeds.** Tests check that a higher rev limit, more torque, a lighter load or a gentler hill never
+  lowers one. They check which top speeds are lower bounds, and that the other setup isn't compared with
+  one. Short runs of generated cars are also checked against the same cars measured in full.
+- **Printed figures.** Converting and rounding them is only tested. So are the gears' names, the change
+  in top speed and the wording of warnings.
+- **Cruising.** Tests cover the speedometer, the share of a gear's pull that's used, peak pull, and the
+  changes in rpm and pull. They check that each cruising row is for the speed and the grade that it's
+  listed under, and that cruising speeds change nothing else that's printed.
+- **By the tachometer.** The proof takes from the code whether a gear holds a mark, so that's only tested.
+  So are the section's rows, their road speeds and the rpm that they drop to, and that the entry changes
+  nothing else that's printed.
+- **The chart.** All of the drawing is only tested. That includes putting the proved results in the right
+  places in the plot and the table, both setups on the same scales, and all of the title on the page.
+  Tests also check that the text and the chart's table say the same.
+- **The searches.** It's only tested that the searches for a top speed, and for any speed that's held, end.
+- **Saving.** Tests check that it writes the chart as it was drawn, replaces an older one whole or not at
+  all, and never replaces a job sheet.
 
 The tests generate sheets in both kinds of units, with hills, cruising speeds, tachometers, and
 proposals that change any of the entries. They read each SVG back by its axes, and compare its curves,
@@ -168,6 +167,65 @@ marks and labels, and every cell of its table, with a separate model and with th
 up to five gears and seven readings. Larger ones, and the extremes of the ranges, get only a few fixed
 cases.
 
-**Checked at run time:** that arithmetic doesn't overflow, that indexes are in range, that an
-engine's readings are in rising order and start below its rev limit, and that the weight, drag, losses
-and grade are within the bounds that the proofs assume.
+### What is checked as it runs
+
+Each run checks that arithmetic doesn't overflow, that indexes are in range, that an engine's readings
+are in rising order and start below its rev limit, and that the weight, drag, losses and grade are within
+the bounds that the proofs assume.
+
+## The fine print
+
+NOTES.md has the rules that must always hold, and the smaller ones that aren't given here.
+
+### Top speeds that are lower bounds
+
+If the readings stop short of the rev limit, a top speed may be only a lower bound. It's one if, at
+0.01 km/h more, some gear would put the engine above the last reading but within the rev limit, and
+would hold that speed with the last reading's torque. The table and the plot then say "at least", its
+row gives no change between the setups, and a cruising speed above it is "Not known from these
+readings". Other top speeds may be low too, if the torque rises after the last reading.
+
+A shift's remark "(above the top speed)" goes by the figure shown, both under "Shifts" and by the
+tachometer. So after "At least", the car may still get to that speed.
+
+### Shifting by the tachometer
+
+With `tachometer`, the table also gives each shift at the nearest mark on the dial. It passes over a mark
+that's above the rev limit or the last reading, or that would drop the next gear below the first
+reading. It also passes over a mark above the exact shift, and every higher mark, if the gear pulls
+less there than the resistance on level ground. If that leaves no mark, the shift keeps its exact rpm
+and is worded like any other, so don't round that one by hand.
+
+### Cruising speeds
+
+For each speed under `cruise`, the table gives the top gear's rpm, what the speedometer shows, and the
+tallest gear that holds the speed on level ground and on each hill. With a proposal, it then compares the
+peak pull, and gives the final drive that puts the rpm back.
+
+### Numbers in a sheet
+
+Put no mark between the thousands. A weight of one to three digits, a point and exactly three more, such
+as `40.000 kg`, is a mistake in the sheet. A point in any other number is a decimal point, so a torque
+of `2.100` is 2.1.
+
+### Long titles
+
+The chart's title takes as many lines as it needs. A line has at most 45 characters, where a wide one,
+such as a Chinese character or most emoji, counts as two. A longer word is broken. The viewer picks the
+font, so a line could still run off the page if its characters averaged over 24.8 pixels, which is more
+than a W takes in Arial or DejaVu Sans.
+
+### What the figures leave out
+
+A tire size gives the nominal diameter. A loaded tire rolls a few percent less far, so for closer
+speeds, measure one turn on the ground and divide by π. The chart is for steady speed in still air
+at sea level, and leaves out wheelspin, rotating mass and the time that a shift takes.
+
+### Saving, warnings and exit codes
+
+`-o` refuses to replace a job sheet, which is any file with a `[present]` line, even if it has mistakes.
+Other files are replaced.
+
+The program exits with 1 for a mistake in the sheet, 2 for a wrong option or a sheet that it can't open or
+would overwrite, and 3 if it can't save the chart. Warnings go on the chart and to standard error, and it
+still exits with 0.
