@@ -196,6 +196,15 @@ reading. It also passes over a mark above the exact shift, and every higher mark
 less there than the resistance on level ground. If that leaves no mark, the shift keeps its exact rpm
 and is worded like any other, so don't round that one by hand.
 
+"By the tachometer" leaves out the remark "catches up again later". At a dip in the torque, a shift can
+come below the rpm that the one before it dropped to, and only "Shifts" says why.
+
+### The text
+
+The text doesn't mark an entry that the proposal changes, as the chart does by its color. So if the
+proposal changes only readings between the ends of the torque curve, and keeps its peak, the two "Torque"
+lines are the same word for word.
+
 ### Cruising speeds
 
 For each speed under `cruise`, the table gives the top gear's rpm, what the speedometer shows, and the
