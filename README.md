@@ -196,8 +196,8 @@ reading. It also passes over a mark above the exact shift, and every higher mark
 less there than the resistance on level ground. If that leaves no mark, the shift keeps its exact rpm
 and is worded like any other, so don't round that one by hand.
 
-"By the tachometer" leaves out the remark "catches up again later". At a dip in the torque, a shift can
-come below the rpm that the one before it dropped to, and only "Shifts" says why.
+"By the tachometer" leaves out the remark "catches up again later", which only "Shifts" has. So look there
+if a dip in the torque puts a shift below the rpm that the one before it dropped to.
 
 ### The text
 
@@ -213,9 +213,9 @@ peak pull, and gives the final drive that puts the rpm back.
 
 ### Numbers in a sheet
 
-Put no mark between the thousands. A weight of one to three digits, a point and exactly three more, such
-as `40.000 kg`, is a mistake in the sheet. A point in any other number is a decimal point, so a torque
-of `2.100` is 2.1.
+A number has no commas, and no other mark between its thousands. A weight of one to three digits, a point
+and exactly three more, such as `40.000 kg`, is a mistake in the sheet. A point in any other number is a
+decimal point, so a torque of `2.100` is 2.1.
 
 ### Long titles
 
